@@ -1,0 +1,93 @@
+// Projects an item's stock week by week.
+//
+// This is the twin of `project` in legacy/reorder.py. The search tries far too many plans to ask
+// Python about each, and Python's answers are checked against this one, which is proved.
+import ./item { Item, Lot }
+import ./shelf { Shelf, in_date, total }
+
+// What happens to an item in one week, in units and in this order.
+pub data Week { wasted: Size, received: Size, used: Size, closing: Size }
+
+pub fn opening_shelf(item: Item) -> Shelf {
+  claim total(result.lots) == total(item.opening_stock)
+  claim every week: Int {
+    in_date(result.lots, week) == in_date(item.opening_stock, week)
+  }
+
+  var opening = Shelf.empty()
+  for lot in item.opening_stock { opening.add(lot) }
+  opening
+}
+
+// Runs one week, in which `cases` arrive along with any that were already on order.
+pub fn run_week(item: Item, edit stock: Shelf, week: Size, cases: Size) -> Week {
+  require week < item.demand.size
+  claim result.received == (cases + item.cases_on_order(week)) * item.case_size
+  claim result.closing == total(stock.lots)
+  claim total(old stock.lots) + result.received == result.used + result.wasted + result.closing
+
+  // Demand is met from all the stock that's in date, and from nothing else.
+  claim result.used == min(item.demand[week], in_date(old stock.lots, week) + result.received)
+  claim result.used + result.closing == in_date(old stock.lots, week) + result.received
+
+  // No unit's date is ever extended.
+  claim every later: Int {
+    in_date(stock.lots, later)
+      <= in_date(old stock.lots, later)
+        + if later < week + item.shelf_life { result.received } else { 0 }
+  }
+
+  wasted = stock.discard_expired(week)
+  received = (cases + item.cases_on_order(week)) * item.case_size
+  stock.add(Lot { last_week: week + item.shelf_life - 1, units: received })
+  used = stock.issue(item.demand[week])
+  Week { wasted, received, used, closing: stock.units() }
+}
+
+// Opening stock plus receipts equals use, waste and closing stock.
+pub spec fn balances(item: Item, weeks: [Week]) -> Bool {
+  total(item.opening_stock) + weeks.sum(week => week.received)
+    == weeks.sum(week => week.used) + weeks.sum(week => week.wasted) + closing_units(item, weeks)
+}
+
+spec fn closing_units(item: Item, weeks: [Week]) -> Int {
+  if weeks.last() is some(last) { last.closing } else { total(item.opening_stock) }
+}
+
+// Of the opening stock and the first `count` weeks' receipts, the units that are good for `week`.
+spec fn supply_in_date(item: Item, orders: [Size], count: Int, week: Int) -> Int {
+  if count <= 0 or count > orders.size { return in_date(item.opening_stock, week) }
+  arrival = count - 1
+  units = (orders[arrival] + item.cases_on_order(arrival)) * item.case_size
+  supply_in_date(item, orders, arrival, week)
+    + if week < arrival + item.shelf_life { units } else { 0 }
+}
+
+// `orders` has the cases that arrive in each week.
+pub fn project(item: Item, orders: [Size]) -> List<Week> {
+  require orders.size == item.demand.size
+  claim result.size == orders.size
+  claim balances(item, result)
+  claim every at, week in result {
+    week.received == (orders[at] + item.cases_on_order(at)) * item.case_size
+  }
+
+  // No week uses or keeps more than has come in with a date that's still good.
+  claim every at, week in result {
+    week.used + week.closing <= supply_in_date(item, orders, at + 1, at)
+  }
+
+  var stock = opening_shelf(item), weeks = List<Week>()
+  for week, cases in orders {
+    invariant total(item.opening_stock) + weeks.sum(past => past.received)
+      == weeks.sum(past => past.used) + weeks.sum(past => past.wasted) + total(stock.lots)
+    invariant total(stock.lots) == closing_units(item, weeks)
+    invariant every later: Int {
+      in_date(stock.lots, later) <= supply_in_date(item, orders, week, later)
+    }
+
+    weeks.push(run_week(item, edit stock, week, cases))
+  }
+
+  weeks
+}
