@@ -63,18 +63,21 @@ spec fn supply_in_date(item: Item, orders: [Size], count: Int, week: Int) -> Int
     + if week < arrival + item.shelf_life { units } else { 0 }
 }
 
+// No week uses or keeps more than has come in with a date that's still good.
+pub spec fn uses_only_stock_in_date(item: Item, orders: [Size], weeks: [Week]) -> Bool {
+  every at, week in weeks {
+    week.used + week.closing <= supply_in_date(item, orders, at + 1, at)
+  }
+}
+
 // `orders` has the cases that arrive in each week.
 pub fn project(item: Item, orders: [Size]) -> List<Week> {
   require orders.size == item.demand.size
   claim result.size == orders.size
   claim balances(item, result)
+  claim uses_only_stock_in_date(item, orders, result)
   claim every at, week in result {
     week.received == (orders[at] + item.cases_on_order(at)) * item.case_size
-  }
-
-  // No week uses or keeps more than has come in with a date that's still good.
-  claim every at, week in result {
-    week.used + week.closing <= supply_in_date(item, orders, at + 1, at)
   }
 
   var stock = opening_shelf(item), weeks = List<Week>()

@@ -1,0 +1,53 @@
+import ./item { Lot }
+import ./samples { Few, SampleItem, sample_weeks }
+
+fn gauze() -> Item {
+  Item {
+    name: "gauze",
+    case_size: 10,
+    shelf_life: 9,
+    safety_stock: 2,
+    opening_stock: [Lot { last_week: 8, units: 7 }],
+    demand: [5, 5, 5, 25],
+  }
+}
+
+test "the old module orders the fewest cases as an item runs low" {
+  expect Ledger.reordered(gauze(), 0).orders == [0, 1, 0, 3]
+  expect Ledger.reordered(Item { ..gauze(), on_order: [0, 2] }, 0).orders == [0, 0, 0, 2]
+}
+
+test "demand goes unmet until the supplier can deliver" {
+  ledger = Ledger.reordered(gauze(), 2)
+  expect ledger.orders == [0, 0, 1, 3]
+  expect ledger.weeks.map(week => week.used) == [5, 2, 5, 25]
+}
+
+test "Python's projection matches the proved one" (sample: SampleItem, cases: [Few; sample_weeks]) {
+  orders: List<Size> = List.filled_by(sample_weeks, week => cases[week])
+  expect Legacy.project(sample.item(), orders) == projection.project(sample.item(), orders)
+}
+
+test "after the lead time, the old plan meets demand with no case to spare" (
+  sample: SampleItem,
+  lead_weeks: Few,
+) {
+  item = sample.item()
+  ledger = Ledger.reordered(item, lead_weeks)
+  for at in lead_weeks..sample_weeks {
+    week = ledger.weeks[at]
+    expect week.used == item.demand[at] and week.closing >= item.safety_stock
+    if ledger.orders[at] > 0 { expect week.closing - item.case_size < item.safety_stock }
+  }
+}
+
+test "a projection that balances but uses expired stock is refused" {
+  expired = Item { ..gauze(), opening_stock: [Lot { last_week: -1, units: 7 }], demand: [5] }
+  Legacy.project.answer_next([Week { wasted: 0, received: 0, used: 5, closing: 2 }])
+  expect Ledger.of(expired, [0]) fails WrongAnswer { item: "gauze" }
+}
+
+test "an old plan that's too short, or orders inside the lead time, is refused" {
+  Legacy.reorder.answer_next(each([0, 1, 0], [1, 0, 0, 3]))
+  expect Ledger.reordered(gauze(), 1) fails WrongAnswer { item: "gauze" }
+}

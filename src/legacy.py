@@ -1,0 +1,25 @@
+"""The Python side of legacy.stet, which translates to and from the old module's own types."""
+import reorder as old_module
+from stet import Week
+
+
+def old_item(item):
+    stock = [(lot.last_week, lot.units) for lot in item.opening_stock]
+    return old_module.Item(item.case_size, item.shelf_life, item.safety_stock, stock, item.demand)
+
+
+def on_order_by_week(item):
+    weeks = len(item.demand)
+    return [item.on_order[week] if week < len(item.on_order) else 0 for week in range(weeks)]
+
+
+def reorder(item, lead_weeks):
+    return old_module.reorder(old_item(item), on_order_by_week(item), lead_weeks)
+
+
+def project(item, orders):
+    deliveries = [coming + new for coming, new in zip(on_order_by_week(item), orders, strict=True)]
+    return [
+        Week(wasted=week.wasted, received=week.received, used=week.used, closing=week.closing)
+        for week in old_module.project(old_item(item), deliveries)
+    ]

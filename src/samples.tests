@@ -1,0 +1,36 @@
+// Small generated items, in which cases, dates and safety stock often get in each other's way.
+import ./item { Item, Lot }
+
+pub const sample_weeks = 7
+
+pub type Few = Int where 0 <= it <= 3
+pub type Several = Int where 0 <= it <= 12
+
+pub data SampleItem {
+  case_size: Several,
+  price: Several,
+  holding: Few,
+  cold_space: Few,
+  shelf_life: Several,
+  safety_stock: Few,
+  lots: [(Several, Several); 2],
+  on_order: (Several, Few),
+  demand: [Several; sample_weeks],
+}
+
+pub fn SampleItem.item(self, supplier: Size = 0) -> Item {
+  (arrival, cases) = @on_order
+  Item {
+    name: "sample",
+    supplier,
+    case_size: @case_size + 1,
+    case_price: @price * 10,
+    holding_per_case: @holding,
+    cold_space_per_case: @cold_space,
+    shelf_life: @shelf_life + 1,
+    safety_stock: @safety_stock,
+    opening_stock: @lots.map(((expiry, units)) => Lot { last_week: expiry - 1, units }),
+    on_order: List.filled_by(sample_weeks, week => if week == arrival { cases } else { 0 }),
+    demand: List.filled_by(sample_weeks, week => @demand[week]),
+  }
+}
