@@ -1,0 +1,129 @@
+// Reads the JSON file that describes a warehouse. README.md explains its fields.
+import json { Json }
+import time
+import ./item { CaseSize, CasesOnOrder, Item, Lot, ShelfLife, Units }
+import ./warehouse { LeadWeeks, Supplier, Warehouse, WeekCount }
+
+type Name = Text where not it.is_blank(), "can't be blank"
+type Money = Decimal(2)
+type Price = Money where 0 <= it <= 10_000_000
+type Volume = Decimal(3)
+type Liters = Volume where 0 <= it <= 1_000_000_000
+
+data WarehouseFile is Json {
+  first_day: time.Date,
+  weeks: WeekCount,
+  cold_room_liters: Liters,
+  suppliers: List<SupplierEntry>,
+  items: List<ItemEntry>,
+}
+
+data SupplierEntry is Json { name: Name, delivery_charge: Price, lead_weeks: LeadWeeks = 0 }
+
+data ItemEntry is Json {
+  name: Name,
+  supplier: Name,
+  case_size: CaseSize,
+  case_price: Price,
+  holding_per_case_week: Price,
+  cold_liters_per_case: Liters = 0,
+  shelf_life_weeks: ShelfLife?,
+  safety_stock: Units = 0,
+  stock: List<LotEntry> = [],
+  cases_on_order: List<CasesOnOrder> = [],
+  demand: List<Units>,
+}
+
+data LotEntry is Json { units: Units, expires: time.Date? }
+
+// A file that's well formed, but contradicts itself.
+pub type Mistake =
+  | repeated_supplier(name: Text)
+  | repeated_item(name: Text)
+  | unknown_supplier(item: Text, supplier: Text)
+  | wrong_demand_count(item: Text, found: Size, weeks: Size)
+  | on_order_past_end(item: Text)
+  | past_last_date
+
+pub fn Mistake.message(self) -> Text {
+  match self {
+    :repeated_supplier(name) => "the supplier \"{name}\" is listed twice"
+    :repeated_item(name) => "the item \"{name}\" is listed twice"
+    :unknown_supplier(item, supplier) => "\"{item}\": there's no supplier named \"{supplier}\""
+    :wrong_demand_count(item, found, weeks) =>
+      "\"{item}\": demand has {found.with_noun("week", "weeks")}, but the plan has {weeks}"
+    :on_order_past_end(item) => "\"{item}\": cases_on_order has more weeks than the plan"
+    :past_last_date => "the plan runs past the last date that can be written"
+  }
+}
+
+pub fn read(source: [u8]) -> Warehouse {
+  file = json.decode_strict<WarehouseFile>(source)
+  if file.first_day.plus_days(7 * file.weeks) is none { fail Mistake.past_last_date }
+  if first_repeat(file.suppliers.map(entry => entry.name)) is some(name) {
+    fail Mistake.repeated_supplier(name)
+  }
+
+  if first_repeat(file.items.map(entry => entry.name)) is some(name) {
+    fail Mistake.repeated_item(name)
+  }
+
+  Warehouse {
+    first_day: file.first_day,
+    weeks: file.weeks,
+    cold_room: file.cold_room_liters.units,
+    suppliers: file.suppliers.map(entry => Supplier {
+      name: entry.name,
+      delivery_charge: entry.delivery_charge.units,
+      lead_weeks: entry.lead_weeks,
+    }),
+    items: file.items.map(entry => file.item(entry)),
+  }
+}
+
+fn first_repeat(names: [Text]) -> Text? {
+  var seen = Set<Text>()
+  for name in names {
+    if seen.has(name) { return name }
+    seen.add(name)
+  }
+
+  none
+}
+
+fn WarehouseFile.item(self, entry: ItemEntry) -> Item {
+  supplier = @suppliers.find_where(listed => listed.name == entry.supplier)
+    else fail Mistake.unknown_supplier(entry.name, entry.supplier)
+  if entry.demand.size != @weeks {
+    fail Mistake.wrong_demand_count(entry.name, entry.demand.size, @weeks)
+  }
+
+  if entry.cases_on_order.size > @weeks { fail Mistake.on_order_past_end(entry.name) }
+
+  // What never expires is given a date that's past the end of the plan.
+  Item {
+    name: entry.name,
+    supplier,
+    case_size: entry.case_size,
+    case_price: entry.case_price.units,
+    holding_per_case: entry.holding_per_case_week.units,
+    cold_space_per_case: entry.cold_liters_per_case.units,
+    shelf_life: entry.shelf_life_weeks else @weeks,
+    safety_stock: entry.safety_stock,
+    opening_stock: entry.stock.map(lot => Lot {
+      last_week: if lot.expires is some(day) { last_whole_week(@first_day, day) } else { @weeks },
+      units: lot.units,
+    }),
+    on_order: entry.cases_on_order,
+    demand: entry.demand,
+  }
+}
+
+// Demand may come on any day of a week, so a lot counts only if it's good on all seven.
+fn last_whole_week(first_day: time.Date, expires: time.Date) -> Int {
+  claim every week: Int {
+    (week <= result) == (first_day.day_number() + 7 * week + 6 <= expires.day_number())
+  }
+
+  (expires.day_number() - first_day.day_number() - 6).floor_div(7)
+}
