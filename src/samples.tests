@@ -1,5 +1,8 @@
-// Small generated items, in which cases, dates and safety stock often get in each other's way.
-import ./item { Item, Lot }
+// Small warehouses for tests. In the generated items, cases, dates and safety stock often get in
+// each other's way.
+import time
+import ./item { Item, Lot, Milliliters }
+import ./warehouse { Supplier, Warehouse }
 
 pub const sample_weeks = 7
 
@@ -33,4 +36,9 @@ pub fn SampleItem.item(self, supplier: Size = 0) -> Item {
     on_order: List.filled_by(sample_weeks, week => if week == arrival { cases } else { 0 }),
     demand: List.filled_by(sample_weeks, week => @demand[week]),
   }
+}
+
+pub fn warehouse_of(suppliers: [Supplier], items: [Item], cold_room: Milliliters = 0) -> Warehouse {
+  first_day = time.Date { year: 2027, month: 1, day: 11 }
+  Warehouse { first_day, weeks: items[0].demand.size, cold_room, suppliers, items }
 }

@@ -1,0 +1,54 @@
+// Orders for a whole warehouse, and what they cost.
+import ./costs
+import ./ledger { Ledger }
+import ./warehouse { Warehouse }
+
+// There's a ledger for each of the warehouse's items, in the same order.
+pub data Plan { ledgers: List<Ledger> }
+
+// A supplier's visit, which is charged once however much it brings.
+pub data Truck { supplier: Size, week: Size }
+
+// Money is in cents.
+pub data Costs { trucks: Size, charges: i128, holding: i128, waste: i128 }
+
+pub fn Costs.total(self) -> i128 { @charges + @holding + @waste }
+
+// Returns the old module's plan, in which each item is ordered as it runs low.
+pub fn Plan.item_by_item(site: Warehouse) -> Plan {
+  var ledgers = List<Ledger>()
+  for item in site.items {
+    ledgers.push(Ledger.reordered(item, site.suppliers[item.supplier].lead_weeks))
+  }
+
+  Plan { ledgers }
+}
+
+// This includes the trucks that only bring what was already on order.
+pub fn Plan.trucks(self) -> List<Truck> {
+  var trucks = Set<Truck>()
+  for ledger in @ledgers {
+    for at, week in ledger.weeks {
+      if week.received > 0 {
+        trucks.add(Truck { supplier: ledger.item.supplier, week: at })
+      }
+    }
+  }
+
+  trucks.keys()
+}
+
+pub fn Plan.costs(self, site: Warehouse) -> Costs {
+  trucks = @trucks()
+  Costs {
+    trucks: trucks.size,
+    charges: trucks.sum(truck => i128(site.suppliers[truck.supplier].delivery_charge)),
+    holding: @ledgers.sum(ledger => ledger.weeks.sum(week => costs.holding(ledger.item, week))),
+    waste: @ledgers.sum(ledger => ledger.weeks.sum(week => costs.waste(ledger.item, week))),
+  }
+}
+
+// Returns the milliliters of the cold room that are in use at a week's fullest.
+pub fn Plan.cold_space(self, week: Size) -> i128 {
+  @ledgers.sum(ledger => costs.cold_space(ledger.item, ledger.weeks[week]))
+}
