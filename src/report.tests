@@ -1,0 +1,52 @@
+import ./item { Item, Lot }
+import ./samples { warehouse_of }
+import ./warehouse { Supplier }
+
+fn clinic() -> Warehouse {
+  warehouse_of(
+    [
+      Supplier { name: "Near", delivery_charge: 5000 },
+      Supplier { name: "Far", delivery_charge: 900, lead_weeks: 2 },
+    ],
+    [
+      Item { name: "Gauze", case_size: 1000, shelf_life: 9, demand: [0, 1500, 2000] },
+      Item {
+        name: "Tape",
+        shelf_life: 9,
+        opening_stock: [Lot { last_week: 0, units: 5 }],
+        demand: [2, 1, 0],
+      },
+      Item { name: "Vials", supplier: 1, shelf_life: 9, demand: [0, 0, 7] },
+    ],
+  )
+}
+
+test "the calendar is in the order that orders are placed, and marks the cases that come early" {
+  site = clinic()
+  var orders = Plan.item_by_item(site)
+  orders.ledgers[0] = Ledger.of(site.items[0], [0, 4, 0])
+  expect calendar(site, orders) == """
+    Order calendar
+    Order on    Arrives     Supplier  Item   Cases  Early
+    2027-01-11  2027-01-25  Far       Vials      7      0
+    2027-01-18  2027-01-18  Near      Gauze      4      2
+                                      Tape       1      0
+
+    """
+}
+
+test "a calendar with no orders says so" {
+  site = warehouse_of(clinic().suppliers, [Item { shelf_life: 1, on_order: [1], demand: [1] }])
+  expect calendar(site, Plan.item_by_item(site)) == "Order calendar\nNothing has to be ordered.\n"
+}
+
+test "each item's units are accounted for" {
+  expect stock_balance(Plan.item_by_item(clinic())) == """
+    Stock, in units
+    Item   Opening  Received   Used  Wasted  Closing
+    Gauze        0     4,000  3,500       0      500
+    Tape         5         1      3       3        0
+    Vials        0         7      7       0        0
+
+    """
+}
