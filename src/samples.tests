@@ -1,8 +1,9 @@
 // Small warehouses for tests. In the generated items, cases, dates and safety stock often get in
 // each other's way.
 import time
-import ./item { Item, Lot, Milliliters }
-import ./warehouse { Supplier, Warehouse }
+import ./item { Cents, Item, Lot, Milliliters }
+import ./schedule { Job }
+import ./warehouse { LeadWeeks, Supplier, Warehouse }
 
 pub const sample_weeks = 7
 
@@ -41,4 +42,18 @@ pub fn SampleItem.item(self, supplier: Size = 0) -> Item {
 pub fn warehouse_of(suppliers: [Supplier], items: [Item], cold_room: Milliliters = 0) -> Warehouse {
   first_day = time.Date { year: 2027, month: 1, day: 11 }
   Warehouse { first_day, weeks: items[0].demand.size, cold_room, suppliers, items }
+}
+
+// One supplier's items, with the same room in every week.
+pub fn job_of(
+  items: [Item],
+  delivery_charge: Cents,
+  lead_weeks: LeadWeeks = 0,
+  room: Int = 1_000_000,
+) -> Job {
+  Job {
+    supplier: Supplier { name: "sample", delivery_charge, lead_weeks },
+    items,
+    room: List.filled(items[0].demand.size, i128(room)),
+  }
 }

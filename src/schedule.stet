@@ -1,0 +1,97 @@
+// One supplier's deliveries, built up a truck at a time.
+//
+// Once the trucks' weeks are chosen, the orders follow: each truck brings the fewest cases that
+// last until the next. Anything more would be older by then, and would have to be held.
+import ./costs
+import ./item { Item }
+import ./projection { opening_shelf, run_week }
+import ./shelf { Shelf }
+import ./warehouse { Supplier }
+
+// What there is to schedule.
+pub data Job {
+  supplier: Supplier,
+  items: List<Item>,
+  room: List<i128>,  // for each week, the milliliters of the cold room that these items may take
+}
+
+// The new cases of each of the job's items.
+data Delivery { week: Size, cases: List<Size> }
+
+// Covers the weeks before `next_week()`.
+pub type Schedule {
+  pub readonly cost: i128 = 0,               // charges, holding and waste, in cents
+  pub readonly cold_space: List<i128> = [],  // for each week
+  pub readonly last_truck: Size? = none,
+  pub readonly shelves: List<Shelf>,  // what's left of each item
+  deliveries: List<Frozen<Delivery>> = [],
+}
+
+pub fn Schedule.next_week(self) -> Size { @cold_space.size }
+
+// Covers the weeks before the supplier can deliver. Returns none if they overfill the room.
+pub fn Schedule.lead_time(job: Job) -> Schedule? {
+  opening = Schedule { shelves: job.items.map(item => opening_shelf(item)) }
+  end = min(job.supplier.lead_weeks, job.room.size)
+  opening.after(job, List.filled(job.items.size, Size(0)), end)
+}
+
+// Adds a truck in the next week that covers the weeks before `end`, or none if nothing is needed.
+// Returns none if its load would expire too soon, or wouldn't fit in the cold room.
+pub fn Schedule.extended(self, job: Job, end: Size) -> Schedule? {
+  cases = List.filled_by(job.items.size, at => {
+    cases_needed(job.items[at], @shelves[at], @next_week(), end)
+  })
+
+  @after(job, cases, end)
+}
+
+// Returns the cases that make up the worst shortfall of the weeks `start..end`.
+fn cases_needed(item: Item, stock: Shelf, start: Size, end: Size) -> Size {
+  var left = copy stock, unmet = 0, shortfall = 0
+  for at in start..end {
+    week = run_week(item, edit left, at, 0)
+    unmet += item.demand[at] - week.used
+    shortfall = max(shortfall, unmet + item.safety_stock - week.closing)
+  }
+
+  shortfall.ceil_div(item.case_size)
+}
+
+fn Schedule.after(self, job: Job, take cases: List<Size>, end: Size) -> Schedule? {
+  start = @next_week()
+  var next = copy self, has_truck = List.filled(end - start, false)
+  next.cold_space.grow_to(end, 0)
+  for index, item in job.items {
+    for at in start..end {
+      week =
+        run_week(item, edit next.shelves[index], at, if at == start { cases[index] } else { 0 })
+      is_short = week.used < item.demand[at] or week.closing < item.safety_stock
+      if is_short and at >= job.supplier.lead_weeks { return none }
+      if week.received > 0 { has_truck[at - start] = true }
+      next.cost += costs.holding(item, week) + costs.waste(item, week)
+      next.cold_space[at] += costs.cold_space(item, week)
+    }
+  }
+
+  for at in start..end {
+    if next.cold_space[at] > job.room[at] { return none }
+    if has_truck[at - start] {
+      next.cost += job.supplier.delivery_charge
+      next.last_truck = at
+    }
+  }
+
+  if cases.any(count => count > 0) {
+    next.deliveries.push(Frozen.of(Delivery { week: start, cases }))
+  }
+
+  next
+}
+
+// Returns the new cases that arrive in each week, for the job's item at `index`.
+pub fn Schedule.orders(self, index: Size) -> List<Size> {
+  var orders = List.filled(@next_week(), Size(0))
+  for delivery in @deliveries { orders[delivery.week] = delivery.cases[index] }
+  orders
+}

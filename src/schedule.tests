@@ -1,0 +1,60 @@
+import ./ledger { Ledger }
+import ./plan { Plan }
+import ./samples { Few, SampleItem, job_of, sample_weeks, warehouse_of }
+
+// Each truck covers the weeks up to one of `ends`.
+fn with_trucks(job: Job, ends: [Size]) -> Schedule? {
+  var schedule = try Schedule.lead_time(job)
+  for end in ends { schedule = try schedule.extended(job, end) }
+  schedule
+}
+
+fn plates() -> Item {
+  Item {
+    case_size: 10,
+    holding_per_case: 1,
+    cold_space_per_case: 5,
+    shelf_life: 3,
+    demand: [8, 8, 8, 8],
+  }
+}
+
+test "a truck brings the fewest cases that last until the next" {
+  schedule = with_trucks(job_of([plates()], 100), [3, 4]) else panic("the plates last three weeks")
+  expect schedule.orders(0) == [3, 0, 0, 1]
+  expect schedule.cost == 2 * 100 + (3 + 2 + 1 + 1) and schedule.cold_space == [15, 15, 10, 5]
+}
+
+test "a truck can't cover more than the shelf life" {
+  expect with_trucks(job_of([plates()], 100), [4]) is none
+}
+
+test "a load has to fit in the cold room" {
+  expect with_trucks(job_of([plates()], 100, room: 15), [3]) is not none
+  expect with_trucks(job_of([plates()], 100, room: 14), [3]) is none
+}
+
+test "a truck in every week gives the old module's plan" (
+  samples: [SampleItem; 2],
+  lead_weeks: Few,
+) {
+  job = job_of(List.filled_by(2, at => samples[at].item()), 25, lead_weeks)
+  ends: List<Size> = List.filled_by(sample_weeks - lead_weeks, at => lead_weeks + at + 1)
+  schedule = with_trucks(job, ends) else panic("a delivery lasts for its own week")
+
+  site = warehouse_of([job.supplier], job.items)
+  old_plan = Plan.item_by_item(site)
+  for index, ledger in old_plan.ledgers { expect schedule.orders(index) == ledger.orders }
+  expect schedule.cost == old_plan.costs(site).total()
+}
+
+test "a schedule's cost and space are those of Python's projection" (
+  samples: [SampleItem; 2],
+  first_end: Few,
+) {
+  job = job_of(List.filled_by(2, at => samples[at].item()), 25)
+  schedule = with_trucks(job, [first_end + 1, 5, sample_weeks]) else return
+  orders = Plan { ledgers: List.filled_by(2, at => Ledger.of(job.items[at], schedule.orders(at))) }
+  expect schedule.cost == orders.costs(warehouse_of([job.supplier], job.items)).total()
+  expect schedule.cold_space == List.filled_by(sample_weeks, week => orders.cold_space(week))
+}
