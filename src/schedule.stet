@@ -3,7 +3,7 @@
 // Once the trucks' weeks are chosen, the orders follow: each truck brings the fewest cases that
 // last until the next. Anything more would be older by then, and would have to be held.
 import ./costs
-import ./item { Item }
+import ./item { Item, Lot }
 import ./projection { opening_shelf, run_week }
 import ./shelf { Shelf }
 import ./warehouse { Supplier }
@@ -21,13 +21,17 @@ data Delivery { week: Size, cases: List<Size> }
 // Covers the weeks before `next_week()`.
 pub type Schedule {
   pub readonly cost: i128 = 0,               // charges, holding and waste, in cents
+  pub readonly waste_ahead: i128 = 0,        // the cost of the leftovers that will expire unused
   pub readonly cold_space: List<i128> = [],  // for each week
   pub readonly last_truck: Size? = none,
-  pub readonly shelves: List<Shelf>,  // what's left of each item
+  shelves: List<Shelf>,  // what's left of each item
   deliveries: List<Frozen<Delivery>> = [],
 }
 
 pub fn Schedule.next_week(self) -> Size { @cold_space.size }
+
+// What a schedule has cost so far, or is already bound to.
+pub fn Schedule.outlook(self) -> i128 { @cost + @waste_ahead }
 
 // Covers the weeks before the supplier can deliver. Returns none if they overfill the room.
 pub fn Schedule.lead_time(job: Job) -> Schedule? {
@@ -58,6 +62,22 @@ fn cases_needed(item: Item, stock: Shelf, start: Size, end: Size) -> Size {
   shortfall.ceil_div(item.case_size)
 }
 
+// Returns the lots that don't last to the end of the plan.
+fn expiring_lots(item: Item, stock: Shelf) -> [Lot] {
+  stock.lots[..stock.lots.partition_point(lot => lot.last_week < item.demand.size - 1)]
+}
+
+// Returns the cost of the waste from `start` on, if nothing more is ordered.
+fn waste_from(item: Item, stock: Shelf, start: Size) -> i128 {
+  var left = copy stock, waste: i128 = 0
+  for at in start..item.demand.size {
+    if expiring_lots(item, left).is_empty() { break }
+    waste += costs.waste(item, run_week(item, edit left, at, 0))
+  }
+
+  waste
+}
+
 fn Schedule.after(self, job: Job, take cases: List<Size>, end: Size) -> Schedule? {
   start = @next_week()
   var next = copy self, has_truck = List.filled(end - start, false)
@@ -82,11 +102,30 @@ fn Schedule.after(self, job: Job, take cases: List<Size>, end: Size) -> Schedule
     }
   }
 
+  next.waste_ahead = 0
+  for index, item in job.items {
+    next.waste_ahead += waste_from(item, next.shelves[index], end)
+  }
+
   if cases.any(count => count > 0) {
     next.deliveries.push(Frozen.of(Delivery { week: start, cases }))
   }
 
   next
+}
+
+// If two schedules leave the same stock, whatever follows one can follow the other at the same
+// cost.
+pub fn Schedule.leaves_same_stock(self, other: Schedule, job: Job) -> Bool {
+  for index, item in job.items {
+    ours = @shelves[index]
+    theirs = other.shelves[index]
+    if ours.units() != theirs.units() or expiring_lots(item, ours) != expiring_lots(item, theirs) {
+      return false
+    }
+  }
+
+  true
 }
 
 // Returns the new cases that arrive in each week, for the job's item at `index`.

@@ -1,0 +1,51 @@
+// Chooses the weeks in which one supplier's truck comes.
+//
+// This is Wagner and Whitin's method: the cheapest way to cover the first n weeks is the cheapest
+// way to cover fewer, and then one more truck. That's exact when nothing expires. When stock does
+// expire, a dearer start may leave fresher stock, so a few runners-up are kept too.
+import ./schedule { Job, Schedule }
+
+const schedules_per_week = 4
+
+// Returns none if no schedule was found that fits in the cold room.
+pub fn cheapest_schedule(job: Job) -> Schedule? {
+  var best: List<Schedule> = [try Schedule.lead_time(job)]
+
+  // The earlier schedules from which one more truck might still be the best way to go on.
+  var starts = List<Schedule>()
+  for end in (best[0].next_week() + 1)..=job.room.size {
+    var tried = replace(edit starts, [])
+    tried.append(best)
+    reached = tried.map(start => start.extended(job, end))
+    best = best_few(job, reached)
+    leader = try best.first()
+    for at, start in take tried {
+      some(schedule) = reached[at] else continue
+
+      // If no truck has been needed yet, it might as well come later.
+      has_truck = schedule.last_truck != start.last_truck
+      if has_truck and may_catch_up(job, schedule, leader) { starts.push(start) }
+    }
+  }
+
+  best[0]
+}
+
+// Of the schedules that leave the same stock, only the cheapest is of any use.
+fn best_few(job: Job, reached: [Schedule?]) -> List<Schedule> {
+  var best = List<Schedule>()
+  for schedule in reached.filter_map(found => found).sorted_by(schedule => schedule.outlook()) {
+    if best.size == schedules_per_week { break }
+    if not best.any(kept => kept.leaves_same_stock(schedule, job)) { best.push(schedule) }
+  }
+
+  best
+}
+
+// Loading more on a schedule's last truck saves one charge at most over the leader, which can send
+// a new truck. But different stock may save it more, and a second charge allows for nearly all of
+// that.
+fn may_catch_up(job: Job, schedule: Schedule, leader: Schedule) -> Bool {
+  charges = if schedule.leaves_same_stock(leader, job) { 1 } else { 2 }
+  schedule.outlook() < leader.outlook() + charges * job.supplier.delivery_charge
+}

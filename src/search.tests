@@ -1,0 +1,103 @@
+import random
+import ./item { Item, Lot }
+import ./samples { Few, SampleItem, Several, job_of }
+
+// Tries every choice of weeks.
+fn least_cost_from(job: Job, start: Schedule) -> i128? {
+  if start.next_week() == job.room.size { return start.cost }
+  var totals = List<i128>()
+  for end in (start.next_week() + 1)..=job.room.size {
+    if start.extended(job, end) is some(next) and least_cost_from(job, next) is some(cost) {
+      totals.push(cost)
+    }
+  }
+
+  totals.min()
+}
+
+fn least_cost(job: Job) -> i128? { least_cost_from(job, try Schedule.lead_time(job)) }
+
+fn orders_for(job: Job) -> List<List<Size>> {
+  schedule = cheapest_schedule(job) else panic("there's room for a schedule")
+  List.filled_by(job.items.size, index => schedule.orders(index))
+}
+
+test "a purchase is pulled forward to share a truck, only if that's cheaper than holding it" {
+  items = [
+    Item { holding_per_case: 10, shelf_life: 9, demand: [1, 0, 0] },
+    Item { holding_per_case: 10, shelf_life: 9, demand: [0, 0, 2] },
+  ]
+
+  expect orders_for(job_of(items, 41)) == [[1, 0, 0], [2, 0, 0]]
+  expect orders_for(job_of(items, 39)) == [[1, 0, 0], [0, 0, 2]]
+}
+
+test "shelf life and the cold room each limit how far ahead an item is bought" {
+  vials = Item { holding_per_case: 1, cold_space_per_case: 10, shelf_life: 9, demand: [1, 1, 1, 1] }
+  expect orders_for(job_of([vials], 100)) == [[4, 0, 0, 0]]
+  expect orders_for(job_of([Item { ..vials, shelf_life: 2 }], 100)) == [[2, 0, 2, 0]]
+  expect orders_for(job_of([vials], 100, room: 20)) == [[2, 0, 2, 0]]
+}
+
+test "a purchase rides on a truck that's coming anyway" {
+  items = [
+    Item { shelf_life: 9, on_order: [0, 1], demand: [0, 1, 0, 0] },
+    Item { holding_per_case: 10, shelf_life: 9, demand: [0, 0, 0, 1] },
+  ]
+
+  expect orders_for(job_of(items, 100)) == [[0, 0, 0, 0], [0, 1, 0, 0]]
+}
+
+test "when nothing expires, no choice of weeks is cheaper" (
+  samples: [SampleItem; 3],
+  charge: Several,
+  lead_weeks: Few,
+  room: u8,
+) {
+  items = List.filled_by(3, at => {
+    item = samples[at].item()
+    Item {
+      ..item,
+      shelf_life: 99,
+      opening_stock: item.opening_stock.map(lot => Lot { ..lot, last_week: 99 }),
+    }
+  })
+
+  job = job_of(items, charge * 5, lead_weeks, room)
+  expect cheapest_schedule(job)?.cost == least_cost(job)
+}
+
+fn perishable_job(seed: u64) -> Job {
+  var rng = random.new(seed)
+  items = List.filled_by(3, _ => Item {
+    case_size: 1 + rng.below(20),
+    case_price: rng.below(200),
+    holding_per_case: rng.below(4),
+    cold_space_per_case: rng.below(3),
+    shelf_life: 2 + rng.below(6),
+    safety_stock: rng.below(6),
+    opening_stock: [Lot { last_week: rng.below(6), units: rng.below(30) }],
+    on_order: List.filled_by(3, _ => if rng.below(8) == 0 { 1 } else { 0 }),
+    demand: List.filled_by(9, _ => if rng.below(4) == 0 { 0 } else { rng.below(20) }),
+  })
+
+  job_of(items, rng.below(150), rng.below(2), room: 10 + rng.below(40))
+}
+
+// The search isn't exact when stock expires, so this records how close it comes.
+test "when stock expires, the search nearly always finds the cheapest weeks" {
+  var misses = 0, found_total: i128 = 0, least_total: i128 = 0
+  for seed in 0..500 {
+    job = perishable_job(u64(seed))
+    least = least_cost(job) else continue
+    found = cheapest_schedule(job)?.cost
+    if found != least { misses += 1 }
+    if found is some(cost) {
+      expect cost >= least
+      found_total += cost
+      least_total += least
+    }
+  }
+
+  expect misses <= 10 and found_total * 1000 <= least_total * 1001
+}
