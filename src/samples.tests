@@ -57,3 +57,17 @@ pub fn job_of(
     room: List.filled(items[0].demand.size, i128(room)),
   }
 }
+
+pub data SampleWarehouse {
+  suppliers: [(Several, Few); 2],
+  items: [SampleItem; 4],
+  cold_room: Several,
+}
+
+pub fn SampleWarehouse.warehouse(self) -> Warehouse {
+  suppliers = @suppliers.map(((charge, lead_weeks)) => {
+    Supplier { name: "sample", delivery_charge: charge * 20, lead_weeks }
+  })
+
+  warehouse_of(suppliers, List.filled_by(4, at => @items[at].item(at % 2)), @cold_room * 5)
+}

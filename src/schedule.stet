@@ -8,11 +8,16 @@ import ./projection { opening_shelf, run_week }
 import ./shelf { Shelf }
 import ./warehouse { Supplier }
 
+// A made-up weekly price for cold space, which steers the search and is never part of a plan's
+// cost.
+pub data Rent { cents: i128 = 0, per_milliliters: i128 = 1 } where per_milliliters > 0
+
 // What there is to schedule.
 pub data Job {
   supplier: Supplier,
   items: List<Item>,
   room: List<i128>,  // for each week, the milliliters of the cold room that these items may take
+  rent: Rent = Rent {},
 }
 
 // The new cases of each of the job's items.
@@ -30,8 +35,10 @@ pub type Schedule {
 
 pub fn Schedule.next_week(self) -> Size { @cold_space.size }
 
-// What a schedule has cost so far, or is already bound to.
-pub fn Schedule.outlook(self) -> i128 { @cost + @waste_ahead }
+// What a schedule has cost so far, or is already bound to, along with the rent for its space.
+pub fn Schedule.outlook(self, job: Job) -> i128 {
+  @cost + @waste_ahead + @cold_space.sum() * job.rent.cents / job.rent.per_milliliters
+}
 
 // Covers the weeks before the supplier can deliver. Returns none if they overfill the room.
 pub fn Schedule.lead_time(job: Job) -> Schedule? {

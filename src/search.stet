@@ -34,7 +34,7 @@ pub fn cheapest_schedule(job: Job) -> Schedule? {
 // Of the schedules that leave the same stock, only the cheapest is of any use.
 fn best_few(job: Job, reached: [Schedule?]) -> List<Schedule> {
   var best = List<Schedule>()
-  for schedule in reached.filter_map(found => found).sorted_by(schedule => schedule.outlook()) {
+  for schedule in reached.filter_map(found => found).sorted_by(schedule => schedule.outlook(job)) {
     if best.size == schedules_per_week { break }
     if not best.any(kept => kept.leaves_same_stock(schedule, job)) { best.push(schedule) }
   }
@@ -47,5 +47,5 @@ fn best_few(job: Job, reached: [Schedule?]) -> List<Schedule> {
 // that.
 fn may_catch_up(job: Job, schedule: Schedule, leader: Schedule) -> Bool {
   charges = if schedule.leaves_same_stock(leader, job) { 1 } else { 2 }
-  schedule.outlook() < leader.outlook() + charges * job.supplier.delivery_charge
+  schedule.outlook(job) < leader.outlook(job) + charges * job.supplier.delivery_charge
 }

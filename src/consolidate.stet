@@ -1,0 +1,103 @@
+// Makes the new plan. Suppliers have only the cold room in common, so each is scheduled by itself,
+// in the room that the others leave.
+import ./ledger { Ledger }
+import ./plan { Plan }
+import ./schedule { Job, Rent, Schedule }
+import ./search
+import ./warehouse { Supplier, Warehouse }
+
+// A supplier's part of the plan so far.
+data Share {
+  supplier: Size,
+  positions: List<Size>,  // where its items are in the warehouse's list
+  cost: i128,
+  cold_space: List<i128>,
+  schedule: Schedule? = none,  // none until something beats the old plan
+}
+
+// Starts from the old plan, and changes a supplier's orders only to make them cheaper.
+pub fn consolidate(site: Warehouse, old_plan: Plan) -> Plan {
+  old_shares = List.filled_by(site.suppliers.size, supplier => old_share(site, old_plan, supplier))
+  free = List.filled_by(site.weeks, week => max(site.cold_room - old_plan.cold_space(week), 0))
+  shares = divide_room(site, old_shares, free)
+
+  var ledgers = copy old_plan.ledgers
+  for share in shares {
+    some(schedule) = share.schedule else continue
+    for index, position in share.positions {
+      ledgers[position] = Ledger.of(site.items[position], schedule.orders(index))
+    }
+  }
+
+  Plan { ledgers }
+}
+
+fn old_share(site: Warehouse, old_plan: Plan, supplier: Size) -> Share {
+  positions = positions_where(site.items, item => item.supplier == supplier)
+  part = Plan { ledgers: positions.map(position => old_plan.ledgers[position]) }
+  cold_space = List.filled_by(site.weeks, week => part.cold_space(week))
+  Share { supplier, positions, cost: part.costs(site).total(), cold_space }
+}
+
+// `free` has the room that the old plan leaves in each week.
+fn divide_room(site: Warehouse, old_shares: [Share], free: [i128]) -> List<Share> {
+  // If there's room for what each supplier would choose by itself, there's nothing to divide.
+  var shares = old_shares.map(share => improved(site, share, free, Rent {})), left = copy free
+  for at, share in shares { trade_room(edit left, old_shares[at], share) }
+  if left.all(space => space >= 0) { return shares }
+
+  // Otherwise whoever went first would take it all. So the suppliers that use it start again, with
+  // a rent that falls in each round, and the room goes first to those that save most by the liter.
+  rivals = positions_where(shares, share => share.cold_space.any(space => space > 0))
+  for at in rivals { shares[at] = old_shares[at] }
+  left = copy free
+  for rent in falling_rents(rivals.map(at => site.suppliers[at]), free) {
+    for at in rivals {
+      next = improved(site, shares[at], left, rent)
+      trade_room(edit left, shares[at], next)
+      shares[at] = next
+    }
+  }
+
+  shares
+}
+
+// A week's free room can't save more than a truck from each supplier, so the rent starts there.
+fn falling_rents(rivals: [Supplier], free: [i128]) -> List<Rent> {
+  charges = rivals.sum(supplier => i128(supplier.delivery_charge))
+  usual_room = free.sum() / free.size + 1
+  var rents =
+    [1, 2, 4, 8, 16].map(part => Rent { cents: charges, per_milliliters: usual_room * part })
+  rents.push(Rent {})
+  rents
+}
+
+// Gives back one share's room, and takes another's.
+fn trade_room(edit free: [i128], before: Share, after: Share) {
+  for week in 0..free.size {
+    free[week] += before.cold_space[week] - after.cold_space[week]
+  }
+}
+
+// Returns a cheaper share that takes at most the `free` room on top of its own, or else this one.
+fn improved(site: Warehouse, share: Share, free: [i128], rent: Rent) -> Share {
+  job = Job {
+    supplier: site.suppliers[share.supplier],
+    items: share.positions.map(position => site.items[position]),
+    room: List.filled_by(site.weeks, week => share.cold_space[week] + free[week]),
+    rent,
+  }
+
+  schedule = search.cheapest_schedule(job) else return share
+  if schedule.cost >= share.cost { return share }
+  Share { ..share, cost: schedule.cost, cold_space: schedule.cold_space, schedule }
+}
+
+fn positions_where<T>(values: [T], matches: fn(T) -> Bool) -> List<Size> {
+  var positions = List<Size>()
+  for position, value in values {
+    if matches(value) { positions.push(position) }
+  }
+
+  positions
+}

@@ -1,0 +1,55 @@
+import ./item { Item, Milliliters }
+import ./samples { SampleWarehouse, sample_weeks, warehouse_of }
+
+fn vaccine(supplier: Size) -> Item {
+  Item { supplier, holding_per_case: 1, cold_space_per_case: 10, shelf_life: 9, demand: [1, 1] }
+}
+
+fn orders_with(charges: [u16], items: [Item], cold_room: Milliliters) -> List<List<Size>> {
+  suppliers = charges.map(delivery_charge => Supplier { name: "", delivery_charge })
+  site = warehouse_of(suppliers, items, cold_room)
+  consolidate(site, Plan.item_by_item(site)).ledgers.map(ledger => ledger.orders)
+}
+
+test "with enough room, every supplier saves a truck" {
+  expect orders_with([100, 900], [vaccine(0), vaccine(1)], 40) == [[2, 0], [2, 0]]
+}
+
+test "scarce room goes to the supplier that saves most with it, wherever it's listed" {
+  expect orders_with([100, 900], [vaccine(0), vaccine(1)], 30) == [[1, 1], [2, 0]]
+  expect orders_with([900, 100], [vaccine(0), vaccine(1)], 30) == [[2, 0], [1, 1]]
+}
+
+test "two small savings get the room before one larger one that needs it all" {
+  bulky = Item { ..vaccine(0), cold_space_per_case: 20 }
+  expect orders_with([600, 500, 500], [bulky, vaccine(1), vaccine(2)], 60)
+    == [[1, 1], [2, 0], [2, 0]]
+}
+
+test "an overfull cold room doesn't stop other goods from sharing trucks" {
+  gloves = Item { ..vaccine(1), cold_space_per_case: 0 }
+  expect orders_with([100, 100], [vaccine(0), gloves], 5) == [[1, 1], [2, 0]]
+}
+
+test "the old orders stay when nothing is saved, or a supplier has no items" {
+  expect orders_with([1, 100], [vaccine(0)], 40) == [[1, 1]]
+}
+
+test "the new plan is in no way worse than the old" (sample: SampleWarehouse) {
+  site = sample.warehouse()
+  old_plan = Plan.item_by_item(site)
+  new_plan = consolidate(site, old_plan)
+  expect new_plan.costs(site).total() <= old_plan.costs(site).total()
+  for week in 0..sample_weeks {
+    expect new_plan.cold_space(week) <= max(site.cold_room, old_plan.cold_space(week))
+    for at, item in site.items {
+      ledger = new_plan.ledgers[at]
+      if week < site.suppliers[item.supplier].lead_weeks {
+        expect ledger.orders[week] == 0 and ledger.weeks[week] == old_plan.ledgers[at].weeks[week]
+      } else {
+        expect ledger.weeks[week].used == item.demand[week]
+        expect ledger.weeks[week].closing >= item.safety_stock
+      }
+    }
+  }
+}
