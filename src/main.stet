@@ -6,8 +6,8 @@ import glue
 import io
 import json
 import system
+import ./comparison { Breach, Comparison }
 import ./ledger
-import ./plan { Plan }
 import ./report
 import ./warehouse_file
 
@@ -24,7 +24,7 @@ const output_lost = 3
 
 fn plan_orders(file: cli.File) -> Text {
   site = warehouse_file.read(io.read(file.path()))
-  orders = Plan.item_by_item(site)
+  orders = Comparison.make(site).new_plan
   [report.calendar(site, orders), report.stock_balance(orders)].join("\n")
 }
 
@@ -39,6 +39,7 @@ fn main() -> u8 {
       io.Error(e) => report_error(bad_input, "{e}")
       json.Error(e) => report_error(bad_input, "{e}")
       warehouse_file.Mistake(mistake) => report_error(bad_input, mistake.message())
+      Breach(breach) => report_error(no_plan, "a bug: the new plan {breach.message}")
       glue.LibraryError(e) => report_error(no_plan, "the old module failed: {e.message}")
       ledger.WrongAnswer(e) =>
         report_error(no_plan, "the old module's answer for \"{e.item}\" is wrong")

@@ -1,0 +1,76 @@
+// The old plan beside a new one. The search isn't proved, so its plan is checked here, and the
+// claims say that no Comparison can skip the check.
+import ./consolidate { consolidate }
+import ./plan { Plan }
+import ./warehouse { Warehouse }
+
+pub type Comparison {
+  pub readonly site: Warehouse,
+  pub readonly old_plan: Plan,
+  pub readonly new_plan: Plan,
+}
+  claim covers(@site, @old_plan) and covers(@site, @new_plan)
+  claim meets_old_demand(@old_plan, @new_plan)
+  claim keeps_safety_stock(@old_plan, @new_plan)
+  claim respects_lead_times(@site, @new_plan)
+  claim fits_cold_room(@site, @old_plan, @new_plan)
+  claim @new_plan.costs(@site).total() <= @old_plan.costs(@site).total()
+
+// A rule that a new plan broke, which only a bug can cause.
+pub table Breach | message: Str {
+  wrong_items    | "doesn't have the warehouse's items"
+  unmet_demand   | "leaves demand unmet"
+  safety_stock   | "cuts into safety stock"
+  lead_time      | "needs a delivery too soon"
+  cold_room      | "overfills the cold room"
+  dearer         | "costs more than the old one"
+}
+
+pub fn Comparison.make(site: Warehouse) -> Comparison {
+  old_plan = Plan.item_by_item(site)
+  Comparison.checked(site, old_plan, consolidate(site, old_plan))
+}
+
+fn Comparison.checked(site: Warehouse, old_plan: Plan, new_plan: Plan) -> Comparison {
+  if not covers(site, old_plan) or not covers(site, new_plan) { fail Breach.wrong_items }
+  if not meets_old_demand(old_plan, new_plan) { fail Breach.unmet_demand }
+  if not keeps_safety_stock(old_plan, new_plan) { fail Breach.safety_stock }
+  if not respects_lead_times(site, new_plan) { fail Breach.lead_time }
+  if not fits_cold_room(site, old_plan, new_plan) { fail Breach.cold_room }
+  if new_plan.costs(site).total() > old_plan.costs(site).total() { fail Breach.dearer }
+  Comparison { site, old_plan, new_plan }
+}
+
+fn covers(site: Warehouse, plan: Plan) -> Bool {
+  plan.ledgers.size == site.items.size
+    and every at, ledger in plan.ledgers { ledger.item == site.items[at] }
+}
+
+// No demand that the old plan met goes unmet.
+fn meets_old_demand(old_plan: Plan, new_plan: Plan) -> Bool {
+  every at, before in old_plan.ledgers {
+    every week, was in before.weeks { new_plan.ledgers[at].weeks[week].used >= was.used }
+  }
+}
+
+fn keeps_safety_stock(old_plan: Plan, new_plan: Plan) -> Bool {
+  every at, before in old_plan.ledgers {
+    every week, was in before.weeks {
+      new_plan.ledgers[at].weeks[week].closing >= min(was.closing, before.item.safety_stock)
+    }
+  }
+}
+
+fn respects_lead_times(site: Warehouse, plan: Plan) -> Bool {
+  plan.ledgers.all(ledger => {
+    lead_weeks = site.suppliers[ledger.item.supplier].lead_weeks
+    ledger.orders.first_items(lead_weeks).all(cases => cases == 0)
+  })
+}
+
+// A week that the old plan overfilled may stay overfull, but no more so.
+fn fits_cold_room(site: Warehouse, old_plan: Plan, new_plan: Plan) -> Bool {
+  every week in 0..site.weeks {
+    new_plan.cold_space(week) <= max(site.cold_room, old_plan.cold_space(week))
+  }
+}
