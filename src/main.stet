@@ -1,6 +1,7 @@
 // restock WAREHOUSE
 //
-// Prints an order calendar for the warehouse that a JSON file describes.
+// Prints an order calendar for the warehouse that a JSON file describes, and compares its
+// costs with those of the old module's plan.
 import cli
 import glue
 import io
@@ -24,8 +25,7 @@ const output_lost = 3
 
 fn plan_orders(file: cli.File) -> Text {
   site = warehouse_file.read(io.read(file.path()))
-  orders = Comparison.make(site).new_plan
-  [report.calendar(site, orders), report.stock_balance(orders)].join("\n")
+  report.full_report(Comparison.make(site))
 }
 
 fn report_error(exit_code: u8, message: Str) -> u8 {

@@ -3,6 +3,7 @@ import server/scenarios { CommandResult, run_command, start_command, write_file 
 import ./legacy { Legacy }
 
 const hospital: [u8] = embed "../examples/hospital.json"
+const hospital_report: [u8] = embed "../examples/hospital.txt"
 
 fn with_tool(scene: fn()) {
   scenarios.run(main, autostart: false, () => {
@@ -20,9 +21,9 @@ fn refusal(exit_code: u8, message: Str) -> CommandResult {
   CommandResult { exit_code, stderr: "restock: {message}\n" }
 }
 
-test "the example gets a calendar" with scenarios {
+test "the example gets its calendar and both plans' costs" with scenarios {
   with_tool(() => {
-    expect run_command("hospital.json").stdout.starts_with("Order calendar\n")
+    expect run_command("hospital.json") == CommandResult { stdout: hospital_report.utf8_lossy() }
   })
 }
 

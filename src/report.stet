@@ -1,11 +1,24 @@
 // Lays out plans for people to read.
+import printf
 import unicode
+import ./comparison { Comparison }
 import ./ledger { Ledger }
 import ./plan { Plan, Truck }
 import ./warehouse { Warehouse }
 
+pub fn full_report(plans: Comparison) -> Text {
+  sections = [
+    calendar(plans.site, plans.new_plan),
+    cost_table(plans.site, plans.old_plan, plans.new_plan),
+    stock_balance(plans.new_plan),
+    warnings(plans.site, plans.new_plan),
+  ]
+
+  sections.filter(section => not section.is_empty()).join("\n")
+}
+
 // Lists the new orders by the day on which they have to be placed.
-pub fn calendar(site: Warehouse, plan: Plan) -> Text {
+fn calendar(site: Warehouse, plan: Plan) -> Text {
   var loads = Map<Truck, List<List<Text>>>()
   for ledger in plan.ledgers {
     for week, cases in ledger.orders {
@@ -47,8 +60,45 @@ fn cases_early(ledger: Ledger, week: Size) -> Size {
   min(ledger.orders[week], spare_units / ledger.item.case_size)
 }
 
+fn cost_table(site: Warehouse, old_plan: Plan, new_plan: Plan) -> Text {
+  before = old_plan.costs(site)
+  after = new_plan.costs(site)
+  rows: List<List<Text>> = [
+    ["", "Old plan", "New plan", "Change"],
+    compared("Trucks", before.trucks, after.trucks, places: 0),
+    compared("Delivery charges", before.charges, after.charges, places: 2),
+    compared("Holding", before.holding, after.holding, places: 2),
+    compared("Waste", before.waste, after.waste, places: 2),
+    compared("Total", before.total(), after.total(), places: 2),
+    compared("Units wasted", units_wasted(old_plan), units_wasted(new_plan), places: 0),
+    compared(
+      "Cold room peak, liters",
+      peak_space(site, old_plan),
+      peak_space(site, new_plan),
+      places: 3,
+    ),
+  ]
+
+  "Both plans\n" + format_table(rows, text_columns: 1)
+}
+
+fn compared(label: Str, before: i128, after: i128, places: Size) -> List<Text> {
+  plus = if after > before { "+" } else { "" }
+  [label, decimal(before, places), decimal(after, places), plus + decimal(after - before, places)]
+}
+
+fn units_wasted(plan: Plan) -> i128 {
+  plan.ledgers.sum(ledger => i128(ledger.weeks.sum(week => week.wasted)))
+}
+
+fn peak_space(site: Warehouse, plan: Plan) -> i128 {
+  var peak: i128 = 0
+  for week in 0..site.weeks { peak = max(peak, plan.cold_space(week)) }
+  peak
+}
+
 // Shows where each item's units came from and where they went.
-pub fn stock_balance(plan: Plan) -> Text {
+fn stock_balance(plan: Plan) -> Text {
   var rows: List<List<Text>> = [["Item", "Opening", "Received", "Used", "Wasted", "Closing"]]
   for ledger in plan.ledgers {
     last = ledger.weeks.last() else panic("a plan has at least one week")
@@ -62,7 +112,36 @@ pub fn stock_balance(plan: Plan) -> Text {
     ])
   }
 
-  "Stock, in units\n" + format_table(rows, text_columns: 1)
+  "Stock under the new plan, in units\n" + format_table(rows, text_columns: 1)
+}
+
+// Lists the trouble that the new plan couldn't avoid, and is empty if there's none.
+fn warnings(site: Warehouse, plan: Plan) -> Text {
+  var lines = ""
+  for week in 0..site.weeks {
+    when = "Week of {site.start_of(week)}"
+    for ledger in plan.ledgers {
+      unmet = ledger.item.demand[week] - ledger.weeks[week].used
+      if unmet == 0 { continue }
+      name = printf.replace_control_chars(ledger.item.name)
+      lines.add("{when}: {name} is short by {unmet.with_commas()}, before any order can arrive.\n")
+    }
+
+    excess = plan.cold_space(week) - site.cold_room
+    if excess > 0 {
+      lines.add("{when}: the cold room is over by {decimal(excess, 3)} liters.\n")
+    }
+  }
+
+  if lines.is_empty() { "" } else { "Warnings\n" + lines }
+}
+
+// Writes a count of cents or milliliters with a decimal point. A total may not fit in a Decimal.
+fn decimal(count: i128, places: Size) -> Text {
+  sign = if count < 0 { "-" } else { "" }
+  digits = count.abs().text().pad_start(places + 1, '0')
+  whole = digits.first_bytes(digits.size - places).with_commas()
+  if places == 0 { "{sign}{whole}" } else { "{sign}{whole}.{digits.last_bytes(places)}" }
 }
 
 // The first row is the heading, and the columns after the text are numbers.

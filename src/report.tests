@@ -42,11 +42,35 @@ test "a calendar with no orders says so" {
 
 test "each item's units are accounted for" {
   expect stock_balance(Plan.item_by_item(clinic())) == """
-    Stock, in units
+    Stock under the new plan, in units
     Item   Opening  Received   Used  Wasted  Closing
     Gauze        0     4,000  3,500       0      500
     Tape         5         1      3       3        0
     Vials        0         7      7       0        0
 
     """
+}
+
+test "shortages and an overfull cold room are warned of" {
+  vials = Item {
+    name: "Vi\nals",
+    supplier: 1,
+    cold_space_per_case: 250,
+    shelf_life: 9,
+    demand: [0, 3, 7],
+  }
+
+  site = warehouse_of(clinic().suppliers, [vials], cold_room: 1000)
+  expect warnings(site, Plan.item_by_item(site)) == """
+    Warnings
+    Week of 2027-01-18: Vi\u{fffd}als is short by 3, before any order can arrive.
+    Week of 2027-01-25: the cold room is over by 0.750 liters.
+
+    """
+  expect warnings(clinic(), Plan.item_by_item(clinic())) == ""
+}
+
+test "amounts are written exactly" {
+  expect decimal(0, 2) == "0.00" and decimal(-5, 2) == "-0.05" and decimal(1234, 0) == "1,234"
+  expect decimal(i128(1_000_000_000_000) * 1_000_000_000 + 1, 2) == "10,000,000,000,000,000,000.01"
 }

@@ -20,7 +20,7 @@ expect_text() {
 
 examples=$(dirname "$0")/../examples
 expect_exit 0 "$PROGRAM" "$examples/hospital.json"
-expect_text out 'Order calendar'
+diff "$examples/hospital.txt" out
 
 expect_exit 2 "$PROGRAM" missing
 expect_text err 'no such file or folder'
