@@ -11,6 +11,7 @@ pub type CasesOnOrder = Int where 0 <= it <= 1_000_000
 pub type ShelfLife = Int where 1 <= it <= 1_000_000
 pub type Cents = Int where 0 <= it <= 1_000_000_000
 pub type Milliliters = Int where 0 <= it <= 1_000_000_000_000
+pub type CaseMilliliters = Int where 0 <= it <= 10_000_000
 
 // Units that expire together. They may be used up to the end of `last_week`, which is negative if
 // they don't last through the first week.
@@ -22,7 +23,7 @@ pub data Item {
   case_size: CaseSize = 1,
   case_price: Cents = 0,
   holding_per_case: Cents = 0,  // for each week
-  cold_space_per_case: Milliliters = 0,
+  cold_space_per_case: CaseMilliliters = 0,
   shelf_life: ShelfLife,  // in weeks, counting the week of delivery
   safety_stock: Units = 0,
   opening_stock: List<Lot> = [],

@@ -9,6 +9,7 @@ type Money = Decimal(2)
 type Price = Money where 0 <= it <= 10_000_000
 type Volume = Decimal(3)
 type Liters = Volume where 0 <= it <= 1_000_000_000
+type CaseLiters = Volume where 0 <= it <= 10_000
 
 data WarehouseFile is Json {
   first_day: time.Date,
@@ -26,7 +27,7 @@ data ItemEntry is Json {
   case_size: CaseSize,
   case_price: Price,
   holding_per_case_week: Price,
-  cold_liters_per_case: Liters = 0,
+  cold_liters_per_case: CaseLiters = 0,
   shelf_life_weeks: ShelfLife?,
   safety_stock: Units = 0,
   stock: List<LotEntry> = [],

@@ -66,6 +66,7 @@ test "a value that's out of range, or a misspelled field, is refused" {
     ("[4, 6, 7]", "[4, -6, 7]"),
     ("240", "-240"),
     ("1.25", "1.255"),
+    ("0.75", "10000.001"),
     ("2027-01-24", "2027-02-30"),
     ("Insulin", " "),
     ("shelf_life_weeks", "shelf_life"),

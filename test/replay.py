@@ -1,0 +1,167 @@
+#!/usr/bin/env python3
+"""Runs the built program, $PROGRAM, on whole warehouses, and checks what it prints.
+
+The printed calendar is replayed with real dates, by a model that shares nothing with the program or
+with the old module.
+"""
+import json
+import os
+import random
+import re
+import subprocess
+import time
+from collections import Counter
+from datetime import date, timedelta
+from fractions import Fraction
+from math import ceil, floor
+
+FIRST_DAY = date(2027, 1, 11)
+
+
+def exact(number):
+    return Fraction(str(number).replace(",", ""))
+
+
+def replay(site, orders):
+    """Follows `orders`, or if that's None, orders each item as it runs low."""
+    suppliers = {supplier["name"]: supplier for supplier in site["suppliers"]}
+    days = [FIRST_DAY + timedelta(weeks=week) for week in range(site["weeks"])]
+    trucks, costs, cold, used, balances = set(), Counter(), Counter(), {}, {}
+    for item in site["items"]:
+        name, size, supplier = item["name"], item["case_size"], suppliers[item["supplier"]]
+        lots = [[date.fromisoformat(lot["expires"]), lot["units"]] for lot in item["stock"]]
+        opening = sum(units for _, units in lots)
+        cases_held = received = wasted = 0
+        for week, day in enumerate(days):
+            demand, last_day = item["demand"][week], day + timedelta(days=6)
+            expired = sum(units for expires, units in lots if expires < last_day)
+            lots = [lot for lot in lots if lot[0] >= last_day and lot[1] > 0]
+            on_hand = sum(units for _, units in lots)
+
+            cases = sum(item["cases_on_order"][week : week + 1])
+            can_arrive = week >= supplier["lead_weeks"]
+            if orders is not None:
+                assert can_arrive or (name, day) not in orders
+                cases += orders.get((name, day), 0)
+            elif can_arrive:
+                cases = max(cases, -((on_hand - demand - item["safety_stock"]) // size))
+            if cases:
+                trucks.add((supplier["name"], day))
+                lots.append([last_day + timedelta(weeks=item["shelf_life_weeks"] - 1), cases * size])
+                on_hand += cases * size
+            cold[day] += -(-on_hand // size) * item["cold_liters_per_case"]
+
+            used[name, day] = wanted = min(demand, on_hand)
+            on_hand -= wanted
+            for lot in sorted(lots):
+                taken = min(wanted, lot[1])
+                lot[1] -= taken
+                wanted -= taken
+            assert not can_arrive or on_hand >= item["safety_stock"]
+
+            cases_held += -(-on_hand // size)
+            received += cases * size
+            wasted += expired
+            if expired:
+                cents = exact(item["case_price"]) * 100 * expired / size
+                costs["Waste"] += Fraction(floor(cents + Fraction(1, 2)), 100)
+
+        costs["Holding"] += cases_held * exact(item["holding_per_case_week"])
+        balances[name] = [opening, received, sum(used[name, day] for day in days), wasted, on_hand]
+
+    costs["Delivery charges"] = sum(exact(suppliers[name]["delivery_charge"]) for name, _ in trucks)
+    costs["Total"] = sum(costs.values())
+    costs["Trucks"] = len(trucks)
+    costs["Units wasted"] = sum(balance[3] for balance in balances.values())
+    costs["Cold room peak, liters"] = max(cold.values())
+    return costs, cold, used, balances
+
+
+def table_rows(section):
+    return [re.split(r" {2,}", line.strip()) for line in section.splitlines()[2:]]
+
+
+def check(label, site):
+    with open("site.json", "w") as file:
+        json.dump(site, file)
+    started = time.monotonic()
+    report = subprocess.check_output([os.environ["PROGRAM"], "site.json"], text=True)
+    seconds = time.monotonic() - started
+    calendar, cost_rows, balance_rows = map(table_rows, report.split("\n\n")[:3])
+
+    orders = {}
+    for *truck, name, cases, _early in calendar:
+        if truck:
+            arrives = date.fromisoformat(truck[1])
+        orders[name, arrives] = int(cases.replace(",", ""))
+
+    old_costs, old_cold, old_used, _ = replay(site, None)
+    new_costs, new_cold, new_used, balances = replay(site, orders)
+    assert all(new_used[key] >= units for key, units in old_used.items())
+    assert all(new_cold[day] <= max(site["cold_room_liters"], old_cold[day]) for day in new_cold)
+    assert new_costs["Total"] < old_costs["Total"]
+
+    assert len(cost_rows) == 7
+    for name, *figures in cost_rows:
+        before, after = old_costs[name], new_costs[name]
+        assert list(map(exact, figures)) == [before, after, after - before], name
+    assert {name: list(map(exact, figures)) for name, *figures in balance_rows} == balances
+    for opening, received, used, wasted, closing in balances.values():
+        assert opening + received == used + wasted + closing
+
+    saving = 1 - new_costs["Total"] / old_costs["Total"]
+    print(f"{label}: saved {float(saving):.0%} in {seconds:.1f} s")
+
+
+def random_item(rng, number, suppliers, weeks):
+    usual = rng.choice([1, 5, 30, 200])
+    expires = FIRST_DAY + timedelta(days=rng.randint(-5, 200))
+    return {
+        "name": f"Item {number}",
+        "supplier": f"Supplier {rng.randrange(suppliers)}",
+        "case_size": rng.choice([1, 10, 24, 100]),
+        "case_price": rng.randint(100, 9000) / 100,
+        "holding_per_case_week": rng.randint(1, 20) / 100,
+        "cold_liters_per_case": rng.choice([0, 0, 0, 2, 7]),
+        "shelf_life_weeks": rng.choice([6, 12, 26, 104, 104]),
+        "safety_stock": usual // 2,
+        "stock": [{"units": rng.randint(0, 3 * usual), "expires": str(expires)}],
+        "cases_on_order": [int(rng.random() < 0.02) for _ in range(3)],
+        "demand": [rng.randint(0, 2 * usual) for _ in range(weeks)],
+    }
+
+
+def random_site(suppliers, items, weeks):
+    """Its cold room holds half as much again as the old plan needs, so it has to be divided."""
+    rng = random.Random(items)
+    site = {
+        "first_day": str(FIRST_DAY),
+        "weeks": weeks,
+        "suppliers": [
+            {"name": f"Supplier {at}", "delivery_charge": rng.randint(80, 600), "lead_weeks": at % 3}
+            for at in range(suppliers)
+        ],
+        "items": [random_item(rng, number, suppliers, weeks) for number in range(items)],
+    }
+    return {**site, "cold_room_liters": ceil(sum(replay(site, None)[1].values()) / weeks * 1.5)}
+
+
+def site_at_the_limits():
+    site = random_site(suppliers=2, items=6, weeks=520)
+    site["cold_room_liters"] = 10**9
+    for supplier in site["suppliers"]:
+        supplier["delivery_charge"] = 10**7
+    for at, item in enumerate(site["items"]):
+        item.update(case_price=10**7, safety_stock=10**9, demand=[10**9] * 520, shelf_life_weeks=999)
+        if item["supplier"] == "Supplier 0":
+            item.update(case_size=1, holding_per_case_week=10**7, cold_liters_per_case=10**4)
+        else:
+            item.update(case_size=10**6, cases_on_order=[10**6], cold_liters_per_case=0)
+            item.update(shelf_life_weeks=3 + at)
+    return site
+
+
+if __name__ == "__main__":
+    check("a hospital's year", random_site(suppliers=60, items=5000, weeks=52))
+    check("ten years", random_site(suppliers=5, items=100, weeks=520))
+    check("the largest numbers", site_at_the_limits())
