@@ -10,6 +10,7 @@ pub type Ledger {
   pub readonly weeks: List<Week>,
 }
   claim @orders.size == @item.demand.size and @weeks.size == @orders.size
+  claim @weeks == projection.project(@item, @orders)
   claim balances(@item, @weeks)
   claim uses_only_stock_in_date(@item, @orders, @weeks)
 

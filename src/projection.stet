@@ -30,11 +30,10 @@ pub fn run_week(item: Item, edit stock: Shelf, week: Size, cases: Size) -> Week 
   claim result.used == min(item.demand[week], in_date(old stock.lots, week) + result.received)
   claim result.used + result.closing == in_date(old stock.lots, week) + result.received
 
-  // No unit's date is ever extended.
+  // The oldest is used first, and no unit's date is ever extended.
   claim every later: Int {
-    in_date(stock.lots, later)
-      <= in_date(old stock.lots, later)
-        + if later < week + item.shelf_life { result.received } else { 0 }
+    fresh = if later < week + item.shelf_life { result.received } else { 0 }
+    in_date(stock.lots, later) == min(in_date(old stock.lots, later) + fresh, result.closing)
   }
 
   wasted = stock.discard_expired(week)
