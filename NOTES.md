@@ -20,3 +20,20 @@
 5. Buying early never overfills the cold room, or makes an overfull week worse.
 6. The new plan never costs more than the old one.
 7. The saving never comes out of safety stock.
+
+## Other rules that a user would notice
+- In each week, expired stock is thrown out, then trucks come, and then demand is met.
+- A lot that expires partway through a week is that week's waste, and meets none of its demand.
+- Unmet demand is lost, and isn't carried into the next week.
+- Cold space is measured just after the trucks come, and holding is charged on a week's closing
+  stock. For both, an item's units are rounded up to whole cases.
+- An item's waste is priced by the unit, and rounded to the nearest cent each week.
+- Cases already on order are never moved, and aren't in the calendar. Their trucks are charged in
+  both plans, and new orders may share them. Their shelf life starts when they arrive.
+- Purchases aren't in a plan's total, apart from what's wasted.
+- Nothing after the last week is counted, so closing stock isn't waste even if it's about to expire,
+  and the last trucks bring nothing for later weeks. Plan further ahead than you mean to order.
+- A supplier keeps its old orders unless new ones are strictly cheaper.
+- Unknown fields and repeated names are refused. So are numbers that could overflow: over a billion
+  units, a million units in a case, cases on order in a week or weeks of shelf life, 520 weeks of
+  lead time, 10 million in money, 10,000 liters in a case or a billion in the room.
