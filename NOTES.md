@@ -5,6 +5,9 @@
   of it. It takes "runs low" to mean that a week would end below the item's safety stock, and then
   orders the fewest cases that prevent that. Does the real one order larger amounts? If so, its plan
   has fewer trucks than the one that's shown as old, and the saving is overstated.
+- **Can the real module run short when an order could have arrived?** It's taken that it can't, so
+  such a plan is refused as a fault, and nothing is printed. If it can, rules 6 and 8 conflict, since
+  meeting more demand may cost more, and one of them has to give. It may dip into safety stock.
 - **Does "oldest" mean first to expire, or first received?** It's taken as first to expire. The two
   differ only when opening stock outlasts a fresh delivery.
 - **May the new plan waste more than the old?** It may, when the trucks that it saves cost more than
@@ -20,6 +23,7 @@
 5. Buying early never overfills the cold room, or makes an overfull week worse.
 6. The new plan never costs more than the old one.
 7. The saving never comes out of safety stock.
+8. Both plans meet all of an item's demand from the first week in which its supplier can deliver.
 
 ## Other rules that a user would notice
 - In each week, expired stock is thrown out, then trucks come, and then demand is met.

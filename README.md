@@ -59,6 +59,7 @@ they're called cases. Money has up to two decimal places, and liters up to three
 **Checked on every run.** Nothing is printed unless these hold, and it's proved that the report's
 plans can't skip the checks. The checks themselves, and the sums of money and space, are only tested.
 - Python's projection of both plans equals the proved one.
+- The old plan respects lead times, and meets all demand once the supplier can deliver.
 - No demand that the old plan met goes unmet, for any item in any week.
 - The new plan keeps the safety stock that the old one kept, and respects lead times.
 - It overfills the cold room only in weeks when the old plan did, and by no more.

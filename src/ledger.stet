@@ -22,6 +22,9 @@ pub type Ledger {
 // The old module gave an answer for this item that can't be right.
 pub data WrongAnswer { item: Text }
 
+// The old module's plan leaves demand unmet in a week that an order could have reached.
+pub data AvoidableShortage { item: Text, week: Size }
+
 // Has the old module project these orders.
 pub fn Ledger.of(item: Item, orders: [Size]) -> Ledger {
   claim if succeeds { result.item == item and result.orders == orders }
@@ -35,8 +38,27 @@ pub fn Ledger.of(item: Item, orders: [Size]) -> Ledger {
 // Has the old module plan an item by itself.
 pub fn Ledger.reordered(item: Item, lead_weeks: Size) -> Ledger {
   claim if succeeds { result.item == item }
+  claim if succeeds {
+    any Legacy.reorder(asked, lead) returned orders {
+      asked == item and lead == lead_weeks and orders == result.orders
+    }
+  }
+
+  // Nothing new arrives before the supplier can deliver, and from then on all demand is met.
+  claim if succeeds {
+    every at, week in result.weeks {
+      if at < lead_weeks { result.orders[at] == 0 } else { week.used == item.demand[at] }
+    }
+  }
 
   orders = Legacy.reorder(item, lead_weeks)
   if orders.first_items(lead_weeks).any(cases => cases > 0) { fail WrongAnswer { item: item.name } }
-  Ledger.of(item, orders)
+  ledger = Ledger.of(item, orders)
+  for at, week in ledger.weeks {
+    if at >= lead_weeks and week.used != item.demand[at] {
+      fail AvoidableShortage { item: item.name, week: at }
+    }
+  }
+
+  ledger
 }

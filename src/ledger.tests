@@ -51,3 +51,18 @@ test "an old plan that's too short, or orders inside the lead time, is refused" 
   Legacy.reorder.answer_next(each([0, 1, 0], [1, 0, 0, 3]))
   expect Ledger.reordered(gauze(), 1) fails WrongAnswer { item: "gauze" }
 }
+
+test "an old plan that runs short once the supplier can deliver is refused" {
+  week = each(1..4)
+  var orders: List<Size> = [0, 5, 5, 5]
+  orders[week] = 4
+  Legacy.reorder.answer_next(orders)
+  swabs = Item { name: "swabs", shelf_life: 1, demand: [5, 5, 5, 5] }
+  expect Ledger.reordered(swabs, 1) fails AvoidableShortage { item: "swabs", week }
+}
+
+test "an old plan may order more than it needs, or dip into safety stock" {
+  orders: List<Size> = each([0, 9, 0, 0], [0, 0, 4, 0])
+  Legacy.reorder.answer_next(orders)
+  expect Ledger.reordered(Item { ..gauze(), demand: [5, 2, 5, 25] }, 1).orders == orders
+}

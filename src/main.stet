@@ -43,6 +43,10 @@ fn main() -> u8 {
       glue.LibraryError(e) => report_error(no_plan, "the old module failed: {e.message}")
       ledger.WrongAnswer(e) =>
         report_error(no_plan, "the old module's answer for \"{e.item}\" is wrong")
+      ledger.AvoidableShortage(e) => report_error(
+        no_plan,
+        "the old module leaves \"{e.item}\" short in week {e.week + 1}, when an order could arrive",
+      )
     }
   }
 

@@ -45,6 +45,16 @@ test "no plan is printed if the old module's answer is wrong" with scenarios {
   })
 }
 
+test "no plan is printed if the old module stops ordering too soon" with scenarios {
+  Legacy.reorder.answer_next([0, 8, 9, 0, 0, 0, 0, 0])
+  with_tool(() => {
+    expect run_command("hospital.json") == refusal(
+      1,
+      `the old module leaves "Exam gloves" short in week 4, when an order could arrive`,
+    )
+  })
+}
+
 test "a reader that goes away ends the tool with 141" with scenarios {
   with_tool(() => {
     process = start_command("hospital.json")
