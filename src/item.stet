@@ -35,5 +35,7 @@ pub fn Item.opening_units(self) -> Int { @opening_stock.sum(lot => lot.units) }
 
 // Returns the cases that were ordered before the plan was made, and arrive in this week.
 pub fn Item.cases_on_order(self, week: Size) -> CasesOnOrder {
+  claim result == (@on_order.get(week) else 0)
+
   if week < @on_order.size { @on_order[week] } else { 0 }
 }

@@ -2,7 +2,9 @@
 // so a Ledger is made only from an answer that matches the proved projection.
 import ./item { Item }
 import ./legacy { Legacy }
-import ./projection { Week, balances, uses_only_stock_in_date }
+import ./projection {
+  Week, balances, loses_no_good_stock, uses_all_stock_in_date, uses_only_stock_in_date,
+}
 
 pub type Ledger {
   pub readonly item: Item,
@@ -13,6 +15,8 @@ pub type Ledger {
   claim @weeks == projection.project(@item, @orders)
   claim balances(@item, @weeks)
   claim uses_only_stock_in_date(@item, @orders, @weeks)
+  claim uses_all_stock_in_date(@item, @orders, @weeks)
+  claim loses_no_good_stock(@item, @orders, @weeks)
 
   // Whole cases are all that's ever received.
   claim every at, week in @weeks {

@@ -69,12 +69,60 @@ pub spec fn uses_only_stock_in_date(item: Item, orders: [Size], weeks: [Week]) -
   }
 }
 
+// Of the stock that's left after `count` weeks, the units that are good for the week `later`.
+spec fn left_in_date(item: Item, orders: [Size], count: Int, later: Int) -> Int {
+  if count <= 0 or count > min(orders.size, item.demand.size) {
+    return in_date(item.opening_stock, later)
+  }
+
+  week = count - 1
+  received = (orders[week] + item.cases_on_order(week)) * item.case_size
+  fresh = if later < week + item.shelf_life { received } else { 0 }
+  left_over = max(left_in_date(item, orders, week, week) + received - item.demand[week], 0)
+
+  // The oldest is used first, so what's left over is the freshest that there was.
+  min(left_in_date(item, orders, week, later) + fresh, left_over)
+}
+
+// Each week meets its demand from all the stock that's in date, keeps the rest of that, and throws
+// out just what has expired.
+pub spec fn uses_all_stock_in_date(item: Item, orders: [Size], weeks: [Week]) -> Bool {
+  weeks.size == item.demand.size and every at, week in weeks {
+    good = left_in_date(item, orders, at, at)
+    carried = if at == 0 { total(item.opening_stock) } else { weeks[at - 1].closing }
+    week.used == min(item.demand[at], good + week.received)
+      and week.closing == good + week.received - week.used
+      and week.wasted == carried - good
+  }
+}
+
+// Of all that came in before `week`, the units whose date passes as that week begins.
+spec fn supply_expiring(item: Item, orders: [Size], week: Int) -> Int {
+  before = if week == 0 {
+    total(item.opening_stock)
+  } else {
+    supply_in_date(item, orders, week, week - 1)
+  }
+
+  before - supply_in_date(item, orders, week, week)
+}
+
+// Whatever order stock is used in, none of it may be thrown out early, or held back from demand.
+pub spec fn loses_no_good_stock(item: Item, orders: [Size], weeks: [Week]) -> Bool {
+  weeks.size == item.demand.size and every at, week in weeks {
+    week.wasted <= supply_expiring(item, orders, at)
+      and (week.used == item.demand[at] or week.closing == 0)
+  }
+}
+
 // `orders` has the cases that arrive in each week.
 pub fn project(item: Item, orders: [Size]) -> List<Week> {
   require orders.size == item.demand.size
   claim result.size == orders.size
   claim balances(item, result)
   claim uses_only_stock_in_date(item, orders, result)
+  claim uses_all_stock_in_date(item, orders, result)
+  claim loses_no_good_stock(item, orders, result)
   claim every at, week in result {
     week.received == (orders[at] + item.cases_on_order(at)) * item.case_size
   }
@@ -87,6 +135,21 @@ pub fn project(item: Item, orders: [Size]) -> List<Week> {
     invariant every later: Int {
       in_date(stock.lots, later) <= supply_in_date(item, orders, week, later)
     }
+
+    invariant every later: Int {
+      in_date(stock.lots, later) == left_in_date(item, orders, week, later)
+    }
+
+    invariant week == 0 or total(stock.lots) == in_date(stock.lots, week - 1)
+    invariant every early: Int, later: Int {
+      if early <= later {
+        0
+          <= in_date(stock.lots, early) - in_date(stock.lots, later)
+          <= supply_in_date(item, orders, week, early) - supply_in_date(item, orders, week, later)
+      }
+    }
+
+    invariant every at, past in weeks { past.wasted <= supply_expiring(item, orders, at) }
 
     weeks.push(run_week(item, edit stock, week, cases))
   }
