@@ -2,21 +2,52 @@
 import ./item { Item }
 import ./projection { Week }
 
+// The claims are made of these spec functions, which share no code with the sums that they check.
+
+// The fewest cases that hold these units.
+spec fn cases_for(item: Item, units: Int) -> Int {
+  claim (result - 1) * item.case_size < units <= result * item.case_size
+
+  units.floor_div(item.case_size) + if units.floor_mod(item.case_size) > 0 { 1 } else { 0 }
+}
+
+pub spec fn holding_due(item: Item, week: Week) -> Int {
+  cases_for(item, week.closing) * item.holding_per_case
+}
+
+pub spec fn waste_value(item: Item, week: Week) -> Int {
+  // It's within half a cent of the exact value, and half a cent is rounded up.
+  claim 0 - item.case_size
+    < 2 * (result * item.case_size - week.wasted * item.case_price)
+    <= item.case_size
+
+  (2 * week.wasted * item.case_price + item.case_size) / (2 * item.case_size)
+}
+
+pub spec fn space_taken(item: Item, week: Week) -> Int {
+  cases_for(item, week.used + week.closing) * item.cold_space_per_case
+}
+
 // An opened case takes as much room as a full one.
 fn cases_holding(item: Item, units: Size) -> i128 { units.ceil_div(item.case_size) }
 
 pub fn holding(item: Item, week: Week) -> i128 {
+  claim result == holding_due(item, week)
+
   cases_holding(item, week.closing) * item.holding_per_case
 }
 
 // Waste is valued at what it cost to buy, to the nearest cent.
 pub fn waste(item: Item, week: Week) -> i128 {
+  claim result == waste_value(item, week)
+
   if week.wasted == 0 { return 0 }
   (i128(week.wasted) * item.case_price + item.case_size / 2) / item.case_size
 }
 
 // The cold room is fullest when the trucks have come and nothing has been used yet.
 pub fn cold_space(item: Item, week: Week) -> i128 {
+  claim result == space_taken(item, week)
   claim result * item.case_size >= (week.used + week.closing) * item.cold_space_per_case
 
   cases_holding(item, week.used + week.closing) * item.cold_space_per_case

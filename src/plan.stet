@@ -1,5 +1,5 @@
 // Orders for a whole warehouse, and what they cost.
-import ./costs
+import ./costs { holding_due, space_taken, waste_value }
 import ./ledger { Ledger }
 import ./warehouse { Warehouse }
 
@@ -13,6 +13,20 @@ pub data Truck { supplier: Size, week: Size }
 pub data Costs { trucks: Size, charges: i128, holding: i128, waste: i128 }
 
 pub fn Costs.total(self) -> i128 { @charges + @holding + @waste }
+
+pub spec fn all_holding(plan: Plan) -> Int {
+  plan.ledgers.sum(ledger => ledger.weeks.sum(week => holding_due(ledger.item, week)))
+}
+
+pub spec fn all_waste(plan: Plan) -> Int {
+  plan.ledgers.sum(ledger => ledger.weeks.sum(week => waste_value(ledger.item, week)))
+}
+
+pub spec fn space_in_use(plan: Plan, week: Int) -> Int {
+  plan.ledgers.sum(ledger => {
+    if ledger.weeks.get(week) is some(flow) { space_taken(ledger.item, flow) } else { 0 }
+  })
+}
 
 // Returns the old module's plan, in which each item is ordered as it runs low.
 pub fn Plan.item_by_item(site: Warehouse) -> Plan {
@@ -39,6 +53,9 @@ pub fn Plan.trucks(self) -> List<Truck> {
 }
 
 pub fn Plan.costs(self, site: Warehouse) -> Costs {
+  claim result.holding == all_holding(self)
+  claim result.waste == all_waste(self)
+
   trucks = @trucks()
   Costs {
     trucks: trucks.size,
@@ -50,5 +67,7 @@ pub fn Plan.costs(self, site: Warehouse) -> Costs {
 
 // Returns the milliliters of the cold room that are in use at a week's fullest.
 pub fn Plan.cold_space(self, week: Size) -> i128 {
+  claim result == space_in_use(self, week)
+
   @ledgers.sum(ledger => costs.cold_space(ledger.item, ledger.weeks[week]))
 }
