@@ -3,6 +3,8 @@ import ./costs { holding_due, space_taken, waste_value }
 import ./ledger { Ledger }
 import ./warehouse { Warehouse }
 
+part proofs/plan
+
 // There's a ledger for each of the warehouse's items, in the same order.
 pub data Plan { ledgers: List<Ledger> }
 
@@ -13,6 +15,26 @@ pub data Truck { supplier: Size, week: Size }
 pub data Costs { trucks: Size, charges: i128, holding: i128, waste: i128 }
 
 pub fn Costs.total(self) -> i128 { @charges + @holding + @waste }
+
+spec fn brings(ledger: Ledger, supplier: Int, week: Int) -> Bool {
+  ledger.item.supplier == supplier and ledger.weeks.get(week) is some(flow) and flow.received > 0
+}
+
+// The number of weeks in which anything comes from this supplier.
+spec fn delivery_weeks(plan: Plan, site: Warehouse, supplier: Int) -> Int {
+  range_list(0, site.weeks)
+    .count(week => plan.ledgers.any(ledger => brings(ledger, supplier, week)))
+}
+
+spec fn charge_of(site: Warehouse, supplier: Int) -> Int {
+  site.suppliers.get(supplier)?.delivery_charge else 0
+}
+
+// Each supplier's charge, once for each week in which it delivers.
+pub spec fn all_charges(plan: Plan, site: Warehouse) -> Int {
+  range_list(0, site.suppliers.size)
+    .sum(supplier => delivery_weeks(plan, site, supplier) * charge_of(site, supplier))
+}
 
 pub spec fn all_holding(plan: Plan) -> Int {
   plan.ledgers.sum(ledger => ledger.weeks.sum(week => holding_due(ledger.item, week)))
@@ -40,9 +62,24 @@ pub fn Plan.item_by_item(site: Warehouse) -> Plan {
 
 // This includes the trucks that only bring what was already on order.
 pub fn Plan.trucks(self) -> List<Truck> {
+  claim result.all_distinct(truck => truck)
+  claim every truck: Truck {
+    result.has(truck) == @ledgers.any(ledger => brings(ledger, truck.supplier, truck.week))
+  }
+
   var trucks = Set<Truck>()
-  for ledger in @ledgers {
+  for done, ledger in @ledgers {
+    invariant every truck: Truck {
+      trucks.has(truck) == any i in 0..done { brings(@ledgers[i], truck.supplier, truck.week) }
+    }
+
+    spec before = trucks
     for at, week in ledger.weeks {
+      invariant every truck: Truck {
+        trucks.has(truck)
+          == (before.has(truck) or truck.week < at and brings(ledger, truck.supplier, truck.week))
+      }
+
       if week.received > 0 {
         trucks.add(Truck { supplier: ledger.item.supplier, week: at })
       }
@@ -53,10 +90,18 @@ pub fn Plan.trucks(self) -> List<Truck> {
 }
 
 pub fn Plan.costs(self, site: Warehouse) -> Costs {
+  require @ledgers.all(ledger => {
+    ledger.item.supplier < site.suppliers.size and ledger.weeks.size == site.weeks
+  })
+
+  claim result.trucks
+    == range_list(0, site.suppliers.size).sum(supplier => delivery_weeks(self, site, supplier))
+  claim result.charges == all_charges(self, site)
   claim result.holding == all_holding(self)
   claim result.waste == all_waste(self)
 
   trucks = @trucks()
+  proof trucks_are_delivery_weeks(self, site, trucks)
   Costs {
     trucks: trucks.size,
     charges: trucks.sum(truck => i128(site.suppliers[truck.supplier].delivery_charge)),

@@ -1,0 +1,81 @@
+// Why a sum over a plan's trucks equals a sum over its suppliers and weeks.
+part of plan
+
+spec fn is_listed(trucks: [Truck], supplier: Int, week: Int) -> Bool {
+  any truck in trucks { truck.supplier == supplier and truck.week == week }
+}
+
+spec fn weeks_listed(trucks: [Truck], site: Warehouse, supplier: Int) -> Int {
+  range_list(0, site.weeks).count(week => is_listed(trucks, supplier, week))
+}
+
+// Each truck adds one week to its own supplier's count, and none to any other's.
+proof fn add_up_by_supplier(trucks: [Truck], site: Warehouse, price: fn(Int) -> Int) {
+  require trucks.all_distinct(truck => truck)
+  require every truck in trucks {
+    truck.supplier < site.suppliers.size and truck.week < site.weeks
+  }
+
+  claim trucks.sum(truck => price(truck.supplier)) == range_list(0, site.suppliers.size)
+    .sum(supplier => weeks_listed(trucks, site, supplier) * price(supplier))
+
+  if trucks.last() is some(last) {
+    rest = trucks[..trucks.size - 1]
+    add_up_by_supplier(rest, site, price)
+    prove every supplier in 0..site.suppliers.size {
+      weeks_listed(trucks, site, supplier)
+        == weeks_listed(rest, site, supplier) + Int(supplier == last.supplier)
+    } by {
+      count_differs_at(
+        range_list(0, site.weeks),
+        last.week,
+        week => is_listed(trucks, supplier, week),
+        week => is_listed(rest, supplier, week),
+      )
+    }
+
+    sum_differs_at(
+      range_list(0, site.suppliers.size),
+      last.supplier,
+      supplier => weeks_listed(trucks, site, supplier) * price(supplier),
+      supplier => weeks_listed(rest, site, supplier) * price(supplier),
+    )
+  } else {
+    prove every supplier in 0..site.suppliers.size { weeks_listed(trucks, site, supplier) == 0 }
+  }
+}
+
+proof fn trucks_are_delivery_weeks(plan: Plan, site: Warehouse, trucks: [Truck]) {
+  require every ledger in plan.ledgers {
+    ledger.item.supplier < site.suppliers.size and ledger.weeks.size == site.weeks
+  }
+
+  require trucks.all_distinct(truck => truck)
+  require every truck: Truck {
+    trucks.has(truck) == plan.ledgers.any(ledger => brings(ledger, truck.supplier, truck.week))
+  }
+
+  claim trucks.size
+    == range_list(0, site.suppliers.size).sum(supplier => delivery_weeks(plan, site, supplier))
+  claim trucks.sum(truck => charge_of(site, truck.supplier)) == all_charges(plan, site)
+
+  prove every truck in trucks {
+    truck.supplier < site.suppliers.size and truck.week < site.weeks
+  } by {
+    prove trucks.has(truck)
+  }
+
+  prove every supplier in 0..site.suppliers.size {
+    weeks_listed(trucks, site, supplier) == delivery_weeks(plan, site, supplier)
+  } by {
+    prove every week in 0..site.weeks {
+      is_listed(trucks, supplier, week)
+        == plan.ledgers.any(ledger => brings(ledger, supplier, week))
+    } by {
+      prove is_listed(trucks, supplier, week) == trucks.has(Truck { supplier, week })
+    }
+  }
+
+  add_up_by_supplier(trucks, site, _ => 1)
+  add_up_by_supplier(trucks, site, supplier => charge_of(site, supplier))
+}
