@@ -1,7 +1,8 @@
 // The old plan beside a new one. The search isn't proved, so its plan is checked here, and the
-// claims say that no Comparison can skip the check.
+// claims say that every Comparison keeps the rules that the checks are meant to enforce.
 import ./consolidate { consolidate }
 import ./plan { Plan }
+import ./rules
 import ./warehouse { Warehouse }
 
 pub type Comparison {
@@ -9,12 +10,14 @@ pub type Comparison {
   pub readonly old_plan: Plan,
   pub readonly new_plan: Plan,
 }
-  claim covers(@site, @old_plan) and covers(@site, @new_plan)
-  claim meets_old_demand(@old_plan, @new_plan)
-  claim keeps_safety_stock(@old_plan, @new_plan)
-  claim respects_lead_times(@site, @new_plan)
-  claim fits_cold_room(@site, @old_plan, @new_plan)
-  claim @new_plan.costs(@site).total() <= @old_plan.costs(@site).total()
+  claim rules.is_plan_for(@site, @old_plan) and rules.is_plan_for(@site, @new_plan)
+  claim rules.orders_in_time(@site, @old_plan) and rules.orders_in_time(@site, @new_plan)
+  claim rules.is_short_only_at_first(@site, @old_plan)
+  claim rules.is_short_only_at_first(@site, @new_plan)
+  claim rules.loses_no_demand(@site, @old_plan, @new_plan)
+  claim rules.loses_no_safety_stock(@site, @old_plan, @new_plan)
+  claim rules.adds_no_overflow(@site, @old_plan, @new_plan)
+  claim rules.costs_no_more(@site, @old_plan, @new_plan)
 
 // A rule that a new plan broke, which only a bug can cause.
 pub table Breach | message: Str {
@@ -27,33 +30,62 @@ pub table Breach | message: Str {
 }
 
 pub fn Comparison.make(site: Warehouse) -> Comparison {
+  claim if succeeds { result.site == site }
+  claim if succeeds {
+    any Plan.item_by_item(_) returned plan { plan == result.old_plan }
+  }
+
   old_plan = Plan.item_by_item(site)
   Comparison.checked(site, old_plan, consolidate(site, old_plan))
 }
 
 fn Comparison.checked(site: Warehouse, old_plan: Plan, new_plan: Plan) -> Comparison {
+  proved require rules.orders_in_time(site, old_plan)
+  proved require rules.is_short_only_at_first(site, old_plan)
+  claim if succeeds {
+    result.site == site and result.old_plan == old_plan and result.new_plan == new_plan
+  }
+
+  // A plan that keeps the rules is never refused.
+  claim if fails {
+    not (rules.orders_in_time(site, new_plan)
+      and rules.loses_no_demand(site, old_plan, new_plan)
+      and rules.loses_no_safety_stock(site, old_plan, new_plan)
+      and rules.adds_no_overflow(site, old_plan, new_plan)
+      and rules.costs_no_more(site, old_plan, new_plan))
+  }
+
   if not covers(site, old_plan) or not covers(site, new_plan) { fail Breach.wrong_items }
-  if not meets_old_demand(old_plan, new_plan) { fail Breach.unmet_demand }
-  if not keeps_safety_stock(old_plan, new_plan) { fail Breach.safety_stock }
+  if not meets_old_demand(site, old_plan, new_plan) { fail Breach.unmet_demand }
+  if not keeps_safety_stock(site, old_plan, new_plan) { fail Breach.safety_stock }
   if not respects_lead_times(site, new_plan) { fail Breach.lead_time }
   if not fits_cold_room(site, old_plan, new_plan) { fail Breach.cold_room }
   if new_plan.costs(site).total() > old_plan.costs(site).total() { fail Breach.dearer }
+  proof rules.no_new_shortage(site, old_plan, new_plan)
   Comparison { site, old_plan, new_plan }
 }
 
 fn covers(site: Warehouse, plan: Plan) -> Bool {
+  claim result == rules.is_plan_for(site, plan)
+
   plan.ledgers.size == site.items.size
     and every at, ledger in plan.ledgers { ledger.item == site.items[at] }
 }
 
 // No demand that the old plan met goes unmet.
-fn meets_old_demand(old_plan: Plan, new_plan: Plan) -> Bool {
+fn meets_old_demand(site: Warehouse, old_plan: Plan, new_plan: Plan) -> Bool {
+  proved require rules.is_plan_for(site, old_plan) and rules.is_plan_for(site, new_plan)
+  claim result == rules.loses_no_demand(site, old_plan, new_plan)
+
   every at, before in old_plan.ledgers {
     every week, was in before.weeks { new_plan.ledgers[at].weeks[week].used >= was.used }
   }
 }
 
-fn keeps_safety_stock(old_plan: Plan, new_plan: Plan) -> Bool {
+fn keeps_safety_stock(site: Warehouse, old_plan: Plan, new_plan: Plan) -> Bool {
+  proved require rules.is_plan_for(site, old_plan) and rules.is_plan_for(site, new_plan)
+  claim result == rules.loses_no_safety_stock(site, old_plan, new_plan)
+
   every at, before in old_plan.ledgers {
     every week, was in before.weeks {
       new_plan.ledgers[at].weeks[week].closing >= min(was.closing, before.item.safety_stock)
@@ -62,6 +94,9 @@ fn keeps_safety_stock(old_plan: Plan, new_plan: Plan) -> Bool {
 }
 
 fn respects_lead_times(site: Warehouse, plan: Plan) -> Bool {
+  proved require rules.is_plan_for(site, plan)
+  claim result == rules.orders_in_time(site, plan)
+
   plan.ledgers.all(ledger => {
     lead_weeks = site.suppliers[ledger.item.supplier].lead_weeks
     ledger.orders.first_items(lead_weeks).all(cases => cases == 0)
@@ -70,6 +105,9 @@ fn respects_lead_times(site: Warehouse, plan: Plan) -> Bool {
 
 // A week that the old plan overfilled may stay overfull, but no more so.
 fn fits_cold_room(site: Warehouse, old_plan: Plan, new_plan: Plan) -> Bool {
+  proved require rules.is_plan_for(site, old_plan) and rules.is_plan_for(site, new_plan)
+  claim result == rules.adds_no_overflow(site, old_plan, new_plan)
+
   every week in 0..site.weeks {
     new_plan.cold_space(week) <= max(site.cold_room, old_plan.cold_space(week))
   }

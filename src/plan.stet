@@ -1,6 +1,7 @@
 // Orders for a whole warehouse, and what they cost.
 import ./costs { holding_due, space_taken, waste_value }
 import ./ledger { Ledger }
+import ./rules
 import ./warehouse { Warehouse }
 
 part proofs/plan
@@ -52,6 +53,9 @@ pub spec fn space_in_use(plan: Plan, week: Int) -> Int {
 
 // Returns the old module's plan, in which each item is ordered as it runs low.
 pub fn Plan.item_by_item(site: Warehouse) -> Plan {
+  claim if succeeds { rules.orders_in_time(site, result) }
+  claim if succeeds { rules.is_short_only_at_first(site, result) }
+
   var ledgers = List<Ledger>()
   for item in site.items {
     ledgers.push(Ledger.reordered(item, site.suppliers[item.supplier].lead_weeks))

@@ -1,0 +1,67 @@
+// The rules that a printed plan keeps, for claims to use. comparison.stet has the code that checks
+// them. Keep the two apart, or one slip would change both.
+import ./plan { Plan, all_charges, all_holding, all_waste, space_in_use }
+import ./warehouse { Warehouse }
+
+// The plan has every item, in the warehouse's order, for every week.
+pub spec fn is_plan_for(site: Warehouse, plan: Plan) -> Bool {
+  plan.ledgers.size == site.items.size and every at, item in site.items {
+    ledger = plan.ledgers[at]
+    ledger.item == item and ledger.orders.size == site.weeks and ledger.weeks.size == site.weeks
+  }
+}
+
+// No order would have had to be placed before the plan begins.
+pub spec fn orders_in_time(site: Warehouse, plan: Plan) -> Bool {
+  is_plan_for(site, plan) and every at, item in site.items, week in 0..site.weeks {
+    if plan.ledgers[at].orders[week] > 0 { week - site.suppliers[item.supplier].lead_weeks >= 0 }
+  }
+}
+
+// An item runs short only before any order can arrive, as the report's warnings say.
+pub spec fn is_short_only_at_first(site: Warehouse, plan: Plan) -> Bool {
+  is_plan_for(site, plan) and every at, item in site.items, week in 0..site.weeks {
+    if plan.ledgers[at].weeks[week].used != item.demand[week] {
+      week < site.suppliers[item.supplier].lead_weeks
+    }
+  }
+}
+
+// No demand that the old plan met goes unmet.
+pub spec fn loses_no_demand(site: Warehouse, old_plan: Plan, new_plan: Plan) -> Bool {
+  is_plan_for(site, old_plan)
+    and is_plan_for(site, new_plan)
+    and every at, item in site.items, week in 0..site.weeks {
+      item.demand[week] - new_plan.ledgers[at].weeks[week].used
+        <= item.demand[week] - old_plan.ledgers[at].weeks[week].used
+    }
+}
+
+// A week ends below safety stock only if it did in the old plan, and no further below.
+pub spec fn loses_no_safety_stock(site: Warehouse, old_plan: Plan, new_plan: Plan) -> Bool {
+  is_plan_for(site, old_plan)
+    and is_plan_for(site, new_plan)
+    and every at, item in site.items, week in 0..site.weeks {
+      closing = new_plan.ledgers[at].weeks[week].closing
+      if closing < item.safety_stock { old_plan.ledgers[at].weeks[week].closing <= closing }
+    }
+}
+
+// The cold room is overfull only in a week when it was in the old plan, and no more so.
+pub spec fn adds_no_overflow(site: Warehouse, old_plan: Plan, new_plan: Plan) -> Bool {
+  every week in 0..site.weeks {
+    space = space_in_use(new_plan, week)
+    if space > site.cold_room { space <= space_in_use(old_plan, week) }
+  }
+}
+
+pub spec fn costs_no_more(site: Warehouse, old_plan: Plan, new_plan: Plan) -> Bool {
+  all_charges(new_plan, site) + all_holding(new_plan) + all_waste(new_plan)
+    <= all_charges(old_plan, site) + all_holding(old_plan) + all_waste(old_plan)
+}
+
+// No week uses more than its demand, so one that uses as much as the old plan did meets all of it.
+pub proof fn no_new_shortage(site: Warehouse, old_plan: Plan, new_plan: Plan) {
+  require is_short_only_at_first(site, old_plan), loses_no_demand(site, old_plan, new_plan)
+  claim is_short_only_at_first(site, new_plan)
+}
