@@ -1,6 +1,8 @@
 import ./item { Item, Lot }
 import ./ledger { Ledger }
-import ./samples { SampleWarehouse, warehouse_of }
+import ./legacy { Legacy }
+import ./projection
+import ./samples { Few, SampleWarehouse, sample_weeks, warehouse_of }
 import ./warehouse { Supplier }
 
 // The old plan for this orders [0, 2, 2, 2].
@@ -39,6 +41,85 @@ test "the check refuses a plan that breaks any rule" {
   expect Comparison.checked(site, Plan.item_by_item(site), Plan { ledgers: [] }) fails :wrong_items
 }
 
+// Each item lasts a week, so a change to one week's order leaves the other weeks as they were. The
+// old plan orders 3 cases a week from the lead time on, which just fills the room in the last two.
+fn blood_bank() -> Warehouse {
+  platelets = Item {
+    holding_per_case: 1,
+    cold_space_per_case: 1,
+    shelf_life: 1,
+    safety_stock: 1,
+    demand: [2, 2, 2, 2],
+  }
+
+  suppliers = [
+    Supplier { name: "Near", delivery_charge: 0, lead_weeks: 1 },
+    Supplier { name: "Far", delivery_charge: 0, lead_weeks: 2 },
+  ]
+
+  items = [platelets, Item { ..platelets, supplier: 1 }, platelets]
+  warehouse_of(suppliers, items, cold_room: 9)
+}
+
+fn check_one_change(site: Warehouse, position: Size, week: Size, cases: Size) -> Comparison {
+  old_plan = Plan.item_by_item(site)
+  var orders = copy old_plan.ledgers[position].orders, proposed = copy old_plan
+  orders[week] = cases
+  proposed.ledgers[position] = Ledger.of(site.items[position], orders)
+  Comparison.checked(site, old_plan, proposed)
+}
+
+test "a breach is found in whichever item and week it's in" {
+  site = blood_bank()
+  position = each(0..3)
+  week = each(0..4)
+  if week < site.suppliers[site.items[position].supplier].lead_weeks {
+    expect check_one_change(site, position, week, 1) fails :lead_time
+  } else {
+    expect check_one_change(site, position, week, 1) fails :unmet_demand
+    expect check_one_change(site, position, week, 2) fails :safety_stock
+    expect check_one_change(site, position, week, 3) succeeds
+    expect check_one_change(site, position, week, if week == 1 { 7 } else { 4 }) fails :cold_room
+    expect check_one_change(Warehouse { ..site, cold_room: 10 }, position, week, 4) fails :dearer
+  }
+}
+
+test "an overfull week may stay as it was, but get no worse" {
+  site = Warehouse { ..blood_bank(), cold_room: 5 }
+  position = each(0..3)
+  expect check_one_change(site, position, 3, 3) succeeds
+  expect check_one_change(site, position, 3, 4) fails :cold_room
+}
+
+test "a plan with its items in the wrong places is refused" {
+  site = blood_bank()
+  var proposed = Plan.item_by_item(site)
+  proposed.ledgers.swap(1, each(0, 2))
+  expect Comparison.checked(site, Plan.item_by_item(site), proposed) fails :wrong_items
+}
+
 test "the search's plan always passes the check" (sample: SampleWarehouse) {
   expect Comparison.make(sample.warehouse()).site == sample.warehouse()
+}
+
+// The real module may order larger lots than legacy/reorder.py, or let safety stock run down.
+test "the search's plan passes the check whatever else the old module orders" (
+  sample: SampleWarehouse,
+  extra_cases: [[Few; sample_weeks]; 4],
+) {
+  site = sample.warehouse()
+  var old_orders = List<List<Size>>()
+  for position, item in site.items {
+    lead_weeks = site.suppliers[item.supplier].lead_weeks
+    var orders = List.filled(sample_weeks, Size(0))
+    for week in lead_weeks..sample_weeks {
+      while projection.project(item, orders)[week].used < item.demand[week] { orders[week] += 1 }
+      orders[week] += extra_cases[position][week]
+    }
+
+    Legacy.reorder.answer_next(orders)
+    old_orders.push(orders)
+  }
+
+  expect Comparison.make(site).old_plan.ledgers.map(ledger => ledger.orders) == old_orders
 }
