@@ -17,5 +17,7 @@ pub data Warehouse {
 
 // Returns the day on which a week begins and its trucks come.
 pub fn Warehouse.start_of(self, week: Size) -> time.Date {
+  claim result.day_number() == @first_day.day_number() + 7 * week
+
   @first_day.plus_days(7 * week) else panic("the plan's dates were checked as it was read")
 }

@@ -58,7 +58,75 @@ pub fn Mistake.message(self) -> Text {
   }
 }
 
+// These spec functions say what `read` has to make of a file, and which files it has to accept.
+
+// The lot has the entry's units, and counts in just the weeks that it's good on all seven days of.
+spec fn is_lot_of(file: WarehouseFile, entry: LotEntry, lot: Lot) -> Bool {
+  lot.units == entry.units and match entry.expires {
+    some(day) => every week: Int {
+      (week <= lot.last_week) == (file.first_day.day_number() + 7 * week + 6 <= day.day_number())
+    }
+    none => lot.last_week >= file.weeks - 1
+  }
+}
+
+spec fn is_item_of(file: WarehouseFile, entry: ItemEntry, item: Item) -> Bool {
+  has_shelf_life = match entry.shelf_life_weeks {
+    some(weeks) => item.shelf_life == weeks
+    none => item.shelf_life >= file.weeks
+  }
+
+  item.name == entry.name
+    and file.suppliers.get(item.supplier)?.name == entry.supplier
+    and item.case_size == entry.case_size
+    and item.case_price == entry.case_price.units
+    and item.holding_per_case == entry.holding_per_case_week.units
+    and item.cold_space_per_case == entry.cold_liters_per_case.units
+    and has_shelf_life
+    and item.safety_stock == entry.safety_stock
+    and item.on_order == entry.cases_on_order
+    and item.demand == entry.demand
+    and item.opening_stock.size == entry.stock.size
+    and every at, lot in entry.stock { is_lot_of(file, lot, item.opening_stock[at]) }
+}
+
+spec fn is_supplier_of(entry: SupplierEntry, supplier: Supplier) -> Bool {
+  supplier.name == entry.name
+    and supplier.delivery_charge == entry.delivery_charge.units
+    and supplier.lead_weeks == entry.lead_weeks
+}
+
+// The warehouse has all that's in the file, in the same order, and nothing else.
+spec fn is_warehouse_of(file: WarehouseFile, site: Warehouse) -> Bool {
+  site.first_day == file.first_day
+    and site.weeks == file.weeks
+    and site.cold_room == file.cold_room_liters.units
+    and site.suppliers.size == file.suppliers.size
+    and site.items.size == file.items.size
+    and (every at, entry in file.suppliers { is_supplier_of(entry, site.suppliers[at]) })
+    and every at, entry in file.items { is_item_of(file, entry, site.items[at]) }
+}
+
+spec fn fits_file(file: WarehouseFile, entry: ItemEntry) -> Bool {
+  file.suppliers.any(listed => listed.name == entry.supplier)
+    and entry.demand.size == file.weeks
+    and entry.cases_on_order.size <= file.weeks
+}
+
+spec fn has_no_mistake(file: WarehouseFile) -> Bool {
+  file.first_day.plus_days(7 * file.weeks) is not none
+    and file.suppliers.all_distinct(entry => entry.name)
+    and file.items.all_distinct(entry => entry.name)
+    and every entry in file.items { fits_file(file, entry) }
+}
+
 pub fn read(source: [u8]) -> Warehouse {
+  claim if json.decode_strict<WarehouseFile>(source) returns file {
+    if has_no_mistake(file) { succeeds and is_warehouse_of(file, result) } else { fails }
+  } else {
+    fails
+  }
+
   file = json.decode_strict<WarehouseFile>(source)
   if file.first_day.plus_days(7 * file.weeks) is none { fail Mistake.past_last_date }
   if first_repeat(file.suppliers.map(entry => entry.name)) is some(name) {
@@ -83,8 +151,14 @@ pub fn read(source: [u8]) -> Warehouse {
 }
 
 fn first_repeat(names: [Text]) -> Text? {
+  claim (result is none) == names.all_distinct(name => name)
+
   var seen = Set<Text>()
-  for name in names {
+  for at, name in names {
+    invariant every other in seen {
+      any earlier in 0..at { names[earlier] == other }
+    }
+
     if seen.has(name) { return name }
     seen.add(name)
   }
@@ -93,6 +167,8 @@ fn first_repeat(names: [Text]) -> Text? {
 }
 
 fn WarehouseFile.item(self, entry: ItemEntry) -> Item {
+  claim if fits_file(self, entry) { succeeds and is_item_of(self, entry, result) } else { fails }
+
   supplier = @suppliers.find_where(listed => listed.name == entry.supplier)
     else fail Mistake.unknown_supplier(entry.name, entry.supplier)
   if entry.demand.size != @weeks {
