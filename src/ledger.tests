@@ -1,3 +1,4 @@
+import glue
 import ./item { Lot }
 import ./samples { Few, SampleItem, sample_weeks }
 
@@ -65,4 +66,8 @@ test "an old plan may order more than it needs, or dip into safety stock" {
   orders: List<Size> = each([0, 9, 0, 0], [0, 0, 4, 0])
   Legacy.reorder.answer_next(orders)
   expect Ledger.reordered(Item { ..gauze(), demand: [5, 2, 5, 25] }, 1).orders == orders
+}
+
+test "a quantity that's out of range is the old module's failure, and not a crash" {
+  expect Legacy.project(gauze(), [1 << 55, 0, 0, 0]) fails glue.LibraryError { .. }
 }

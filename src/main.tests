@@ -1,5 +1,6 @@
 // These tests run the real main on a simulated machine, with the real Python module.
 import server/scenarios { CommandResult, run_command, start_command, write_file }
+import ./item { Item }
 import ./legacy { Legacy }
 
 const hospital: [u8] = embed "../examples/hospital.json"
@@ -52,6 +53,22 @@ test "no plan is printed if the old module stops ordering too soon" with scenari
       1,
       `the old module leaves "Exam gloves" short in week 4, when an order could arrive`,
     )
+  })
+}
+
+type BrokenModule {}
+
+BrokenModule is Legacy {
+  fn reorder(self, _item: Item, _lead_weeks: Size) -> List<Size> {
+    fail glue.LibraryError { message: "no stock file" }
+  }
+
+  forward project
+}
+
+test "no plan is printed if the old module fails" with scenarios, Legacy = BrokenModule {} {
+  with_tool(() => {
+    expect run_command("hospital.json") == refusal(1, "the old module failed: no stock file")
   })
 }
 
