@@ -17,6 +17,15 @@ from math import ceil, floor
 
 FIRST_DAY = date(2027, 1, 11)
 
+# What an item's missing fields mean. No plan is as long as this shelf life.
+DEFAULTS = {
+    "cold_liters_per_case": 0,
+    "shelf_life_weeks": 10_000,
+    "safety_stock": 0,
+    "stock": [],
+    "cases_on_order": [],
+}
+
 
 def exact(number):
     return Fraction(str(number).replace(",", ""))
@@ -26,10 +35,15 @@ def replay(site, orders):
     """Follows `orders`, or if that's None, orders each item as it runs low."""
     suppliers = {supplier["name"]: supplier for supplier in site["suppliers"]}
     days = [FIRST_DAY + timedelta(weeks=week) for week in range(site["weeks"])]
-    trucks, costs, cold, used, balances = set(), Counter(), Counter(), {}, {}
-    for item in site["items"]:
+    trucks, costs, cold, used, balances, early = set(), Counter(), Counter(), {}, {}, {}
+    for entry in site["items"]:
+        item = DEFAULTS | entry
         name, size, supplier = item["name"], item["case_size"], suppliers[item["supplier"]]
-        lots = [[date.fromisoformat(lot["expires"]), lot["units"]] for lot in item["stock"]]
+        milliliters = int(exact(item["cold_liters_per_case"]) * 1000)
+        lots = [
+            [date.fromisoformat(lot.get("expires", "9999-12-31")), lot["units"]]
+            for lot in item["stock"]
+        ]
         opening = sum(units for _, units in lots)
         cases_held = received = wasted = 0
         for week, day in enumerate(days):
@@ -39,9 +53,12 @@ def replay(site, orders):
             on_hand = sum(units for _, units in lots)
 
             cases = sum(item["cases_on_order"][week : week + 1])
-            can_arrive = week >= supplier["lead_weeks"]
+            can_arrive = week >= supplier.get("lead_weeks", 0)
             if orders is not None:
                 assert can_arrive or (name, day) not in orders
+                needed = max(0, -((on_hand - demand - item["safety_stock"]) // size) - cases)
+                if (name, day) in orders:
+                    early[name, day] = orders[name, day] - needed
                 cases += orders.get((name, day), 0)
             elif can_arrive:
                 cases = max(cases, -((on_hand - demand - item["safety_stock"]) // size))
@@ -49,7 +66,7 @@ def replay(site, orders):
                 trucks.add((supplier["name"], day))
                 lots.append([last_day + timedelta(weeks=item["shelf_life_weeks"] - 1), cases * size])
                 on_hand += cases * size
-            cold[day] += -(-on_hand // size) * item["cold_liters_per_case"]
+            cold[day] += -(-on_hand // size) * milliliters
 
             used[name, day] = wanted = min(demand, on_hand)
             on_hand -= wanted
@@ -57,7 +74,7 @@ def replay(site, orders):
                 taken = min(wanted, lot[1])
                 lot[1] -= taken
                 wanted -= taken
-            assert not can_arrive or on_hand >= item["safety_stock"]
+            assert not can_arrive or (used[name, day] == demand and on_hand >= item["safety_stock"])
 
             cases_held += -(-on_hand // size)
             received += cases * size
@@ -73,33 +90,63 @@ def replay(site, orders):
     costs["Total"] = sum(costs.values())
     costs["Trucks"] = len(trucks)
     costs["Units wasted"] = sum(balance[3] for balance in balances.values())
-    costs["Cold room peak, liters"] = max(cold.values())
-    return costs, cold, used, balances
+    liters = {day: Fraction(cold[day], 1000) for day in days}
+    costs["Cold room peak, liters"] = max(liters.values())
+    return costs, liters, used, balances, early
+
+
+def expected_warnings(site, liters, used):
+    lines = []
+    for week, day in enumerate(liters):
+        for item in site["items"]:
+            name = item["name"]
+            if unmet := item["demand"][week] - used[name, day]:
+                lines.append(f"Week of {day}: {name} is short by {unmet:,}, before any order can arrive.")
+        if (excess := liters[day] - exact(site["cold_room_liters"])) > 0:
+            whole, milliliters = divmod(int(excess * 1000), 1000)
+            lines.append(f"Week of {day}: the cold room is over by {whole:,}.{milliliters:03} liters.")
+    return ["\n".join(["Warnings", *lines, ""])] if lines else []
 
 
 def table_rows(section):
     return [re.split(r" {2,}", line.strip()) for line in section.splitlines()[2:]]
 
 
-def check(label, site):
+def read_calendar(site, rows):
+    """Returns the cases and the early cases of each order, having checked its supplier and dates."""
+    lead_weeks = {supplier["name"]: supplier.get("lead_weeks", 0) for supplier in site["suppliers"]}
+    suppliers = {item["name"]: item["supplier"] for item in site["items"]}
+    orders, early, last_ordered = {}, {}, FIRST_DAY
+    for *truck, name, cases, early_cases in rows:
+        if truck:
+            ordered, arrives, supplier = *map(date.fromisoformat, truck[:2]), truck[2]
+            assert last_ordered <= ordered == arrives - timedelta(weeks=lead_weeks[supplier])
+            last_ordered = ordered
+        assert supplier == suppliers[name] and (name, arrives) not in orders
+        orders[name, arrives] = int(cases.replace(",", ""))
+        early[name, arrives] = int(early_cases.replace(",", ""))
+    return orders, early
+
+
+def check(site):
+    """Checks the whole report, and returns both plans' totals and the seconds that it took."""
     with open("site.json", "w") as file:
         json.dump(site, file)
     started = time.monotonic()
     report = subprocess.check_output([os.environ["PROGRAM"], "site.json"], text=True)
     seconds = time.monotonic() - started
-    calendar, cost_rows, balance_rows = map(table_rows, report.split("\n\n")[:3])
+    sections = report.split("\n\n")
+    calendar, cost_rows, balance_rows = map(table_rows, sections[:3])
+    orders, printed_early = read_calendar(site, calendar)
 
-    orders = {}
-    for *truck, name, cases, _early in calendar:
-        if truck:
-            arrives = date.fromisoformat(truck[1])
-        orders[name, arrives] = int(cases.replace(",", ""))
-
-    old_costs, old_cold, old_used, _ = replay(site, None)
-    new_costs, new_cold, new_used, balances = replay(site, orders)
+    old_costs, old_cold, old_used, _, _ = replay(site, None)
+    new_costs, new_cold, new_used, balances, early = replay(site, orders)
+    room = exact(site["cold_room_liters"])
     assert all(new_used[key] >= units for key, units in old_used.items())
-    assert all(new_cold[day] <= max(site["cold_room_liters"], old_cold[day]) for day in new_cold)
-    assert new_costs["Total"] < old_costs["Total"]
+    assert all(new_cold[day] <= max(room, old_cold[day]) for day in new_cold)
+    assert new_costs["Total"] <= old_costs["Total"]
+    assert printed_early == early
+    assert sections[3:] == expected_warnings(site, new_cold, new_used)
 
     assert len(cost_rows) == 7
     for name, *figures in cost_rows:
@@ -109,8 +156,13 @@ def check(label, site):
     for opening, received, used, wasted, closing in balances.values():
         assert opening + received == used + wasted + closing
 
-    saving = 1 - new_costs["Total"] / old_costs["Total"]
-    print(f"{label}: saved {float(saving):.0%} in {seconds:.1f} s")
+    return old_costs["Total"], new_costs["Total"], seconds
+
+
+def check_saving(label, site):
+    old_total, new_total, seconds = check(site)
+    assert new_total < old_total
+    print(f"{label}: saved {float(1 - new_total / old_total):.0%} in {seconds:.1f} s")
 
 
 def random_item(rng, number, suppliers, weeks):
@@ -162,6 +214,6 @@ def site_at_the_limits():
 
 
 if __name__ == "__main__":
-    check("a hospital's year", random_site(suppliers=60, items=5000, weeks=52))
-    check("ten years", random_site(suppliers=5, items=100, weeks=520))
-    check("the largest numbers", site_at_the_limits())
+    check_saving("a hospital's year", random_site(suppliers=60, items=5000, weeks=52))
+    check_saving("ten years", random_site(suppliers=5, items=100, weeks=520))
+    check_saving("the largest numbers", site_at_the_limits())

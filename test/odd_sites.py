@@ -1,0 +1,66 @@
+#!/usr/bin/env python3
+"""Checks the reports for small, awkward warehouses against replay.py's model.
+
+They have missing fields, expired and tied lots, free trucks, lead times that outlast the plan, and
+cold rooms that are too small.
+"""
+import random
+from datetime import timedelta
+
+from replay import FIRST_DAY, check
+
+
+def maybe(rng, **fields):
+    return {name: value for name, value in fields.items() if rng.random() < 0.7}
+
+
+def odd_lot(rng):
+    expires = FIRST_DAY + timedelta(days=rng.choice([-30, 5, 6, 7, rng.randint(0, 60), 99_999]))
+    return {"units": rng.randint(0, 30), **maybe(rng, expires=str(expires))}
+
+
+def odd_item(rng, number, suppliers, weeks):
+    return {
+        "name": f"Item {number}",
+        "supplier": rng.choice(suppliers)["name"],
+        "case_size": rng.choice([1, 2, 3, 8, 25]),
+        "case_price": rng.randint(0, 999) / 100,
+        "holding_per_case_week": rng.choice([0, 0.01, 0.35, 4]),
+        "demand": [rng.choice([0, rng.randint(0, 20)]) for _ in range(weeks)],
+        **maybe(
+            rng,
+            cold_liters_per_case=rng.choice([0.001, 0.75, 2]),
+            shelf_life_weeks=rng.randint(1, 5),
+            safety_stock=rng.randint(0, 10),
+            stock=[odd_lot(rng) for _ in range(rng.randint(0, 3))],
+            cases_on_order=[rng.choice([0, 0, 1, 4]) for _ in range(rng.randint(0, weeks))],
+        ),
+    }
+
+
+def odd_site(rng):
+    weeks = rng.randint(1, 9)
+    suppliers = [
+        {
+            "name": f"Supplier {number}",
+            "delivery_charge": rng.choice([0, 0.99, 12, 300]),
+            **maybe(rng, lead_weeks=rng.choice([0, 1, 2, weeks, 520])),
+        }
+        for number in range(rng.randint(1, 3))
+    ]
+    return {
+        "first_day": str(FIRST_DAY),
+        "weeks": weeks,
+        "cold_room_liters": rng.choice([0, 7.5, 20, 60, 1000]),
+        "suppliers": suppliers,
+        "items": [odd_item(rng, number, suppliers, weeks) for number in range(rng.randint(0, 6))],
+    }
+
+
+if __name__ == "__main__":
+    for seed in range(150):
+        try:
+            check(odd_site(random.Random(seed)))
+        except Exception as error:
+            error.add_note(f"The seed is {seed}.")
+            raise
