@@ -61,6 +61,8 @@ fn Comparison.checked(site: Warehouse, old_plan: Plan, new_plan: Plan) -> Compar
   if not respects_lead_times(site, new_plan) { fail Breach.lead_time }
   if not fits_cold_room(site, old_plan, new_plan) { fail Breach.cold_room }
   if new_plan.costs(site).total() > old_plan.costs(site).total() { fail Breach.dearer }
+
+  // The new plan's shortages need no check of their own.
   proof rules.no_new_shortage(site, old_plan, new_plan)
   Comparison { site, old_plan, new_plan }
 }

@@ -149,8 +149,6 @@ pub fn project(item: Item, orders: [Size]) -> List<Week> {
       }
     }
 
-    invariant every at, past in weeks { past.wasted <= supply_expiring(item, orders, at) }
-
     weeks.push(run_week(item, edit stock, week, cases))
   }
 

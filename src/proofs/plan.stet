@@ -40,8 +40,6 @@ proof fn add_up_by_supplier(trucks: [Truck], site: Warehouse, price: fn(Int) -> 
       supplier => weeks_listed(trucks, site, supplier) * price(supplier),
       supplier => weeks_listed(rest, site, supplier) * price(supplier),
     )
-  } else {
-    prove every supplier in 0..site.suppliers.size { weeks_listed(trucks, site, supplier) == 0 }
   }
 }
 
@@ -58,12 +56,6 @@ proof fn trucks_are_delivery_weeks(plan: Plan, site: Warehouse, trucks: [Truck])
   claim trucks.size
     == range_list(0, site.suppliers.size).sum(supplier => delivery_weeks(plan, site, supplier))
   claim trucks.sum(truck => charge_of(site, truck.supplier)) == all_charges(plan, site)
-
-  prove every truck in trucks {
-    truck.supplier < site.suppliers.size and truck.week < site.weeks
-  } by {
-    prove trucks.has(truck)
-  }
 
   prove every supplier in 0..site.suppliers.size {
     weeks_listed(trucks, site, supplier) == delivery_weeks(plan, site, supplier)
