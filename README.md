@@ -50,23 +50,40 @@ they're called cases. Money has up to two decimal places, and liters up to three
 | `demand` | The units needed in each of the weeks. | |
 
 ## How sure it is
-**Proved** of the stock projection, for any orders:
-- For every item, opening stock plus receipts equals use, waste and closing stock.
-- Receipts are whole cases.
-- A week's demand is met from all the stock that's in date, oldest first, and never from expired
-  stock. A lot in the file is in date for a week only if it's good on all seven days.
+**Proved,** for any warehouse and any orders. The proofs don't rule out a crash.
+- *Reading.* Once the JSON is parsed, the warehouse has just the file's suppliers, items, lots,
+  quantities, prices and shelf lives. A lot is in date in just the weeks that it's good on all seven
+  days. A parsed file is refused only if it repeats a name, names an unknown supplier, has the wrong
+  number of weeks, or runs past the year 9999, and then it always is.
+- *The stock projection.* For every item, opening stock plus receipts equals use, waste and closing
+  stock, and receipts are whole cases. Every week's demand is met from all the stock that's in date,
+  oldest first, and never from expired stock. Nothing is thrown out before its date, and demand goes
+  unmet only when nothing is left.
+- *A plan's sums.* Each supplier is charged once for each week in which it delivers. Holding and cold
+  space are those of the fewest cases that hold each item, and each week's waste of an item is
+  valued to the nearest cent.
 
-**Checked on every run.** Nothing is printed unless these hold, and it's proved that the report's
-plans can't skip the checks. The checks themselves, and the sums of money and space, are only tested.
+**Checked on every run,** since nothing is proved of Python or of the search. It's proved that the
+two plans that a report is made from keep these rules, for every item and week. A run that finds one
+broken prints no plan, and exits with 1.
 - Python's projection of both plans equals the proved one.
-- The old plan respects lead times, and meets all demand once the supplier can deliver.
-- No demand that the old plan met goes unmet, for any item in any week.
-- The new plan keeps the safety stock that the old one kept, and respects lead times.
+- Both plans respect lead times, and run short only before an order can arrive.
+- No demand that the old plan met goes unmet.
+- The new plan keeps the safety stock that the old one kept.
 - It overfills the cold room only in weeks when the old plan did, and by no more.
 - Its charges, holding and waste add up to no more than the old plan's.
 
-**Only tested:** the rest of reading the file, the old module's ordering rule, the printed report,
-and the search. test/replay.py follows printed calendars at full size with a separate model.
+src/rules.stet states all of those but the first. It's also proved that the comparison of the two
+plans never refuses a new plan that keeps them.
+
+**Only tested:**
+- Parsing the JSON, with its field names, defaults, limits and decimal places.
+- That the old module orders the fewest cases and keeps safety stock. No run checks this, so a module
+  that orders too much would make the saving look larger.
+- That the search finds a plan that passes the checks, and saves anything.
+- The way from a checked plan to the printed report, and the exit codes. A separate model follows
+  the printed calendar, and checks every figure, date and warning. test/replay.py does that at full
+  size, and test/odd_sites.py for small, awkward warehouses.
 
 The search doesn't promise the cheapest plan. On small one-supplier cases, compared with every choice
 of weeks, it matched the cheapest whenever nothing expired, and at least 98 times in 100 when stock
