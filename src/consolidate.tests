@@ -31,6 +31,30 @@ test "an overfull cold room doesn't stop other goods from sharing trucks" {
   expect orders_with([100, 100], [vaccine(0), gloves], 5) == [[1, 1], [2, 0]]
 }
 
+// Reagent that's bought early has to be replaced, and then is still there when the vaccine comes.
+test "one week with a full cold room doesn't cost the other weeks their savings" {
+  reagent = Item {
+    case_size: 6,
+    case_price: 19,
+    cold_space_per_case: 1,
+    shelf_life: 10,
+    demand: [0, 0, 1, 0, 0, 0, 3, 0, 1, 0, 0, 1, 0, 0, 0, 0, 2, 1, 0, 3, 0, 0, 0, 0, 0, 0],
+  }
+
+  gloves = Item { holding_per_case: 16, shelf_life: 99, demand: List.filled(26, 1) }
+  flu_vaccine = Item {
+    cold_space_per_case: 1,
+    shelf_life: 1,
+    demand: List.filled_by(26, week => if week == 23 { 50 } else { 0 }),
+  }
+
+  supplier = Supplier { name: "", delivery_charge: 100, lead_weeks: 1 }
+  site = warehouse_of([supplier], [reagent, gloves, flu_vaccine], cold_room: 50)
+  old_plan = Plan.item_by_item(site)
+  expect old_plan.trucks().size == 25
+  expect consolidate(site, old_plan).trucks().size == 8
+}
+
 test "the old orders stay when nothing is saved, or a supplier has no items" {
   expect orders_with([1, 100], [vaccine(0)], 40) == [[1, 1]]
 }
