@@ -90,14 +90,59 @@ test "when stock expires, the search nearly always finds the cheapest weeks" {
   for seed in 0..500 {
     job = perishable_job(u64(seed))
     least = least_cost(job) else continue
-    found = cheapest_schedule(job)?.cost
-    if found != least { misses += 1 }
-    if found is some(cost) {
-      expect cost >= least
-      found_total += cost
-      least_total += least
-    }
+    found = cheapest_schedule(job) else panic("seed {seed} has a schedule that fits")
+    expect found.cost >= least
+    if found.cost != least { misses += 1 }
+    found_total += found.cost
+    least_total += least
   }
 
   expect misses <= 10 and found_total * 1000 <= least_total * 1001
+}
+
+// Half a year of slow cold items, whose leftovers expire, and of one item that's needed every week.
+fn slow_moving_job(seed: u64) -> Job {
+  var rng = random.new(seed)
+  var items = List.filled_by(4, _ => Item {
+    case_size: 5 + rng.below(20),
+    case_price: rng.below(30),
+    cold_space_per_case: 1,
+    shelf_life: 5 + rng.below(8),
+    demand: List.filled_by(26, _ => if rng.below(3) == 0 { 1 + rng.below(3) } else { 0 }),
+  })
+
+  items.push(Item {
+    holding_per_case: 1 + rng.below(20),
+    shelf_life: 99,
+    demand: List.filled(26, 1),
+  })
+
+  job_of(items, 100, rng.below(2))
+}
+
+// Offers a truck every `gap` weeks, and in each of the `extra` weeks.
+fn steady_schedule(job: Job, gap: Size, extra: [Size] = []) -> Schedule? {
+  var schedule = try Schedule.lead_time(job)
+  for end in (schedule.next_week() + 1)..=job.room.size {
+    if end % gap == 0 or extra.has(end) or end == job.room.size {
+      schedule = try schedule.extended(job, end)
+    }
+  }
+
+  schedule
+}
+
+test "if the old plan only just fits in some week, the search still does as well as steady trucks" {
+  for seed in 0..400 {
+    var job = slow_moving_job(u64(seed))
+    weekly = steady_schedule(job, 1) else panic("there's room for a schedule")
+    full_week = 25 - seed % 16
+    job.room[full_week] = weekly.cold_space[full_week]
+
+    found = cheapest_schedule(job)
+    for gap in 1..=8 {
+      steady = steady_schedule(job, gap, [full_week, full_week + 1]) else continue
+      expect found is some(schedule) and schedule.cost <= steady.cost
+    }
+  }
 }
