@@ -57,6 +57,23 @@ pub fn Schedule.extended(self, job: Job, end: Size) -> Schedule? {
   @after(job, cases, end)
 }
 
+// Says whether the rest of the plan would fit in the cold room if a truck came in every week.
+pub fn Schedule.can_finish_weekly(self, job: Job) -> Bool {
+  var shelves = copy @shelves
+  for at in @next_week()..job.room.size {
+    var space: i128 = 0
+    for index, item in job.items {
+      if item.cold_space_per_case == 0 { continue }
+      cases = cases_needed(item, shelves[index], at, at + 1)
+      space += costs.cold_space(item, run_week(item, edit shelves[index], at, cases))
+    }
+
+    if space > job.room[at] { return false }
+  }
+
+  true
+}
+
 // Returns the cases that make up the worst shortfall of the weeks `start..end`.
 fn cases_needed(item: Item, stock: Shelf, start: Size, end: Size) -> Size {
   var left = copy stock, unmet = 0, shortfall = 0

@@ -7,8 +7,15 @@ import ./schedule { Job, Schedule }
 
 const schedules_per_week = 4
 
-// Returns none if no schedule was found that fits in the cold room.
+// Always finds a schedule if a truck in every week would fit in the cold room.
 pub fn cheapest_schedule(job: Job) -> Schedule? {
+  // Stock that's bought early expires early, and replacing it can take extra room many weeks later.
+  // If that stops every schedule that was kept, start again and keep only those with a way to the
+  // end. That comes second because it's slower, and passes over some schedules that would fit.
+  search(job, _ => true) else search(job, schedule => schedule.can_finish_weekly(job))
+}
+
+fn search(job: Job, may_keep: fn(Schedule) -> Bool) -> Schedule? {
   var best: List<Schedule> = [try Schedule.lead_time(job)]
 
   // The earlier schedules from which one more truck might still be the best way to go on.
@@ -17,7 +24,7 @@ pub fn cheapest_schedule(job: Job) -> Schedule? {
     var tried = replace(edit starts, [])
     tried.append(best)
     reached = tried.map(start => start.extended(job, end))
-    best = best_few(job, reached)
+    best = best_few(job, reached, may_keep)
     leader = try best.first()
     for at, start in take tried {
       some(schedule) = reached[at] else continue
@@ -32,11 +39,12 @@ pub fn cheapest_schedule(job: Job) -> Schedule? {
 }
 
 // Of the schedules that leave the same stock, only the cheapest is of any use.
-fn best_few(job: Job, reached: [Schedule?]) -> List<Schedule> {
+fn best_few(job: Job, reached: [Schedule?], may_keep: fn(Schedule) -> Bool) -> List<Schedule> {
   var best = List<Schedule>()
   for schedule in reached.filter_map(found => found).sorted_by(schedule => schedule.outlook(job)) {
     if best.size == schedules_per_week { break }
-    if not best.any(kept => kept.leaves_same_stock(schedule, job)) { best.push(schedule) }
+    if best.any(kept => kept.leaves_same_stock(schedule, job)) { continue }
+    if may_keep(schedule) { best.push(schedule) }
   }
 
   best
