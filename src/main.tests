@@ -28,6 +28,25 @@ test "the example gets its calendar and both plans' costs" with scenarios {
   })
 }
 
+test "undated stock isn't used after the item's shelf life" with scenarios {
+  with_tool(() => {
+    write_file(
+      "plates.json",
+      `
+        {"first_day": "2027-01-11", "weeks": 5, "cold_room_liters": 0,
+        "suppliers": [{"name": "Polar", "delivery_charge": 180}],
+        "items": [{"name": "Plates", "supplier": "Polar", "case_size": 100, "case_price": 95,
+        "holding_per_case_week": 1, "shelf_life_weeks": 3, "stock": [{"units": 500}],
+        "demand": [100, 100, 100, 100, 100]}]}
+        `,
+    )
+
+    report = run_command("plates.json").stdout
+    expect report.lines()[2] == "2027-02-01  2027-02-01  Polar     Plates      2      1"
+    expect report.ends_with("Plates      500       200   500     200        0\n")
+  })
+}
+
 test "bad input is refused, with the reason" with scenarios {
   with_tool(() => {
     expect run_command("x") == refusal(2, `"x": no such file or folder`)
