@@ -61,12 +61,15 @@ pub fn Mistake.message(self) -> Text {
 // These spec functions say what `read` has to make of a file, and which files it has to accept.
 
 // The lot has the entry's units, and counts in just the weeks that it's good on all seven days of.
-spec fn is_lot_of(file: WarehouseFile, entry: LotEntry, lot: Lot) -> Bool {
+// One with no date came by the first week, so it's in date until the shelf life has passed.
+spec fn is_lot_of(file: WarehouseFile, shelf_life: ShelfLife?, entry: LotEntry, lot: Lot) -> Bool {
   lot.units == entry.units and match entry.expires {
     some(day) => every week: Int {
       (week <= lot.last_week) == (file.first_day.day_number() + 7 * week + 6 <= day.day_number())
     }
-    none => lot.last_week >= file.weeks - 1
+    none => every week in 0..file.weeks {
+      (week > lot.last_week) == (shelf_life is some(weeks) and week >= weeks)
+    }
   }
 }
 
@@ -87,7 +90,9 @@ spec fn is_item_of(file: WarehouseFile, entry: ItemEntry, item: Item) -> Bool {
     and item.on_order == entry.cases_on_order
     and item.demand == entry.demand
     and item.opening_stock.size == entry.stock.size
-    and every at, lot in entry.stock { is_lot_of(file, lot, item.opening_stock[at]) }
+    and every at, lot in entry.stock {
+      is_lot_of(file, entry.shelf_life_weeks, lot, item.opening_stock[at])
+    }
 }
 
 spec fn is_supplier_of(entry: SupplierEntry, supplier: Supplier) -> Bool {

@@ -40,8 +40,9 @@ def replay(site, orders):
         item = DEFAULTS | entry
         name, size, supplier = item["name"], item["case_size"], suppliers[item["supplier"]]
         milliliters = int(exact(item["cold_liters_per_case"]) * 1000)
+        latest = FIRST_DAY + timedelta(weeks=item["shelf_life_weeks"], days=-1)
         lots = [
-            [date.fromisoformat(lot.get("expires", "9999-12-31")), lot["units"]]
+            [date.fromisoformat(lot.get("expires", str(latest))), lot["units"]]
             for lot in item["stock"]
         ]
         opening = sum(units for _, units in lots)
