@@ -10,6 +10,8 @@
   meeting more demand may cost more, and one of them has to give. It may dip into safety stock.
 - **Does "oldest" mean first to expire, or first received?** It's taken as first to expire. The two
   differ only when opening stock outlasts a fresh delivery.
+- **Should a lot with no date be refused, if its item has a shelf life?** It's taken as fresh on the
+  first day, which is the most that it could last. If it's older, the plan counts on it for too long.
 - **May the new plan waste more than the old?** It may, when the trucks that it saves cost more than
   the extra waste and holding. Waste is valued at the purchase price.
 - **What if the old plan already overfills the cold room?** Demand comes first. The new plan may

@@ -45,7 +45,7 @@ they're called cases. Money has up to two decimal places, and liters up to three
 | `cold_liters_per_case` | The cold space that a case takes. | It isn't kept cold. |
 | `shelf_life_weeks` | How long a delivery lasts, counting the week it comes. | It doesn't expire. |
 | `safety_stock` | The least that a week should end with. | 0 |
-| `stock` | The lots on hand. Each has `units`, and may have `expires`, its last good day. | None |
+| `stock` | The lots on hand. Each has `units`, and may have `expires`, its last good day. A lot without one lasts as long as a delivery in the first week. | None |
 | `cases_on_order` | Cases that are already ordered, for each week from the first. | None |
 | `demand` | The units needed in each of the weeks. | |
 

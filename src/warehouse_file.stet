@@ -182,7 +182,8 @@ fn WarehouseFile.item(self, entry: ItemEntry) -> Item {
 
   if entry.cases_on_order.size > @weeks { fail Mistake.on_order_past_end(entry.name) }
 
-  // What never expires is given a date that's past the end of the plan.
+  // What never expires lasts through the plan. A lot with no date can't outlast a fresh delivery.
+  shelf_life = entry.shelf_life_weeks else @weeks
   Item {
     name: entry.name,
     supplier,
@@ -190,10 +191,14 @@ fn WarehouseFile.item(self, entry: ItemEntry) -> Item {
     case_price: entry.case_price.units,
     holding_per_case: entry.holding_per_case_week.units,
     cold_space_per_case: entry.cold_liters_per_case.units,
-    shelf_life: entry.shelf_life_weeks else @weeks,
+    shelf_life,
     safety_stock: entry.safety_stock,
     opening_stock: entry.stock.map(lot => Lot {
-      last_week: if lot.expires is some(day) { last_whole_week(@first_day, day) } else { @weeks },
+      last_week: if lot.expires is some(day) {
+        last_whole_week(@first_day, day)
+      } else {
+        shelf_life - 1
+      },
       units: lot.units,
     }),
     on_order: entry.cases_on_order,

@@ -27,7 +27,7 @@ test "every field is read" {
       cold_space_per_case: 750,
       shelf_life: 12,
       safety_stock: 5,
-      opening_stock: [Lot { last_week: 1, units: 8 }, Lot { last_week: 3, units: 3 }],
+      opening_stock: [Lot { last_week: 1, units: 8 }, Lot { last_week: 11, units: 3 }],
       on_order: [2],
       demand: [4, 6, 7],
     },
