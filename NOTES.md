@@ -14,6 +14,9 @@
   first day, which is the most that it could last. If it's older, the plan counts on it for too long.
 - **May the new plan waste more than the old?** It may, when the trucks that it saves cost more than
   the extra waste and holding. Waste is valued at the purchase price.
+- **Should extra purchases count against the new plan?** Only what's wasted does, and closing stock
+  is taken to be of use later. So if buying early lets a case's last unit expire, the plan may buy
+  another 5,000.00 case in its last week to save a 100.00 truck, and the total won't show it.
 - **What if the old plan already overfills the cold room?** Demand comes first. The new plan may
   overfill it in those weeks, by no more than the old one, and the report says so.
 

@@ -23,9 +23,12 @@ overfull even so.
     Waste                      78.75     78.75       0.00
     Total                   2,487.15  1,431.05  -1,056.10
 
-A year for 5,000 items from 60 suppliers takes about 8 seconds. The exit code is 0 for a plan, even
-with warnings, 1 if the old module failed or a check below did, 2 for bad input, and 3 if output was
-lost.
+A year for 5,000 items from 60 suppliers takes about 8 seconds. Twice the weeks can take six times
+as long if trucks are far apart, so ten years of 100 slow-moving items take about 30 seconds.
+
+The exit code is 0 for a plan, even with warnings, 1 if the old module failed or a check below did,
+2 for bad input, and 3 if output was lost, or 141 if a pipe was closed. It's 101 for a crash, as when
+the old module calls `sys.exit`.
 
 ## The warehouse file
 [examples/hospital.json](examples/hospital.json) has every field. Quantities are whole units, unless
@@ -53,8 +56,9 @@ they're called cases. Money has up to two decimal places, and liters up to three
 **Proved,** for any warehouse and any orders. The proofs don't rule out a crash.
 - *Reading.* Once the JSON is parsed, the warehouse has just the file's suppliers, items, lots,
   quantities, prices and shelf lives. A lot is in date in just the weeks that it's good on all seven
-  days. A parsed file is refused only if it repeats a name, names an unknown supplier, has the wrong
-  number of weeks, or runs past the year 9999, and then it always is.
+  days, or if it has no date, until its item's shelf life has passed. A parsed file is refused only
+  if it repeats a name exactly, names an unknown supplier, has the wrong number of weeks, or reaches
+  the end of the year 9999, and then it always is.
 - *The stock projection.* For every item, opening stock plus receipts equals use, waste and closing
   stock, and receipts are whole cases. Every week's demand is met from all the stock that's in date,
   oldest first, and never from expired stock. Nothing is thrown out before its date, and demand goes
@@ -80,11 +84,13 @@ plans never refuses a new plan that keeps them.
 - Parsing the JSON, with its field names, defaults, limits and decimal places.
 - That the old module orders the fewest cases and keeps safety stock. No run checks this, so a module
   that orders too much would make the saving look larger.
-- That the search finds a plan that passes the checks, and saves anything.
+- That the search finds a plan that passes the checks, and saves anything, even when some week has
+  no cold space to spare.
 - The way from a checked plan to the printed report, and the exit codes. A separate model follows
   the printed calendar, and checks every figure, date and warning. test/replay.py does that at full
   size, and test/odd_sites.py for small, awkward warehouses.
 
 The search doesn't promise the cheapest plan. On small one-supplier cases, compared with every choice
 of weeks, it matched the cheapest whenever nothing expired, and at least 98 times in 100 when stock
-did. Scarce cold space is divided among suppliers by a rule of thumb.
+did. Scarce cold space is divided among suppliers by a rule of thumb, which misses the cheapest plan
+more often.
