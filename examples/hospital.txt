@@ -11,15 +11,25 @@ Order on    Arrives     Supplier           Item               Cases  Early
 2027-02-08  2027-02-15  Polar Pharma       Insulin pens           9      6
                                            Blood agar plates      8      5
 
+Deliveries
+Arrives     Supplier              Goods  Charge
+2027-01-11  Polar Pharma         190.00  180.00
+2027-01-18  Northline Medical  4,161.50  120.00
+2027-01-18  Polar Pharma       3,345.00  180.00
+2027-02-01  Polar Pharma       3,345.00  180.00
+2027-02-08  Northline Medical  5,944.00  120.00
+2027-02-15  Polar Pharma       4,450.00  180.00
+
 Both plans
-                        Old plan  New plan     Change
-Trucks                        15         6         -9
-Delivery charges        2,280.00    960.00  -1,320.00
-Holding                   128.40    392.30    +263.90
-Waste                      78.75     78.75       0.00
-Total                   2,487.15  1,431.05  -1,056.10
-Units wasted                  30        30          0
-Cold room peak, liters    92.000   184.000    +92.000
+                         Old plan   New plan     Change
+Trucks                         15          6         -9
+Delivery charges         2,280.00     960.00  -1,320.00
+Holding                    128.40     392.30    +263.90
+Waste                       78.75      78.75       0.00
+Total                    2,487.15   1,431.05  -1,056.10
+Purchases               21,245.50  21,245.50       0.00
+Units wasted                   30         30          0
+Cold room peak, liters     92.000    184.000    +92.000
 
 Stock under the new plan, in units
 Item               Opening  Received    Used  Wasted  Closing

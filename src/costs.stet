@@ -45,6 +45,11 @@ pub fn waste(item: Item, week: Week) -> i128 {
   (i128(week.wasted) * item.case_price + item.case_size / 2) / item.case_size
 }
 
+// Returns the price of what arrives in a week: these new cases, and those already on order.
+pub fn goods(item: Item, week: Size, cases: Size) -> i128 {
+  (i128(cases) + item.cases_on_order(week)) * item.case_price
+}
+
 // The cold room is fullest when the trucks have come and nothing has been used yet.
 pub fn cold_space(item: Item, week: Week) -> i128 {
   claim result == space_taken(item, week)

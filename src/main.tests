@@ -18,6 +18,13 @@ fn run_changed(from: Str, to: Str) -> CommandResult {
   run_command("changed.json")
 }
 
+fn expect_report(warehouse: Str, report: Str) {
+  with_tool(() => {
+    write_file("warehouse.json", warehouse)
+    expect run_command("warehouse.json") == CommandResult { stdout: report }
+  })
+}
+
 fn refusal(exit_code: u8, message: Str) -> CommandResult {
   CommandResult { exit_code, stderr: "restock: {message}\n" }
 }
@@ -97,4 +104,48 @@ test "a reader that goes away ends the tool with 141" with scenarios {
     process.close_output()
     expect process.wait_for_exit(1m) == 141
   })
+}
+
+test "the report lists every truck, and each plan's purchases" with scenarios {
+  warehouse = `
+    {"first_day": "2027-01-11", "weeks": 4, "cold_room_liters": 100,
+    "suppliers": [{"name": "Northline", "delivery_charge": 120, "lead_weeks": 2},
+    {"name": "Polar", "delivery_charge": 180}], "items": [{"name": "Gloves",
+    "supplier": "Northline", "case_size": 100, "case_price": 620, "holding_per_case_week": 1,
+    "stock": [{"units": 100}], "cases_on_order": [0, 1], "demand": [100, 100, 200, 200]},
+    {"name": "Insulin", "supplier": "Polar", "case_size": 25, "case_price": 410,
+    "holding_per_case_week": 2.5, "cold_liters_per_case": 6, "demand": [0, 25, 25, 0]}]}
+    `
+
+  report = """
+    Order calendar
+    Order on    Arrives     Supplier   Item     Cases  Early
+    2027-01-11  2027-01-25  Northline  Gloves       4      2
+    2027-01-18  2027-01-18  Polar      Insulin      2      1
+
+    Deliveries
+    Arrives     Supplier      Goods  Charge
+    2027-01-18  Northline    620.00  120.00
+    2027-01-18  Polar        820.00  180.00
+    2027-01-25  Northline  2,480.00  120.00
+
+    Both plans
+                            Old plan  New plan   Change
+    Trucks                         5         3       -2
+    Delivery charges          720.00    420.00  -300.00
+    Holding                     0.00      4.50    +4.50
+    Waste                       0.00      0.00     0.00
+    Total                     720.00    424.50  -295.50
+    Purchases               3,300.00  3,300.00     0.00
+    Units wasted                   0         0        0
+    Cold room peak, liters     6.000    12.000   +6.000
+
+    Stock under the new plan, in units
+    Item     Opening  Received  Used  Wasted  Closing
+    Gloves       100       500   600       0        0
+    Insulin        0        50    50       0        0
+
+    """
+
+  expect_report(warehouse, report)
 }

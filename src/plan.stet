@@ -12,9 +12,12 @@ pub data Plan { ledgers: List<Ledger> }
 // A supplier's visit, which is charged once however much it brings.
 pub data Truck { supplier: Size, week: Size }
 
-// Money is in cents.
-pub data Costs { trucks: Size, charges: i128, holding: i128, waste: i128 }
+// What a truck's load is worth at case prices, and what's charged for it. Money is in cents.
+pub data Delivery { truck: Truck, goods: i128, charge: i128 }
 
+pub data Costs { trucks: Size, charges: i128, holding: i128, waste: i128, purchases: i128 }
+
+// Purchases are left out, since what isn't wasted has to be bought sooner or later.
 pub fn Costs.total(self) -> i128 { @charges + @holding + @waste }
 
 spec fn brings(ledger: Ledger, supplier: Int, week: Int) -> Bool {
@@ -25,6 +28,16 @@ spec fn brings(ledger: Ledger, supplier: Int, week: Int) -> Bool {
 spec fn delivery_weeks(plan: Plan, site: Warehouse, supplier: Int) -> Int {
   range_list(0, site.weeks)
     .count(week => plan.ledgers.any(ledger => brings(ledger, supplier, week)))
+}
+
+// What's brought of one item, counting the cases that were already on order.
+spec fn goods_brought(ledger: Ledger, supplier: Int, week: Int) -> Int {
+  if ledger.item.supplier != supplier or week < 0 or week >= ledger.orders.size { return 0 }
+  (ledger.orders[week] + (ledger.item.on_order.get(week) else 0)) * ledger.item.case_price
+}
+
+spec fn goods_on(plan: Plan, supplier: Int, week: Int) -> Int {
+  plan.ledgers.sum(ledger => goods_brought(ledger, supplier, week))
 }
 
 spec fn charge_of(site: Warehouse, supplier: Int) -> Int {
@@ -93,6 +106,38 @@ pub fn Plan.trucks(self) -> List<Truck> {
   trucks.keys()
 }
 
+fn Plan.goods_by_truck(self) -> Map<Truck, i128> {
+  claim every truck: Truck {
+    (result.get(truck) else 0) == goods_on(self, truck.supplier, truck.week)
+  }
+
+  var goods = Map<Truck, i128>()
+  for ledger in @ledgers {
+    for week, cases in ledger.orders {
+      if ledger.weeks[week].received == 0 { continue }
+      truck = Truck { supplier: ledger.item.supplier, week }
+      goods.get_or_insert(truck, 0) += costs.goods(ledger.item, week, cases)
+    }
+  }
+
+  goods
+}
+
+pub fn Plan.deliveries(self, site: Warehouse) -> List<Delivery> {
+  require @ledgers.all(ledger => ledger.item.supplier < site.suppliers.size)
+  claim result.map(delivery => delivery.truck) == @trucks()
+  claim every delivery in result {
+    Truck { supplier, week } = delivery.truck
+    delivery.goods == goods_on(self, supplier, week)
+      and delivery.charge == charge_of(site, supplier)
+  }
+
+  goods = @goods_by_truck()
+  @trucks().map(truck => {
+    Delivery { truck, goods: goods[truck], charge: site.suppliers[truck.supplier].delivery_charge }
+  })
+}
+
 pub fn Plan.costs(self, site: Warehouse) -> Costs {
   require @ledgers.all(ledger => {
     ledger.item.supplier < site.suppliers.size and ledger.weeks.size == site.weeks
@@ -103,14 +148,16 @@ pub fn Plan.costs(self, site: Warehouse) -> Costs {
   claim result.charges == all_charges(self, site)
   claim result.holding == all_holding(self)
   claim result.waste == all_waste(self)
+  claim result.purchases == @ledgers.sum(ledger => ledger.orders.sum() * ledger.item.case_price)
 
-  trucks = @trucks()
-  proof trucks_are_delivery_weeks(self, site, trucks)
+  deliveries = @deliveries(site)
+  proof trucks_are_delivery_weeks(self, site, @trucks())
   Costs {
-    trucks: trucks.size,
-    charges: trucks.sum(truck => i128(site.suppliers[truck.supplier].delivery_charge)),
+    trucks: deliveries.size,
+    charges: deliveries.sum(delivery => delivery.charge),
     holding: @ledgers.sum(ledger => ledger.weeks.sum(week => costs.holding(ledger.item, week))),
     waste: @ledgers.sum(ledger => ledger.weeks.sum(week => costs.waste(ledger.item, week))),
+    purchases: @ledgers.sum(ledger => i128(ledger.orders.sum()) * ledger.item.case_price),
   }
 }
 

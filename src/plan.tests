@@ -22,7 +22,7 @@ fn two_suppliers() -> Warehouse {
 test "a truck is charged once, whether it brings two items or only what was on order" {
   site = two_suppliers()
   expect Plan.item_by_item(site).costs(site)
-    == Costs { trucks: 3, charges: 2070, holding: 9, waste: 100 }
+    == Costs { trucks: 3, charges: 2070, holding: 9, waste: 100, purchases: 1000 }
 }
 
 test "all the suppliers' cold items share the room" {

@@ -9,6 +9,7 @@ import ./warehouse { Warehouse }
 pub fn full_report(plans: Comparison) -> Text {
   sections = [
     calendar(plans.site, plans.new_plan),
+    deliveries(plans.site, plans.new_plan),
     cost_table(plans.site, plans.old_plan, plans.new_plan),
     stock_balance(plans.new_plan),
     warnings(plans.site, plans.new_plan),
@@ -60,6 +61,24 @@ fn cases_early(ledger: Ledger, week: Size) -> Size {
   min(ledger.orders[week], spare_units / ledger.item.case_size)
 }
 
+// Lists every truck, and is empty if there are none.
+fn deliveries(site: Warehouse, plan: Plan) -> Text {
+  arrivals = plan.deliveries(site).sorted_by(each => (each.truck.week, each.truck.supplier))
+  if arrivals.is_empty() { return "" }
+
+  var rows: List<List<Text>> = [["Arrives", "Supplier", "Goods", "Charge"]]
+  for delivery in arrivals {
+    rows.push([
+      "{site.start_of(delivery.truck.week)}",
+      site.suppliers[delivery.truck.supplier].name,
+      decimal(delivery.goods, 2),
+      decimal(delivery.charge, 2),
+    ])
+  }
+
+  "Deliveries\n" + format_table(rows, text_columns: 2)
+}
+
 fn cost_table(site: Warehouse, old_plan: Plan, new_plan: Plan) -> Text {
   before = old_plan.costs(site)
   after = new_plan.costs(site)
@@ -70,6 +89,7 @@ fn cost_table(site: Warehouse, old_plan: Plan, new_plan: Plan) -> Text {
     compared("Holding", before.holding, after.holding, places: 2),
     compared("Waste", before.waste, after.waste, places: 2),
     compared("Total", before.total(), after.total(), places: 2),
+    compared("Purchases", before.purchases, after.purchases, places: 2),
     compared("Units wasted", units_wasted(old_plan), units_wasted(new_plan), places: 0),
     compared(
       "Cold room peak, liters",

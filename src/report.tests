@@ -40,6 +40,31 @@ test "a calendar with no orders says so" {
   expect calendar(site, Plan.item_by_item(site)) == "Order calendar\nNothing has to be ordered.\n"
 }
 
+test "deliveries are in order of arrival and then of supplier, with the cases already on order" {
+  items = [
+    Item { supplier: 1, case_price: 70_000, shelf_life: 9, on_order: [2, 0, 1], demand: [2, 0, 3] },
+    Item { case_price: 0, shelf_life: 9, demand: [0, 1, 0] },
+    Item { case_price: 5, shelf_life: 9, demand: [0, 0, 1] },
+  ]
+
+  site = warehouse_of(clinic().suppliers, items)
+  expect deliveries(site, Plan.item_by_item(site)) == """
+    Deliveries
+    Arrives     Supplier     Goods  Charge
+    2027-01-11  Far       1,400.00    9.00
+    2027-01-18  Near          0.00   50.00
+    2027-01-25  Near          0.05   50.00
+    2027-01-25  Far       2,100.00    9.00
+
+    """
+}
+
+test "with no trucks, the report has no deliveries" {
+  site = warehouse_of(clinic().suppliers, [Item { shelf_life: 1, demand: [0] }])
+  expect full_report(Comparison.make(site))
+    .starts_with("Order calendar\nNothing has to be ordered.\n\nBoth plans\n")
+}
+
 test "each item's units are accounted for" {
   expect stock_balance(Plan.item_by_item(clinic())) == """
     Stock under the new plan, in units

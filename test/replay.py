@@ -35,11 +35,12 @@ def replay(site, orders):
     """Follows `orders`, or if that's None, orders each item as it runs low."""
     suppliers = {supplier["name"]: supplier for supplier in site["suppliers"]}
     days = [FIRST_DAY + timedelta(weeks=week) for week in range(site["weeks"])]
-    trucks, costs, cold, used, balances, early = set(), Counter(), Counter(), {}, {}, {}
+    goods, costs, cold, used, balances, early = Counter(), Counter(), Counter(), {}, {}, {}
     for entry in site["items"]:
         item = DEFAULTS | entry
         name, size, supplier = item["name"], item["case_size"], suppliers[item["supplier"]]
         milliliters = int(exact(item["cold_liters_per_case"]) * 1000)
+        price = int(exact(item["case_price"]) * 100)
         latest = FIRST_DAY + timedelta(weeks=item["shelf_life_weeks"], days=-1)
         lots = [
             [date.fromisoformat(lot.get("expires", str(latest))), lot["units"]]
@@ -64,7 +65,7 @@ def replay(site, orders):
             elif can_arrive:
                 cases = max(cases, -((on_hand - demand - item["safety_stock"]) // size))
             if cases:
-                trucks.add((supplier["name"], day))
+                goods[day, supplier["name"]] += cases * price
                 lots.append([last_day + timedelta(weeks=item["shelf_life_weeks"] - 1), cases * size])
                 on_hand += cases * size
             cold[day] += -(-on_hand // size) * milliliters
@@ -85,15 +86,22 @@ def replay(site, orders):
                 costs["Waste"] += Fraction(floor(cents + Fraction(1, 2)), 100)
 
         costs["Holding"] += cases_held * exact(item["holding_per_case_week"])
+        costs["Purchases"] += Fraction((received // size - sum(item["cases_on_order"])) * price, 100)
         balances[name] = [opening, received, sum(used[name, day] for day in days), wasted, on_hand]
 
-    costs["Delivery charges"] = sum(exact(suppliers[name]["delivery_charge"]) for name, _ in trucks)
-    costs["Total"] = sum(costs.values())
+    trucks = [
+        [str(day), name, Fraction(goods[day, name], 100), exact(supplier["delivery_charge"])]
+        for day in days
+        for name, supplier in suppliers.items()
+        if (day, name) in goods
+    ]
+    costs["Delivery charges"] = sum(charge for *_, charge in trucks)
+    costs["Total"] = costs["Delivery charges"] + costs["Holding"] + costs["Waste"]
     costs["Trucks"] = len(trucks)
     costs["Units wasted"] = sum(balance[3] for balance in balances.values())
     liters = {day: Fraction(cold[day], 1000) for day in days}
     costs["Cold room peak, liters"] = max(liters.values())
-    return costs, liters, used, balances, early
+    return costs, liters, used, balances, early, trucks
 
 
 def expected_warnings(site, liters, used):
@@ -137,11 +145,12 @@ def check(site):
     report = subprocess.check_output([os.environ["PROGRAM"], "site.json"], text=True)
     seconds = time.monotonic() - started
     sections = report.split("\n\n")
+    truck_rows = table_rows(sections.pop(1)) if sections[1].startswith("Deliveries\n") else None
     calendar, cost_rows, balance_rows = map(table_rows, sections[:3])
     orders, printed_early = read_calendar(site, calendar)
 
-    old_costs, old_cold, old_used, _, _ = replay(site, None)
-    new_costs, new_cold, new_used, balances, early = replay(site, orders)
+    old_costs, old_cold, old_used, *_ = replay(site, None)
+    new_costs, new_cold, new_used, balances, early, trucks = replay(site, orders)
     room = exact(site["cold_room_liters"])
     assert all(new_used[key] >= units for key, units in old_used.items())
     assert all(new_cold[day] <= max(room, old_cold[day]) for day in new_cold)
@@ -149,7 +158,12 @@ def check(site):
     assert printed_early == early
     assert sections[3:] == expected_warnings(site, new_cold, new_used)
 
-    assert len(cost_rows) == 7
+    if trucks:
+        assert [[day, name, *map(exact, money)] for day, name, *money in truck_rows] == trucks
+    else:
+        assert truck_rows is None
+
+    assert len(cost_rows) == 8
     for name, *figures in cost_rows:
         before, after = old_costs[name], new_costs[name]
         assert list(map(exact, figures)) == [before, after, after - before], name
