@@ -9,7 +9,8 @@ import ./warehouse { Supplier, Warehouse }
 // A supplier's part of the plan so far.
 data Share {
   supplier: Size,
-  positions: List<Size>,  // where its items are in the warehouse's list
+  positions: List<Size>,            // where its items are in the warehouse's list
+  needs: Frozen<List<List<Size>>>,  // what the old plan provides of each, which has to be matched
   cost: i128,
   cold_space: List<i128>,
   schedule: Schedule? = none,  // none until something beats the old plan
@@ -36,7 +37,8 @@ fn old_share(site: Warehouse, old_plan: Plan, supplier: Size) -> Share {
   positions = positions_where(site.items, item => item.supplier == supplier)
   part = Plan { ledgers: positions.map(position => old_plan.ledgers[position]) }
   cold_space = List.filled_by(site.weeks, week => part.cold_space(week))
-  Share { supplier, positions, cost: part.costs(site).total(), cold_space }
+  needs = Frozen.of(part.ledgers.map(ledger => ledger.needs()))
+  Share { supplier, positions, needs, cost: part.costs(site).total(), cold_space }
 }
 
 // `free` has the room that the old plan leaves in each week.
@@ -84,6 +86,7 @@ fn improved(site: Warehouse, share: Share, free: [i128], rent: Rent) -> Share {
   job = Job {
     supplier: site.suppliers[share.supplier],
     items: share.positions.map(position => site.items[position]),
+    needs: share.needs,
     room: List.filled_by(site.weeks, week => share.cold_space[week] + free[week]),
     rent,
   }

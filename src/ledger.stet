@@ -23,6 +23,14 @@ pub type Ledger {
     week.received == (@orders[at] + @item.cases_on_order(at)) * @item.case_size
   }
 
+// Returns the units that other orders must have on hand in each week, to meet as much demand and
+// keep as much safety stock as these do.
+pub fn Ledger.needs(self) -> List<Size> {
+  List.filled_by(@weeks.size, at => {
+    min(@weeks[at].on_hand(), @item.demand[at] + @item.safety_stock)
+  })
+}
+
 // The old module gave an answer for this item that can't be right.
 pub data WrongAnswer { item: Text }
 

@@ -24,6 +24,10 @@ test "demand goes unmet until the supplier can deliver" {
   expect ledger.weeks.map(week => week.used) == [5, 2, 5, 25]
 }
 
+test "other orders need only match the demand and safety stock that the old plan provides" {
+  expect Ledger.reordered(gauze(), 2).needs() == [7, 2, 7, 27]
+}
+
 test "Python's projection matches the proved one" (sample: SampleItem, cases: [Few; sample_weeks]) {
   orders: List<Size> = List.filled_by(sample_weeks, week => cases[week])
   expect Legacy.project(sample.item(), orders) == projection.project(sample.item(), orders)

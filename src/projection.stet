@@ -8,6 +8,9 @@ import ./shelf { Shelf, in_date, total }
 // What happens to an item in one week, in units and in this order.
 pub data Week { wasted: Size, received: Size, used: Size, closing: Size }
 
+// Returns the units that were in date once the trucks had come.
+pub fn Week.on_hand(self) -> Size { @used + @closing }
+
 pub fn opening_shelf(item: Item) -> Shelf {
   claim total(result.lots) == total(item.opening_stock)
   claim every week: Int {

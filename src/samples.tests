@@ -2,6 +2,7 @@
 // each other's way.
 import time
 import ./item { Cents, Item, Lot, Milliliters }
+import ./ledger { Ledger }
 import ./schedule { Job }
 import ./warehouse { LeadWeeks, Supplier, Warehouse }
 
@@ -54,6 +55,7 @@ pub fn job_of(
   Job {
     supplier: Supplier { name: "sample", delivery_charge, lead_weeks },
     items,
+    needs: items.map(item => Ledger.reordered(item, lead_weeks).needs()),
     room: List.filled(items[0].demand.size, i128(room)),
   }
 }

@@ -16,6 +16,7 @@ pub data Rent { cents: i128 = 0, per_milliliters: i128 = 1 } where per_millilite
 pub data Job {
   supplier: Supplier,
   items: List<Item>,
+  needs: List<List<Size>>,  // for each item and week, the units to have on hand (Ledger.needs)
   room: List<i128>,  // for each week, the milliliters of the cold room that these items may take
   rent: Rent = Rent {},
 }
@@ -51,7 +52,7 @@ pub fn Schedule.lead_time(job: Job) -> Schedule? {
 // Returns none if its load would expire too soon, or wouldn't fit in the cold room.
 pub fn Schedule.extended(self, job: Job, end: Size) -> Schedule? {
   cases = List.filled_by(job.items.size, at => {
-    cases_needed(job.items[at], @shelves[at], @next_week(), end)
+    cases_needed(job.items[at], job.needs[at], @shelves[at], @next_week(), end)
   })
 
   @after(job, cases, end)
@@ -64,7 +65,7 @@ pub fn Schedule.can_finish_weekly(self, job: Job) -> Bool {
     var space: i128 = 0
     for index, item in job.items {
       if item.cold_space_per_case == 0 { continue }
-      cases = cases_needed(item, shelves[index], at, at + 1)
+      cases = cases_needed(item, job.needs[index], shelves[index], at, at + 1)
       space += costs.cold_space(item, run_week(item, edit shelves[index], at, cases))
     }
 
@@ -75,12 +76,12 @@ pub fn Schedule.can_finish_weekly(self, job: Job) -> Bool {
 }
 
 // Returns the cases that make up the worst shortfall of the weeks `start..end`.
-fn cases_needed(item: Item, stock: Shelf, start: Size, end: Size) -> Size {
+fn cases_needed(item: Item, needs: [Size], stock: Shelf, start: Size, end: Size) -> Size {
   var left = copy stock, unmet = 0, shortfall = 0
   for at in start..end {
     week = run_week(item, edit left, at, 0)
-    unmet += item.demand[at] - week.used
-    shortfall = max(shortfall, unmet + item.safety_stock - week.closing)
+    shortfall = max(shortfall, unmet + needs[at] - week.on_hand())
+    unmet += max(min(needs[at], item.demand[at]) - week.used, 0)
   }
 
   shortfall.ceil_div(item.case_size)
@@ -110,8 +111,7 @@ fn Schedule.after(self, job: Job, take cases: List<Size>, end: Size) -> Schedule
     for at in start..end {
       week =
         run_week(item, edit next.shelves[index], at, if at == start { cases[index] } else { 0 })
-      is_short = week.used < item.demand[at] or week.closing < item.safety_stock
-      if is_short and at >= job.supplier.lead_weeks { return none }
+      if week.on_hand() < job.needs[index][at] { return none }
       if week.received > 0 { has_truck[at - start] = true }
       next.cost += costs.holding(item, week) + costs.waste(item, week)
       next.cold_space[at] += costs.cold_space(item, week)
