@@ -11,9 +11,9 @@ pub type Comparison {
   pub readonly new_plan: Plan,
 }
   claim rules.is_plan_for(@site, @old_plan) and rules.is_plan_for(@site, @new_plan)
-  claim rules.orders_in_time(@site, @old_plan) and rules.orders_in_time(@site, @new_plan)
-  claim rules.is_short_only_at_first(@site, @old_plan)
-  claim rules.is_short_only_at_first(@site, @new_plan)
+  claim rules.orders_can_arrive(@site, @old_plan) and rules.orders_can_arrive(@site, @new_plan)
+  claim rules.is_short_only_out_of_reach(@site, @old_plan)
+  claim rules.is_short_only_out_of_reach(@site, @new_plan)
   claim rules.loses_no_demand(@site, @old_plan, @new_plan)
   claim rules.loses_no_safety_stock(@site, @old_plan, @new_plan)
   claim rules.adds_no_overflow(@site, @old_plan, @new_plan)
@@ -24,7 +24,7 @@ pub table Breach | message: Str {
   wrong_items    | "doesn't have the warehouse's items"
   unmet_demand   | "leaves demand unmet"
   safety_stock   | "cuts into safety stock"
-  lead_time      | "needs a delivery too soon"
+  no_delivery    | "needs a delivery too soon, or while its supplier is closed"
   cold_room      | "overfills the cold room"
   dearer         | "costs more than the old one"
 }
@@ -40,15 +40,15 @@ pub fn Comparison.make(site: Warehouse) -> Comparison {
 }
 
 fn Comparison.checked(site: Warehouse, old_plan: Plan, new_plan: Plan) -> Comparison {
-  proved require rules.orders_in_time(site, old_plan)
-  proved require rules.is_short_only_at_first(site, old_plan)
+  proved require rules.orders_can_arrive(site, old_plan)
+  proved require rules.is_short_only_out_of_reach(site, old_plan)
   claim if succeeds {
     result.site == site and result.old_plan == old_plan and result.new_plan == new_plan
   }
 
   // A plan that keeps the rules is never refused.
   claim if fails {
-    not (rules.orders_in_time(site, new_plan)
+    not (rules.orders_can_arrive(site, new_plan)
       and rules.loses_no_demand(site, old_plan, new_plan)
       and rules.loses_no_safety_stock(site, old_plan, new_plan)
       and rules.adds_no_overflow(site, old_plan, new_plan)
@@ -58,7 +58,7 @@ fn Comparison.checked(site: Warehouse, old_plan: Plan, new_plan: Plan) -> Compar
   if not covers(site, old_plan) or not covers(site, new_plan) { fail Breach.wrong_items }
   if not meets_old_demand(site, old_plan, new_plan) { fail Breach.unmet_demand }
   if not keeps_safety_stock(site, old_plan, new_plan) { fail Breach.safety_stock }
-  if not respects_lead_times(site, new_plan) { fail Breach.lead_time }
+  if not can_be_delivered(site, new_plan) { fail Breach.no_delivery }
   if not fits_cold_room(site, old_plan, new_plan) { fail Breach.cold_room }
   if new_plan.costs(site).total() > old_plan.costs(site).total() { fail Breach.dearer }
 
@@ -95,13 +95,14 @@ fn keeps_safety_stock(site: Warehouse, old_plan: Plan, new_plan: Plan) -> Bool {
   }
 }
 
-fn respects_lead_times(site: Warehouse, plan: Plan) -> Bool {
+fn can_be_delivered(site: Warehouse, plan: Plan) -> Bool {
   proved require rules.is_plan_for(site, plan)
-  claim result == rules.orders_in_time(site, plan)
+  claim result == rules.orders_can_arrive(site, plan)
 
   plan.ledgers.all(ledger => {
-    lead_weeks = site.suppliers[ledger.item.supplier].lead_weeks
-    ledger.orders.first_items(lead_weeks).all(cases => cases == 0)
+    every week, cases in ledger.orders {
+      cases == 0 or site.suppliers[ledger.item.supplier].can_deliver(week)
+    }
   })
 }
 

@@ -33,7 +33,7 @@ test "the check accepts the old plan, and a cheaper one" {
 test "the check refuses a plan that breaks any rule" {
   expect check_orders([0, 4, 0, 0]) fails :unmet_demand
   expect check_orders([0, 4, 0, 1]) fails :safety_stock
-  expect check_orders([2, 0, 2, 2]) fails :lead_time
+  expect check_orders([2, 0, 2, 2]) fails :no_delivery
   expect check_orders([0, 6, 0, 0]) fails :cold_room
   expect check_orders([0, 3, 1, 2]) fails :dearer
 
@@ -74,7 +74,7 @@ test "a breach is found in whichever item and week it's in" {
   position = each(0..3)
   week = each(0..4)
   if week < site.suppliers[site.items[position].supplier].lead_weeks {
-    expect check_one_change(site, position, week, 1) fails :lead_time
+    expect check_one_change(site, position, week, 1) fails :no_delivery
   } else {
     expect check_one_change(site, position, week, 1) fails :unmet_demand
     expect check_one_change(site, position, week, 2) fails :safety_stock
@@ -82,6 +82,14 @@ test "a breach is found in whichever item and week it's in" {
     expect check_one_change(site, position, week, if week == 1 { 7 } else { 4 }) fails :cold_room
     expect check_one_change(Warehouse { ..site, cold_room: 10 }, position, week, 4) fails :dearer
   }
+}
+
+test "nothing may join a truck on a closed day" {
+  var site = pharmacy()
+  site.suppliers[0].closed = [false, false, true]
+  site.items[0].on_order = [0, 0, 1]
+  expect check_one_change(site, 0, 2, 0) succeeds
+  expect check_one_change(site, 0, 2, 1) fails :no_delivery
 }
 
 test "an overfull week may stay as it was, but get no worse" {
@@ -110,11 +118,13 @@ test "the search's plan passes the check whatever else the old module orders" (
   site = sample.warehouse()
   var old_orders = List<List<Size>>()
   for position, item in site.items {
-    lead_weeks = site.suppliers[item.supplier].lead_weeks
-    var orders = List.filled(sample_weeks, Size(0))
-    for week in lead_weeks..sample_weeks {
-      while projection.project(item, orders)[week].used < item.demand[week] { orders[week] += 1 }
-      orders[week] += extra_cases[position][week]
+    var orders = List.filled(sample_weeks, Size(0)), last_open: Size? = none
+    for week in 0..sample_weeks {
+      if site.suppliers[item.supplier].can_deliver(week) { last_open = week }
+      some(arrival) = last_open else continue
+      if week >= arrival + item.shelf_life { continue }
+      while projection.project(item, orders)[week].used < item.demand[week] { orders[arrival] += 1 }
+      orders[arrival] += extra_cases[position][week]
     }
 
     Legacy.reorder.answer_next(orders)

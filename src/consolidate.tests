@@ -68,11 +68,17 @@ test "the new plan is in no way worse than the old" (sample: SampleWarehouse) {
     expect new_plan.cold_space(week) <= max(site.cold_room, old_plan.cold_space(week))
     for at, item in site.items {
       ledger = new_plan.ledgers[at]
-      if week < site.suppliers[item.supplier].lead_weeks {
-        expect ledger.orders[week] == 0 and ledger.weeks[week] == old_plan.ledgers[at].weeks[week]
-      } else {
+      supplier = site.suppliers[item.supplier]
+      was = old_plan.ledgers[at].weeks[week]
+      if supplier.closed[week] { expect ledger.orders[week] == 0 }
+      if week < supplier.lead_weeks {
+        expect ledger.orders[week] == 0 and ledger.weeks[week] == was
+      } else if supplier.can_reach(item, week) {
         expect ledger.weeks[week].used == item.demand[week]
         expect ledger.weeks[week].closing >= item.safety_stock
+      } else {
+        expect ledger.weeks[week].used >= was.used
+        expect ledger.weeks[week].closing >= min(was.closing, item.safety_stock)
       }
     }
   }

@@ -5,6 +5,8 @@ import ./legacy { Legacy }
 import ./projection {
   Week, balances, loses_no_good_stock, uses_all_stock_in_date, uses_only_stock_in_date,
 }
+import ./rules
+import ./warehouse { Supplier }
 
 pub type Ledger {
   pub readonly item: Item,
@@ -48,26 +50,36 @@ pub fn Ledger.of(item: Item, orders: [Size]) -> Ledger {
 }
 
 // Has the old module plan an item by itself.
-pub fn Ledger.reordered(item: Item, lead_weeks: Size) -> Ledger {
+pub fn Ledger.reordered(item: Item, supplier: Supplier) -> Ledger {
   claim if succeeds { result.item == item }
   claim if succeeds {
-    any Legacy.reorder(asked, lead) returned orders {
-      asked == item and lead == lead_weeks and orders == result.orders
+    any Legacy.reorder(asked, lead, closed) returned orders {
+      asked == item
+        and lead == supplier.lead_weeks
+        and closed == supplier.closed
+        and orders == result.orders
     }
   }
 
-  // Nothing new arrives before the supplier can deliver, and from then on all demand is met.
+  // Nothing new arrives unless the supplier can deliver, and all the demand within reach is met.
+  claim if succeeds {
+    every at, cases in result.orders { cases == 0 or rules.may_arrive(supplier, at) }
+  }
+
   claim if succeeds {
     every at, week in result.weeks {
-      if at < lead_weeks { result.orders[at] == 0 } else { week.used == item.demand[at] }
+      if rules.is_within_reach(supplier, item, at) { week.used == item.demand[at] }
     }
   }
 
-  orders = Legacy.reorder(item, lead_weeks)
-  if orders.first_items(lead_weeks).any(cases => cases > 0) { fail WrongAnswer { item: item.name } }
+  orders = Legacy.reorder(item, supplier.lead_weeks, supplier.closed)
+  for at, cases in orders {
+    if cases > 0 and not supplier.can_deliver(at) { fail WrongAnswer { item: item.name } }
+  }
+
   ledger = Ledger.of(item, orders)
   for at, week in ledger.weeks {
-    if at >= lead_weeks and week.used != item.demand[at] {
+    if week.used != item.demand[at] and supplier.can_reach(item, at) {
       fail AvoidableShortage { item: item.name, week: at }
     }
   }

@@ -24,8 +24,9 @@ def on_order_by_week(item):
     return [item.on_order[week] if week < len(item.on_order) else 0 for week in range(weeks)]
 
 
-def reorder(item, lead_weeks):
-    orders = old_module.reorder(old_item(item), on_order_by_week(item), lead_weeks)
+def reorder(item, lead_weeks, closed):
+    closed_weeks = {week for week, is_closed in enumerate(closed) if is_closed}
+    orders = old_module.reorder(old_item(item), on_order_by_week(item), lead_weeks, closed_weeks)
     return [quantity(cases) for cases in orders]
 
 

@@ -85,7 +85,7 @@ test "no plan is printed if the old module stops ordering too soon" with scenari
 type BrokenModule {}
 
 BrokenModule is Legacy {
-  fn reorder(self, _item: Item, _lead_weeks: Size) -> List<Size> {
+  fn reorder(self, _item: Item, _lead_weeks: Size, _closed: [Bool]) -> List<Size> {
     fail glue.LibraryError { message: "no stock file" }
   }
 

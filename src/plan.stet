@@ -66,12 +66,12 @@ pub spec fn space_in_use(plan: Plan, week: Int) -> Int {
 
 // Returns the old module's plan, in which each item is ordered as it runs low.
 pub fn Plan.item_by_item(site: Warehouse) -> Plan {
-  claim if succeeds { rules.orders_in_time(site, result) }
-  claim if succeeds { rules.is_short_only_at_first(site, result) }
+  claim if succeeds { rules.orders_can_arrive(site, result) }
+  claim if succeeds { rules.is_short_only_out_of_reach(site, result) }
 
   var ledgers = List<Ledger>()
   for item in site.items {
-    ledgers.push(Ledger.reordered(item, site.suppliers[item.supplier].lead_weeks))
+    ledgers.push(Ledger.reordered(item, site.suppliers[item.supplier]))
   }
 
   Plan { ledgers }

@@ -1,7 +1,8 @@
 // The rules that a printed plan keeps, for claims to use. comparison.stet has the code that checks
 // them. Keep the two apart, or one slip would change both.
+import ./item { Item }
 import ./plan { Plan, all_charges, all_holding, all_waste, space_in_use }
-import ./warehouse { Warehouse }
+import ./warehouse { Supplier, Warehouse }
 
 // The plan has every item, in the warehouse's order, for every week.
 pub spec fn is_plan_for(site: Warehouse, plan: Plan) -> Bool {
@@ -11,18 +12,30 @@ pub spec fn is_plan_for(site: Warehouse, plan: Plan) -> Bool {
   }
 }
 
-// No order would have had to be placed before the plan begins.
-pub spec fn orders_in_time(site: Warehouse, plan: Plan) -> Bool {
-  is_plan_for(site, plan) and every at, item in site.items, week in 0..site.weeks {
-    if plan.ledgers[at].orders[week] > 0 { week - site.suppliers[item.supplier].lead_weeks >= 0 }
+// The order needn't have been placed before the plan begins, and the supplier isn't closed.
+pub spec fn may_arrive(supplier: Supplier, week: Int) -> Bool {
+  week - supplier.lead_weeks >= 0 and supplier.closed.get(week) != true
+}
+
+// Some delivery could reach this week in date.
+pub spec fn is_within_reach(supplier: Supplier, item: Item, week: Int) -> Bool {
+  any arrival in 0..=week {
+    may_arrive(supplier, arrival) and week < arrival + item.shelf_life
   }
 }
 
-// An item runs short only before any order can arrive, as the report's warnings say.
-pub spec fn is_short_only_at_first(site: Warehouse, plan: Plan) -> Bool {
+// Every new order arrives in a week when it may.
+pub spec fn orders_can_arrive(site: Warehouse, plan: Plan) -> Bool {
+  is_plan_for(site, plan) and every at, item in site.items, week in 0..site.weeks {
+    if plan.ledgers[at].orders[week] > 0 { may_arrive(site.suppliers[item.supplier], week) }
+  }
+}
+
+// An item runs short only in a week that no delivery could reach in date.
+pub spec fn is_short_only_out_of_reach(site: Warehouse, plan: Plan) -> Bool {
   is_plan_for(site, plan) and every at, item in site.items, week in 0..site.weeks {
     if plan.ledgers[at].weeks[week].used != item.demand[week] {
-      week < site.suppliers[item.supplier].lead_weeks
+      not is_within_reach(site.suppliers[item.supplier], item, week)
     }
   }
 }
@@ -62,6 +75,6 @@ pub spec fn costs_no_more(site: Warehouse, old_plan: Plan, new_plan: Plan) -> Bo
 
 // No week uses more than its demand, so one that uses as much as the old plan did meets all of it.
 pub proof fn no_new_shortage(site: Warehouse, old_plan: Plan, new_plan: Plan) {
-  require is_short_only_at_first(site, old_plan), loses_no_demand(site, old_plan, new_plan)
-  claim is_short_only_at_first(site, new_plan)
+  require is_short_only_out_of_reach(site, old_plan), loses_no_demand(site, old_plan, new_plan)
+  claim is_short_only_out_of_reach(site, new_plan)
 }

@@ -51,25 +51,35 @@ pub fn job_of(
   delivery_charge: Cents,
   lead_weeks: LeadWeeks = 0,
   room: Int = 1_000_000,
+  closed: [Bool] = [],
 ) -> Job {
+  supplier = Supplier { name: "sample", delivery_charge, lead_weeks, closed }
   Job {
-    supplier: Supplier { name: "sample", delivery_charge, lead_weeks },
+    supplier,
     items,
-    needs: items.map(item => Ledger.reordered(item, lead_weeks).needs()),
+    needs: items.map(item => Ledger.reordered(item, supplier).needs()),
     room: List.filled(items[0].demand.size, i128(room)),
   }
 }
 
+pub data SampleSupplier { charge: Several, lead_weeks: Few, closed: [Bool; sample_weeks]? }
+
+pub fn SampleSupplier.supplier(self) -> Supplier {
+  Supplier {
+    name: "sample",
+    delivery_charge: @charge * 20,
+    lead_weeks: @lead_weeks,
+    closed: List.filled_by(sample_weeks, week => @closed is some(closed) and closed[week]),
+  }
+}
+
 pub data SampleWarehouse {
-  suppliers: [(Several, Few); 2],
+  suppliers: [SampleSupplier; 2],
   items: [SampleItem; 4],
   cold_room: Several,
 }
 
 pub fn SampleWarehouse.warehouse(self) -> Warehouse {
-  suppliers = @suppliers.map(((charge, lead_weeks)) => {
-    Supplier { name: "sample", delivery_charge: charge * 20, lead_weeks }
-  })
-
+  suppliers = @suppliers.map(sample => sample.supplier())
   warehouse_of(suppliers, List.filled_by(4, at => @items[at].item(at % 2)), @cold_room * 5)
 }

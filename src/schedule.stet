@@ -21,6 +21,13 @@ pub data Job {
   rent: Rent = Rent {},
 }
 
+// Returns the first week from `start` on when an order can arrive, or else the end of the plan.
+pub fn Job.next_opening(self, start: Size) -> Size {
+  var week = start
+  while week < @room.size and not @supplier.can_deliver(week) { week += 1 }
+  week
+}
+
 // The new cases of each of the job's items.
 data Delivery { week: Size, cases: List<Size> }
 
@@ -44,13 +51,14 @@ pub fn Schedule.outlook(self, job: Job) -> i128 {
 // Covers the weeks before the supplier can deliver. Returns none if they overfill the room.
 pub fn Schedule.lead_time(job: Job) -> Schedule? {
   opening = Schedule { shelves: job.items.map(item => opening_shelf(item)) }
-  end = min(job.supplier.lead_weeks, job.room.size)
-  opening.after(job, List.filled(job.items.size, Size(0)), end)
+  opening.after(job, List.filled(job.items.size, Size(0)), job.next_opening(0))
 }
 
 // Adds a truck in the next week that covers the weeks before `end`, or none if nothing is needed.
 // Returns none if its load would expire too soon, or wouldn't fit in the cold room.
 pub fn Schedule.extended(self, job: Job, end: Size) -> Schedule? {
+  require job.next_opening(end) == end  // Another truck has to be able to follow.
+
   cases = List.filled_by(job.items.size, at => {
     cases_needed(job.items[at], job.needs[at], @shelves[at], @next_week(), end)
   })
@@ -58,15 +66,20 @@ pub fn Schedule.extended(self, job: Job, end: Size) -> Schedule? {
   @after(job, cases, end)
 }
 
-// Says whether the rest of the plan would fit in the cold room if a truck came in every week.
+// Says whether the rest of the plan would fit in the cold room, and meet its needs, if a truck came
+// in every week that it can.
 pub fn Schedule.can_finish_weekly(self, job: Job) -> Bool {
+  ever_closes = job.supplier.closed.has(true)
   var shelves = copy @shelves
   for at in @next_week()..job.room.size {
+    end = if job.supplier.can_deliver(at) { job.next_opening(at + 1) } else { at }
     var space: i128 = 0
     for index, item in job.items {
-      if item.cold_space_per_case == 0 { continue }
-      cases = cases_needed(item, job.needs[index], shelves[index], at, at + 1)
-      space += costs.cold_space(item, run_week(item, edit shelves[index], at, cases))
+      if item.cold_space_per_case == 0 and not ever_closes { continue }
+      cases = cases_needed(item, job.needs[index], shelves[index], at, end)
+      week = run_week(item, edit shelves[index], at, cases)
+      if week.on_hand() < job.needs[index][at] { return false }
+      space += costs.cold_space(item, week)
     }
 
     if space > job.room[at] { return false }

@@ -7,7 +7,7 @@ import ./schedule { Job, Schedule }
 
 const schedules_per_week = 4
 
-// Always finds a schedule if a truck in every week would fit in the cold room.
+// Always finds a schedule if a truck in every open week would fit in the cold room.
 pub fn cheapest_schedule(job: Job) -> Schedule? {
   // Stock that's bought early expires early, and replacing it can take extra room many weeks later.
   // If that stops every schedule that was kept, start again and keep only those with a way to the
@@ -21,6 +21,7 @@ fn search(job: Job, may_keep: fn(Schedule) -> Bool) -> Schedule? {
   // The earlier schedules from which one more truck might still be the best way to go on.
   var starts = List<Schedule>()
   for end in (best[0].next_week() + 1)..=job.room.size {
+    if job.next_opening(end) != end { continue }
     var tried = replace(edit starts, [])
     tried.append(best)
     reached = tried.map(start => start.extended(job, end))

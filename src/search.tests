@@ -1,5 +1,6 @@
 import random
 import ./item { Item, Lot }
+import ./ledger { Ledger }
 import ./samples { Few, SampleItem, Several, job_of }
 
 // Tries every choice of weeks.
@@ -7,6 +8,7 @@ fn least_cost_from(job: Job, start: Schedule) -> i128? {
   if start.next_week() == job.room.size { return start.cost }
   var totals = List<i128>()
   for end in (start.next_week() + 1)..=job.room.size {
+    if job.next_opening(end) != end { continue }
     if start.extended(job, end) is some(next) and least_cost_from(job, next) is some(cost) {
       totals.push(cost)
     }
@@ -48,11 +50,46 @@ test "a purchase rides on a truck that's coming anyway" {
   expect orders_for(job_of(items, 100)) == [[0, 0, 0, 0], [0, 1, 0, 0]]
 }
 
+test "a shortage in a closure doesn't cost the other weeks their savings" {
+  plates = Item { shelf_life: 2, demand: [1, 1, 1, 1, 1, 1] }
+  job = job_of([plates], 100, closed: [false, false, false, true, true])
+  expect orders_for(job) == [[2, 0, 2, 0, 0, 1]]
+}
+
+// Two cases in week 0 would save a truck, but then week 3 would open the case that week 5 needs.
+test "a closed week gets as much as it did from the old plan, though no new order lasts to it" {
+  plates = Item {
+    case_size: 10,
+    shelf_life: 3,
+    on_order: [0, 0, 0, 1],
+    demand: [1, 0, 10, 9, 0, 10],
+  }
+
+  job = job_of([plates], 100, closed: [false, false, false, true, true, true])
+  expect orders_for(job) == [[1, 0, 1, 0, 0, 0]]
+}
+
+test "if there's room for the old plan, a schedule is found whatever weeks are closed" (
+  samples: [SampleItem; 3],
+  closed: List<Bool>,
+) {
+  var job = job_of(List.filled_by(3, at => samples[at].item()), 100, closed: closed)
+  weekly = steady_schedule(job, 1) else panic("the old plan meets its own needs")
+  for index, item in job.items {
+    expect weekly.orders(index) == Ledger.reordered(item, job.supplier).orders
+  }
+
+  job.room = weekly.cold_space
+  expect Schedule.lead_time(job) is some(start) and start.can_finish_weekly(job)
+  expect search(job, schedule => schedule.can_finish_weekly(job)) is not none
+}
+
 test "when nothing expires, no choice of weeks is cheaper" (
   samples: [SampleItem; 3],
   charge: Several,
   lead_weeks: Few,
   room: u8,
+  closed: List<Bool>,
 ) {
   items = List.filled_by(3, at => {
     item = samples[at].item()
@@ -63,7 +100,7 @@ test "when nothing expires, no choice of weeks is cheaper" (
     }
   })
 
-  job = job_of(items, charge * 5, lead_weeks, room)
+  job = job_of(items, charge * 5, lead_weeks, room, closed)
   expect cheapest_schedule(job)?.cost == least_cost(job)
 }
 
@@ -120,10 +157,11 @@ fn slow_moving_job(seed: u64) -> Job {
   job_of(items, 100, rng.below(2))
 }
 
-// Offers a truck every `gap` weeks, and in each of the `extra` weeks.
+// Offers a truck every `gap` weeks, and in each of the `extra` weeks, unless they're closed.
 fn steady_schedule(job: Job, gap: Size, extra: [Size] = []) -> Schedule? {
   var schedule = try Schedule.lead_time(job)
   for end in (schedule.next_week() + 1)..=job.room.size {
+    if job.next_opening(end) != end { continue }
     if end % gap == 0 or extra.has(end) or end == job.room.size {
       schedule = try schedule.extended(job, end)
     }

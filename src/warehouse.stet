@@ -1,11 +1,36 @@
 // Everything that a plan is made from.
 import time
 import ./item { Cents, Item, Milliliters, max_weeks }
+import ./rules
 
 pub type WeekCount = Int where 1 <= it <= max_weeks
 pub type LeadWeeks = Int where 0 <= it <= max_weeks
 
-pub data Supplier { name: Text, delivery_charge: Cents, lead_weeks: LeadWeeks = 0 }
+pub data Supplier {
+  name: Text,
+  delivery_charge: Cents,
+  lead_weeks: LeadWeeks = 0,
+  // on the day that each week's truck comes, and may stop before the plan does
+  closed: List<Bool> = [],
+}
+
+// Says whether a new order can arrive in this week.
+pub fn Supplier.can_deliver(self, week: Size) -> Bool {
+  claim result == rules.may_arrive(self, week)
+
+  week >= @lead_weeks and not (week < @closed.size and @closed[week])
+}
+
+// Says whether some new order could arrive by this week, and still be in date in it.
+pub fn Supplier.can_reach(self, item: Item, week: Size) -> Bool {
+  claim result == rules.is_within_reach(self, item, week)
+
+  for arrival in max(week - item.shelf_life + 1, 0)..(week + 1) {
+    if @can_deliver(arrival) { return true }
+  }
+
+  false
+}
 
 pub data Warehouse {
   first_day: time.Date,
