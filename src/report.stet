@@ -4,7 +4,7 @@ import unicode
 import ./comparison { Comparison }
 import ./ledger { Ledger }
 import ./plan { Plan, Truck }
-import ./warehouse { Warehouse }
+import ./warehouse { Supplier, Warehouse }
 
 pub fn full_report(plans: Comparison) -> Text {
   sections = [
@@ -144,7 +144,8 @@ fn warnings(site: Warehouse, plan: Plan) -> Text {
       unmet = ledger.item.demand[week] - ledger.weeks[week].used
       if unmet == 0 { continue }
       name = printf.replace_control_chars(ledger.item.name)
-      lines.add("{when}: {name} is short by {unmet.with_commas()}, before any order can arrive.\n")
+      cause = shortage_cause(site.suppliers[ledger.item.supplier], week)
+      lines.add("{when}: {name} is short by {unmet.with_commas()}, {cause}.\n")
     }
 
     excess = plan.cold_space(week) - site.cold_room
@@ -154,6 +155,12 @@ fn warnings(site: Warehouse, plan: Plan) -> Text {
   }
 
   if lines.is_empty() { "" } else { "Warnings\n" + lines }
+}
+
+// A Comparison has no shortage in a week when an order could arrive, so there's no other cause.
+fn shortage_cause(supplier: Supplier, week: Size) -> Text {
+  if week < supplier.lead_weeks { return "before any order can arrive" }
+  "while {printf.replace_control_chars(supplier.name)} is closed"
 }
 
 // Writes a count of cents or milliliters with a decimal point. A total may not fit in a Decimal.

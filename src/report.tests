@@ -1,6 +1,5 @@
 import ./item { Item, Lot }
 import ./samples { warehouse_of }
-import ./warehouse { Supplier }
 
 fn clinic() -> Warehouse {
   warehouse_of(
@@ -93,6 +92,17 @@ test "shortages and an overfull cold room are warned of" {
 
     """
   expect warnings(clinic(), Plan.item_by_item(clinic())) == ""
+}
+
+test "a closure is blamed for a shortage only after the lead time" {
+  polar = Supplier { name: "Po\nlar", delivery_charge: 0, lead_weeks: 1, closed: [true, true] }
+  site = warehouse_of([polar], [Item { name: "Vials", shelf_life: 9, demand: [1, 2, 3] }])
+  expect warnings(site, Plan.item_by_item(site)) == """
+    Warnings
+    Week of 2027-01-11: Vials is short by 1, before any order can arrive.
+    Week of 2027-01-18: Vials is short by 2, while Po\u{fffd}lar is closed.
+
+    """
 }
 
 test "amounts are written exactly" {

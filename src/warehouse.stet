@@ -10,8 +10,7 @@ pub data Supplier {
   name: Text,
   delivery_charge: Cents,
   lead_weeks: LeadWeeks = 0,
-  // on the day that each week's truck comes, and may stop before the plan does
-  closed: List<Bool> = [],
+  closed: List<Bool> = [],  // on each week's delivery day, and may stop before the plan does
 }
 
 // Says whether a new order can arrive in this week.

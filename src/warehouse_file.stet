@@ -19,7 +19,15 @@ data WarehouseFile is Json {
   items: List<ItemEntry>,
 }
 
-data SupplierEntry is Json { name: Name, delivery_charge: Price, lead_weeks: LeadWeeks = 0 }
+data SupplierEntry is Json {
+  name: Name,
+  delivery_charge: Price,
+  lead_weeks: LeadWeeks = 0,
+  closed: List<Closure> = [],
+}
+
+// Both days are included.
+data Closure is Json { from: time.Date, to: time.Date }
 
 data ItemEntry is Json {
   name: Name,
@@ -41,6 +49,7 @@ data LotEntry is Json { units: Units, expires: time.Date? }
 pub type Mistake =
   | repeated_supplier(name: Text)
   | repeated_item(name: Text)
+  | backward_closure(supplier: Text, from: time.Date, to: time.Date)
   | unknown_supplier(item: Text, supplier: Text)
   | wrong_demand_count(item: Text, found: Size, weeks: Size)
   | on_order_past_end(item: Text)
@@ -50,6 +59,8 @@ pub fn Mistake.message(self) -> Text {
   match self {
     :repeated_supplier(name) => "the supplier \"{name}\" is listed twice"
     :repeated_item(name) => "the item \"{name}\" is listed twice"
+    :backward_closure(supplier, from, to) =>
+      "\"{supplier}\": the closure from {from} to {to} ends before it starts"
     :unknown_supplier(item, supplier) => "\"{item}\": there's no supplier named \"{supplier}\""
     :wrong_demand_count(item, found, weeks) =>
       "\"{item}\": demand has {found.with_noun("week", "weeks")}, but the plan has {weeks}"
@@ -95,10 +106,18 @@ spec fn is_item_of(file: WarehouseFile, entry: ItemEntry, item: Item) -> Bool {
     }
 }
 
-spec fn is_supplier_of(entry: SupplierEntry, supplier: Supplier) -> Bool {
+spec fn is_closed_on(entry: SupplierEntry, day: Int) -> Bool {
+  any closure in entry.closed { closure.from.day_number() <= day <= closure.to.day_number() }
+}
+
+spec fn is_supplier_of(file: WarehouseFile, entry: SupplierEntry, supplier: Supplier) -> Bool {
   supplier.name == entry.name
     and supplier.delivery_charge == entry.delivery_charge.units
     and supplier.lead_weeks == entry.lead_weeks
+    and supplier.closed.size == file.weeks
+    and every week, is_closed in supplier.closed {
+      is_closed == is_closed_on(entry, file.first_day.day_number() + 7 * week)
+    }
 }
 
 // The warehouse has all that's in the file, in the same order, and nothing else.
@@ -108,7 +127,7 @@ spec fn is_warehouse_of(file: WarehouseFile, site: Warehouse) -> Bool {
     and site.cold_room == file.cold_room_liters.units
     and site.suppliers.size == file.suppliers.size
     and site.items.size == file.items.size
-    and (every at, entry in file.suppliers { is_supplier_of(entry, site.suppliers[at]) })
+    and (every at, entry in file.suppliers { is_supplier_of(file, entry, site.suppliers[at]) })
     and every at, entry in file.items { is_item_of(file, entry, site.items[at]) }
 }
 
@@ -118,10 +137,15 @@ spec fn fits_file(file: WarehouseFile, entry: ItemEntry) -> Bool {
     and entry.cases_on_order.size <= file.weeks
 }
 
+spec fn has_closures_in_order(entry: SupplierEntry) -> Bool {
+  every closure in entry.closed { closure.from.day_number() <= closure.to.day_number() }
+}
+
 spec fn has_no_mistake(file: WarehouseFile) -> Bool {
   file.first_day.plus_days(7 * file.weeks) is not none
     and file.suppliers.all_distinct(entry => entry.name)
     and file.items.all_distinct(entry => entry.name)
+    and (every entry in file.suppliers { has_closures_in_order(entry) })
     and every entry in file.items { fits_file(file, entry) }
 }
 
@@ -146,11 +170,7 @@ pub fn read(source: [u8]) -> Warehouse {
     first_day: file.first_day,
     weeks: file.weeks,
     cold_room: file.cold_room_liters.units,
-    suppliers: file.suppliers.map(entry => Supplier {
-      name: entry.name,
-      delivery_charge: entry.delivery_charge.units,
-      lead_weeks: entry.lead_weeks,
-    }),
+    suppliers: file.suppliers.map(entry => file.supplier(entry)),
     items: file.items.map(entry => file.item(entry)),
   }
 }
@@ -169,6 +189,30 @@ fn first_repeat(names: [Text]) -> Text? {
   }
 
   none
+}
+
+fn WarehouseFile.supplier(self, entry: SupplierEntry) -> Supplier {
+  claim if has_closures_in_order(entry) {
+    succeeds and is_supplier_of(self, entry, result)
+  } else {
+    fails
+  }
+
+  for closure in entry.closed {
+    if closure.to.day_number() < closure.from.day_number() {
+      fail Mistake.backward_closure(entry.name, closure.from, closure.to)
+    }
+  }
+
+  Supplier {
+    name: entry.name,
+    delivery_charge: entry.delivery_charge.units,
+    lead_weeks: entry.lead_weeks,
+    closed: List.filled_by(@weeks, week => {
+      day = @first_day.day_number() + 7 * week
+      entry.closed.any(closure => closure.from.day_number() <= day <= closure.to.day_number())
+    }),
+  }
 }
 
 fn WarehouseFile.item(self, entry: ItemEntry) -> Item {

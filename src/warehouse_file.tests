@@ -1,4 +1,7 @@
-const supplier = `{"name": "Acme", "delivery_charge": 85.5, "lead_weeks": 1}`
+const supplier = `
+  {"name": "Acme", "delivery_charge": 85.5, "lead_weeks": 1,
+  "closed": [{"from": "2027-01-18", "to": "2027-01-19"}]}
+  `
 const item_entry = `
   {"name": "Insulin", "supplier": "Acme", "case_size": 10, "case_price": 240,
   "holding_per_case_week": 1.25, "cold_liters_per_case": 0.75, "shelf_life_weeks": 12,
@@ -16,7 +19,9 @@ fn read_changed(from: Str, to: Str) -> Warehouse { read(file_with().replace(from
 test "every field is read" {
   site = read(file_with())
   expect "{site.start_of(2)}" == "2027-01-25" and site.weeks == 3 and site.cold_room == 40_000
-  expect site.suppliers == [Supplier { name: "Acme", delivery_charge: 85_50, lead_weeks: 1 }]
+  expect site.suppliers == [
+    Supplier { name: "Acme", delivery_charge: 85_50, lead_weeks: 1, closed: [false, true, false] },
+  ]
   expect site.items == [
     Item {
       name: "Insulin",
@@ -46,6 +51,24 @@ test "a lot counts only in the weeks that it lasts through" {
   expect read_changed("2027-01-24", expires).items[0].opening_stock[0].last_week == last_week
 }
 
+fn closed_weeks(periods: [(Str, Str)]) -> List<Bool> {
+  closures = periods.map(((from, to)) => "\{\"from\": \"{from}\", \"to\": \"{to}\"}")
+  site = read_changed(`{"from": "2027-01-18", "to": "2027-01-19"}`, closures.join(", "))
+  site.suppliers[0].closed
+}
+
+test "a week is closed if its first day is in any period, counting both ends" {
+  expect closed_weeks([]) == [false, false, false]
+  expect closed_weeks([("2027-01-12", "2027-01-17")]) == [false, false, false]
+  expect closed_weeks([("2027-01-18", "2027-01-18")]) == [false, true, false]
+  expect closed_weeks([("0001-01-01", "2027-01-11"), ("2027-01-25", "9999-12-31")])
+    == [true, false, true]
+  expect closed_weeks([("2027-01-15", "2027-01-25"), ("2027-01-13", "2027-01-20")])
+    == [false, true, true]
+  expect closed_weeks([("2026-01-01", "2027-01-10"), ("2027-02-01", "2027-03-01")])
+    == [false, false, false]
+}
+
 test "an item with no shelf life lasts through the plan" {
   expect read_changed(`"shelf_life_weeks": 12,`, "").items[0].shelf_life == 3
 }
@@ -57,6 +80,7 @@ test "a file that contradicts itself is refused" {
   expect read_changed("[4, 6, 7]", "[4, 6]") fails Mistake.wrong_demand_count("Insulin", 2, 3)
   expect read_changed("[2]", "[2, 0, 0, 1]") fails Mistake.on_order_past_end("Insulin")
   expect read_changed("2027-01-11", "9999-12-25") fails Mistake.past_last_date
+  expect read_changed("2027-01-19", "2027-01-17") fails Mistake.backward_closure("Acme", _, _)
 }
 
 test "a value that's out of range, or a misspelled field, is refused" {
@@ -71,6 +95,8 @@ test "a value that's out of range, or a misspelled field, is refused" {
     ("Insulin", " "),
     ("shelf_life_weeks", "shelf_life"),
     ("expires", "expiry"),
+    ("2027-01-19", "2027-01-32"),
+    (`, "to": "2027-01-19"`, ""),
   )
   expect read_changed(from, to) fails json.Error { .. }
 }

@@ -1,8 +1,8 @@
 #!/usr/bin/env python3
 """Checks the reports for small, awkward warehouses against replay.py's model.
 
-They have missing fields, expired and tied lots, free trucks, lead times that outlast the plan, and
-cold rooms that are too small.
+They have missing fields, expired and tied lots, free trucks, lead times that outlast the plan,
+overlapping closures, and cold rooms that are too small.
 """
 import random
 from datetime import timedelta
@@ -38,6 +38,11 @@ def odd_item(rng, number, suppliers, weeks):
     }
 
 
+def odd_closure(rng):
+    first = FIRST_DAY + timedelta(days=rng.choice([-20, 0, 7, 14, rng.randint(0, 70)]))
+    return {"from": str(first), "to": str(first + timedelta(days=rng.choice([0, 6, 7, 15, 28])))}
+
+
 def odd_site(rng):
     weeks = rng.randint(1, 9)
     suppliers = [
@@ -57,10 +62,19 @@ def odd_site(rng):
     }
 
 
+def with_odd_terms(rng, site):
+    for supplier in site["suppliers"]:
+        supplier |= maybe(rng, closed=[odd_closure(rng) for _ in range(rng.randint(0, 3))])
+    return site
+
+
 if __name__ == "__main__":
     for seed in range(150):
         try:
-            check(odd_site(random.Random(seed)))
+            rng = random.Random(seed)
+            site = odd_site(rng)
+            check(site)
+            check(with_odd_terms(rng, site))
         except Exception as error:
             error.add_note(f"The seed is {seed}.")
             raise

@@ -10,9 +10,11 @@ import random
 import re
 import subprocess
 import time
-from collections import Counter
+from collections import Counter, namedtuple
 from datetime import date, timedelta
 from fractions import Fraction
+from functools import cache
+from itertools import pairwise
 from math import ceil, floor
 
 FIRST_DAY = date(2027, 1, 11)
@@ -26,92 +28,169 @@ DEFAULTS = {
     "cases_on_order": [],
 }
 
+Flow = namedtuple("Flow", "expired cases used closing lots")
+Truck = namedtuple("Truck", "week supplier goods charge")
+Plan = namedtuple("Plan", "costs liters flows trucks")
+
 
 def exact(number):
     return Fraction(str(number).replace(",", ""))
 
 
+@cache
+def day_of(week, days=0):
+    return FIRST_DAY + timedelta(weeks=week, days=days)
+
+
+def open_weeks(supplier, weeks):
+    """Returns the weeks in which a new order can arrive."""
+    periods = [(period["from"], period["to"]) for period in supplier.get("closed", [])]
+    return [
+        week
+        for week in range(supplier.get("lead_weeks", 0), weeks)
+        if not any(first <= str(day_of(week)) <= last for first, last in periods)
+    ]
+
+
+def opening_lots(item):
+    """Each lot is its last good day and its units."""
+    latest = day_of(item["shelf_life_weeks"] - 1, 6)
+    return [(date.fromisoformat(lot.get("expires", str(latest))), lot["units"]) for lot in item["stock"]]
+
+
+def follow(item, lots, start, orders):
+    """Yields a Flow for each week from `start`, given the new cases that arrive in each."""
+    for week, ordered in enumerate(orders, start):
+        last_day = day_of(week, 6)
+        expired = sum(units for expires, units in lots if expires < last_day)
+        cases = ordered + sum(item["cases_on_order"][week : week + 1])
+        fresh = (day_of(week + item["shelf_life_weeks"] - 1, 6), cases * item["case_size"])
+        in_date = sorted(lot for lot in [*lots, fresh] if lot[0] >= last_day)
+        used, lots = 0, []
+        for expires, units in in_date:
+            taken = min(item["demand"][week] - used, units)
+            used += taken
+            if units > taken:
+                lots.append((expires, units - taken))
+        yield Flow(expired, cases, used, sum(units for _, units in lots), lots)
+
+
+def units_lacking(item, week, flow):
+    return item["demand"][week] + item["safety_stock"] - flow.used - flow.closing
+
+
+def weeks_covered(item, openings):
+    """Yields each open week, with the end of the weeks that buyers order for in it."""
+    for week, following in pairwise([*openings, len(item["demand"])]):
+        yield week, min(following, week + item["shelf_life_weeks"])
+
+
+def old_orders(item, openings):
+    """Raises each open week's order until none of the weeks that it covers lacks anything."""
+    ends, lots, orders = dict(weeks_covered(item, openings)), opening_lots(item), []
+    for week in range(len(item["demand"])):
+        trial = [0] * (ends.get(week, week + 1) - week)
+        while True:
+            flows = list(follow(item, lots, week, trial))
+            lacking = max(units_lacking(item, at, flow) for at, flow in enumerate(flows, week))
+            if lacking <= 0 or week not in ends:
+                break
+            trial[0] += -(-lacking // item["case_size"])
+        orders.append(trial[0])
+        lots = flows[0].lots
+    return orders
+
+
+def cents(amount):
+    return int(exact(amount) * 100)
+
+
+def items_of(site):
+    return [DEFAULTS | entry for entry in site["items"]]
+
+
 def replay(site, orders):
-    """Follows `orders`, or if that's None, orders each item as it runs low."""
+    """Follows each item's `orders`, or if that's None, orders as buyers do today."""
     suppliers = {supplier["name"]: supplier for supplier in site["suppliers"]}
-    days = [FIRST_DAY + timedelta(weeks=week) for week in range(site["weeks"])]
-    goods, costs, cold, used, balances, early = Counter(), Counter(), Counter(), {}, {}, {}
-    for entry in site["items"]:
-        item = DEFAULTS | entry
-        name, size, supplier = item["name"], item["case_size"], suppliers[item["supplier"]]
+    openings = {name: open_weeks(supplier, site["weeks"]) for name, supplier in suppliers.items()}
+    goods, money, cold, flows = Counter(), Counter(), [0] * site["weeks"], {}
+    for item in items_of(site):
+        name, size, price = item["name"], item["case_size"], cents(item["case_price"])
+        can_arrive = openings[item["supplier"]]
+        cases = old_orders(item, can_arrive) if orders is None else orders[name]
+        assert {week for week, count in enumerate(cases) if count} <= set(can_arrive)
+        flows[name] = list(follow(item, opening_lots(item), 0, cases))
+        for start, end in weeks_covered(item, can_arrive):
+            assert all(units_lacking(item, week, flows[name][week]) <= 0 for week in range(start, end))
+
         milliliters = int(exact(item["cold_liters_per_case"]) * 1000)
-        price = int(exact(item["case_price"]) * 100)
-        latest = FIRST_DAY + timedelta(weeks=item["shelf_life_weeks"], days=-1)
-        lots = [
-            [date.fromisoformat(lot.get("expires", str(latest))), lot["units"]]
-            for lot in item["stock"]
-        ]
-        opening = sum(units for _, units in lots)
-        cases_held = received = wasted = 0
-        for week, day in enumerate(days):
-            demand, last_day = item["demand"][week], day + timedelta(days=6)
-            expired = sum(units for expires, units in lots if expires < last_day)
-            lots = [lot for lot in lots if lot[0] >= last_day and lot[1] > 0]
-            on_hand = sum(units for _, units in lots)
-
-            cases = sum(item["cases_on_order"][week : week + 1])
-            can_arrive = week >= supplier.get("lead_weeks", 0)
-            if orders is not None:
-                assert can_arrive or (name, day) not in orders
-                needed = max(0, -((on_hand - demand - item["safety_stock"]) // size) - cases)
-                if (name, day) in orders:
-                    early[name, day] = orders[name, day] - needed
-                cases += orders.get((name, day), 0)
-            elif can_arrive:
-                cases = max(cases, -((on_hand - demand - item["safety_stock"]) // size))
-            if cases:
-                goods[day, supplier["name"]] += cases * price
-                lots.append([last_day + timedelta(weeks=item["shelf_life_weeks"] - 1), cases * size])
-                on_hand += cases * size
-            cold[day] += -(-on_hand // size) * milliliters
-
-            used[name, day] = wanted = min(demand, on_hand)
-            on_hand -= wanted
-            for lot in sorted(lots):
-                taken = min(wanted, lot[1])
-                lot[1] -= taken
-                wanted -= taken
-            assert not can_arrive or (used[name, day] == demand and on_hand >= item["safety_stock"])
-
-            cases_held += -(-on_hand // size)
-            received += cases * size
-            wasted += expired
-            if expired:
-                cents = exact(item["case_price"]) * 100 * expired / size
-                costs["Waste"] += Fraction(floor(cents + Fraction(1, 2)), 100)
-
-        costs["Holding"] += cases_held * exact(item["holding_per_case_week"])
-        costs["Purchases"] += Fraction((received // size - sum(item["cases_on_order"])) * price, 100)
-        balances[name] = [opening, received, sum(used[name, day] for day in days), wasted, on_hand]
+        for week, flow in enumerate(flows[name]):
+            if flow.cases:
+                goods[week, item["supplier"]] += flow.cases * price
+            if flow.expired:
+                money["Waste"] += floor(Fraction(price * flow.expired, size) + Fraction(1, 2))
+            cold[week] += -(-(flow.used + flow.closing) // size) * milliliters
+        cases_held = sum(-(-flow.closing // size) for flow in flows[name])
+        money["Holding"] += cases_held * cents(item["holding_per_case_week"])
+        money["Purchases"] += sum(cases) * price
 
     trucks = [
-        [str(day), name, Fraction(goods[day, name], 100), exact(supplier["delivery_charge"])]
-        for day in days
+        Truck(week, name, goods[week, name], cents(supplier["delivery_charge"]))
+        for week in range(site["weeks"])
         for name, supplier in suppliers.items()
-        if (day, name) in goods
+        if (week, name) in goods
     ]
-    costs["Delivery charges"] = sum(charge for *_, charge in trucks)
-    costs["Total"] = costs["Delivery charges"] + costs["Holding"] + costs["Waste"]
+    money["Delivery charges"] = sum(truck.charge for truck in trucks)
+    money["Total"] = money["Delivery charges"] + money["Holding"] + money["Waste"]
+    liters = [Fraction(milliliters, 1000) for milliliters in cold]
+    costs = Counter({name: Fraction(amount, 100) for name, amount in money.items()})
     costs["Trucks"] = len(trucks)
-    costs["Units wasted"] = sum(balance[3] for balance in balances.values())
-    liters = {day: Fraction(cold[day], 1000) for day in days}
-    costs["Cold room peak, liters"] = max(liters.values())
-    return costs, liters, used, balances, early, trucks
+    costs["Units wasted"] = sum(flow.expired for weeks in flows.values() for flow in weeks)
+    costs["Cold room peak, liters"] = max(liters)
+    return Plan(costs, liters, flows, trucks)
 
 
-def expected_warnings(site, liters, used):
+def provides_less(item, flow, other):
+    """Says whether a week meets less demand, or keeps less safety stock, than another."""
+    return flow.used < other.used or flow.closing < min(other.closing, item["safety_stock"])
+
+
+def is_no_worse(site, plan, old):
+    room = exact(site["cold_room_liters"])
+    return all(now <= max(room, was) for now, was in zip(plan.liters, old.liters)) and not any(
+        provides_less(item, now, was)
+        for item in items_of(site)
+        for now, was in zip(plan.flows[item["name"]], old.flows[item["name"]])
+    )
+
+
+def cases_early(item, week, flow, cases):
+    """Returns how many of a week's new cases it could have done without."""
+    on_hand = flow.used + flow.closing - cases * item["case_size"]
+    needed = -((on_hand - item["demand"][week] - item["safety_stock"]) // item["case_size"])
+    return cases - max(0, needed)
+
+
+def balance(item, flows):
+    opening = sum(lot["units"] for lot in item["stock"])
+    received = sum(flow.cases for flow in flows) * item["case_size"]
+    used, wasted = sum(flow.used for flow in flows), sum(flow.expired for flow in flows)
+    assert opening + received == used + wasted + flows[-1].closing
+    return [opening, received, used, wasted, flows[-1].closing]
+
+
+def expected_warnings(site, plan):
+    lead_weeks = {supplier["name"]: supplier.get("lead_weeks", 0) for supplier in site["suppliers"]}
     lines = []
-    for week, day in enumerate(liters):
+    for week, liters in enumerate(plan.liters):
+        day = day_of(week)
         for item in site["items"]:
-            name = item["name"]
-            if unmet := item["demand"][week] - used[name, day]:
-                lines.append(f"Week of {day}: {name} is short by {unmet:,}, before any order can arrive.")
-        if (excess := liters[day] - exact(site["cold_room_liters"])) > 0:
+            name, supplier = item["name"], item["supplier"]
+            if unmet := item["demand"][week] - plan.flows[name][week].used:
+                too_soon = week < lead_weeks[supplier]
+                cause = "before any order can arrive" if too_soon else f"while {supplier} is closed"
+                lines.append(f"Week of {day}: {name} is short by {unmet:,}, {cause}.")
+        if (excess := liters - exact(site["cold_room_liters"])) > 0:
             whole, milliliters = divmod(int(excess * 1000), 1000)
             lines.append(f"Week of {day}: the cold room is over by {whole:,}.{milliliters:03} liters.")
     return ["\n".join(["Warnings", *lines, ""])] if lines else []
@@ -125,15 +204,17 @@ def read_calendar(site, rows):
     """Returns the cases and the early cases of each order, having checked its supplier and dates."""
     lead_weeks = {supplier["name"]: supplier.get("lead_weeks", 0) for supplier in site["suppliers"]}
     suppliers = {item["name"]: item["supplier"] for item in site["items"]}
-    orders, early, last_ordered = {}, {}, FIRST_DAY
+    orders, early, last_ordered = {name: [0] * site["weeks"] for name in suppliers}, {}, FIRST_DAY
     for *truck, name, cases, early_cases in rows:
         if truck:
             ordered, arrives, supplier = *map(date.fromisoformat, truck[:2]), truck[2]
             assert last_ordered <= ordered == arrives - timedelta(weeks=lead_weeks[supplier])
             last_ordered = ordered
-        assert supplier == suppliers[name] and (name, arrives) not in orders
-        orders[name, arrives] = int(cases.replace(",", ""))
-        early[name, arrives] = int(early_cases.replace(",", ""))
+            week = (arrives - FIRST_DAY).days // 7
+            assert arrives == day_of(week)
+        assert supplier == suppliers[name] and (name, week) not in early
+        orders[name][week] = int(cases.replace(",", ""))
+        early[name, week] = int(early_cases.replace(",", ""))
     return orders, early
 
 
@@ -149,29 +230,30 @@ def check(site):
     calendar, cost_rows, balance_rows = map(table_rows, sections[:3])
     orders, printed_early = read_calendar(site, calendar)
 
-    old_costs, old_cold, old_used, *_ = replay(site, None)
-    new_costs, new_cold, new_used, balances, early, trucks = replay(site, orders)
-    room = exact(site["cold_room_liters"])
-    assert all(new_used[key] >= units for key, units in old_used.items())
-    assert all(new_cold[day] <= max(room, old_cold[day]) for day in new_cold)
-    assert new_costs["Total"] <= old_costs["Total"]
-    assert printed_early == early
-    assert sections[3:] == expected_warnings(site, new_cold, new_used)
+    old, new = replay(site, None), replay(site, orders)
+    assert is_no_worse(site, new, old) and new.costs["Total"] <= old.costs["Total"]
+    assert printed_early == {
+        (item["name"], week): cases_early(item, week, new.flows[item["name"]][week], cases)
+        for item in items_of(site)
+        for week, cases in enumerate(orders[item["name"]])
+        if cases
+    }
+    assert sections[3:] == expected_warnings(site, new)
 
-    if trucks:
-        assert [[day, name, *map(exact, money)] for day, name, *money in truck_rows] == trucks
+    if new.trucks:
+        printed = [(day, name, *map(cents, money)) for day, name, *money in truck_rows]
+        assert printed == [(str(day_of(week)), *rest) for week, *rest in new.trucks]
     else:
         assert truck_rows is None
 
     assert len(cost_rows) == 8
     for name, *figures in cost_rows:
-        before, after = old_costs[name], new_costs[name]
+        before, after = old.costs[name], new.costs[name]
         assert list(map(exact, figures)) == [before, after, after - before], name
+    balances = {item["name"]: balance(item, new.flows[item["name"]]) for item in items_of(site)}
     assert {name: list(map(exact, figures)) for name, *figures in balance_rows} == balances
-    for opening, received, used, wasted, closing in balances.values():
-        assert opening + received == used + wasted + closing
 
-    return old_costs["Total"], new_costs["Total"], seconds
+    return old.costs["Total"], new.costs["Total"], seconds
 
 
 def check_saving(label, site):
@@ -210,7 +292,7 @@ def random_site(suppliers, items, weeks):
         ],
         "items": [random_item(rng, number, suppliers, weeks) for number in range(items)],
     }
-    return {**site, "cold_room_liters": ceil(sum(replay(site, None)[1].values()) / weeks * 1.5)}
+    return {**site, "cold_room_liters": ceil(sum(replay(site, None).liters) / weeks * 1.5)}
 
 
 def site_at_the_limits():
