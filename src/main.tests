@@ -252,3 +252,128 @@ test "a closure that ends before it starts is refused, even outside the plan" wi
       == refusal(2, `"Northline": the closure from 2027-02-02 to 2027-02-01 ends before it starts`)
   })
 }
+
+test "cases already on order count toward free delivery, in both plans" with scenarios {
+  warehouse = `
+    {"first_day": "2027-01-11", "weeks": 3, "cold_room_liters": 100,
+    "suppliers": [{"name": "Northline", "delivery_charge": 120, "free_delivery_from": 300}],
+    "items": [{"name": "Gloves", "supplier": "Northline", "case_size": 100, "case_price": 100,
+    "holding_per_case_week": 2, "cases_on_order": [0, 2], "demand": [300, 300, 300]}]}
+    `
+
+  report = """
+    Order calendar
+    Order on    Arrives     Supplier   Item    Cases  Early
+    2027-01-11  2027-01-11  Northline  Gloves      3      0
+    2027-01-18  2027-01-18  Northline  Gloves      1      0
+    2027-01-25  2027-01-25  Northline  Gloves      3      0
+
+    Deliveries
+    Arrives     Supplier    Goods  Charge
+    2027-01-11  Northline  300.00    0.00
+    2027-01-18  Northline  300.00    0.00
+    2027-01-25  Northline  300.00    0.00
+
+    Both plans
+                            Old plan  New plan  Change
+    Trucks                         3         3       0
+    Delivery charges            0.00      0.00    0.00
+    Holding                     0.00      0.00    0.00
+    Waste                       0.00      0.00    0.00
+    Total                       0.00      0.00    0.00
+    Purchases                 700.00    700.00    0.00
+    Units wasted                   0         0       0
+    Cold room peak, liters     0.000     0.000   0.000
+
+    Stock under the new plan, in units
+    Item    Opening  Received  Used  Wasted  Closing
+    Gloves        0       900   900       0        0
+
+    """
+
+  expect_report(warehouse, report)
+}
+
+test "nothing is bought just to earn free delivery" with scenarios {
+  warehouse = `
+    {"first_day": "2027-01-11", "weeks": 2, "cold_room_liters": 100,
+    "suppliers": [{"name": "Northline", "delivery_charge": 120, "free_delivery_from": 500}],
+    "items": [{"name": "Gloves", "supplier": "Northline", "case_size": 100,
+    "case_price": 166.33, "holding_per_case_week": 1, "demand": [200, 100]}, {"name": "Swabs",
+    "supplier": "Northline", "case_size": 10, "case_price": 1, "holding_per_case_week": 0.05,
+    "demand": [10, 0]}]}
+    `
+
+  report = """
+    Order calendar
+    Order on    Arrives     Supplier   Item    Cases  Early
+    2027-01-11  2027-01-11  Northline  Gloves      3      1
+                                       Swabs       1      0
+
+    Deliveries
+    Arrives     Supplier    Goods  Charge
+    2027-01-11  Northline  499.99  120.00
+
+    Both plans
+                            Old plan  New plan   Change
+    Trucks                         2         1       -1
+    Delivery charges          240.00    120.00  -120.00
+    Holding                     0.00      1.00    +1.00
+    Waste                       0.00      0.00     0.00
+    Total                     240.00    121.00  -119.00
+    Purchases                 499.99    499.99     0.00
+    Units wasted                   0         0        0
+    Cold room peak, liters     0.000     0.000    0.000
+
+    Stock under the new plan, in units
+    Item    Opening  Received  Used  Wasted  Closing
+    Gloves        0       300   300       0        0
+    Swabs         0        10    10       0        0
+
+    """
+
+  expect_report(warehouse, report)
+}
+
+test "nothing joins a truck on a closed day, and covering it may overfill the cold room"
+    with scenarios {
+  warehouse = `
+    {"first_day": "2027-01-11", "weeks": 3, "cold_room_liters": 25,
+    "suppliers": [{"name": "Polar", "delivery_charge": 180, "free_delivery_from": 1000,
+    "closed": [{"from": "2027-01-18", "to": "2027-01-25"}]}], "items": [{"name": "Insulin",
+    "supplier": "Polar", "case_size": 25, "case_price": 410, "holding_per_case_week": 2.5,
+    "cold_liters_per_case": 6, "cases_on_order": [0, 1], "demand": [50, 50, 50]}]}
+    `
+
+  report = """
+    Order calendar
+    Order on    Arrives     Supplier  Item     Cases  Early
+    2027-01-11  2027-01-11  Polar     Insulin      5      3
+
+    Deliveries
+    Arrives     Supplier     Goods  Charge
+    2027-01-11  Polar     2,050.00    0.00
+    2027-01-18  Polar       410.00  180.00
+
+    Both plans
+                            Old plan  New plan  Change
+    Trucks                         2         2       0
+    Delivery charges          180.00    180.00    0.00
+    Holding                    12.50     12.50    0.00
+    Waste                       0.00      0.00    0.00
+    Total                     192.50    192.50    0.00
+    Purchases               2,050.00  2,050.00    0.00
+    Units wasted                   0         0       0
+    Cold room peak, liters    30.000    30.000   0.000
+
+    Stock under the new plan, in units
+    Item     Opening  Received  Used  Wasted  Closing
+    Insulin        0       150   150       0        0
+
+    Warnings
+    Week of 2027-01-11: the cold room is over by 5.000 liters.
+
+    """
+
+  expect_report(warehouse, report)
+}

@@ -40,14 +40,25 @@ spec fn goods_on(plan: Plan, supplier: Int, week: Int) -> Int {
   plan.ledgers.sum(ledger => goods_brought(ledger, supplier, week))
 }
 
-spec fn charge_of(site: Warehouse, supplier: Int) -> Int {
-  site.suppliers.get(supplier)?.delivery_charge else 0
+// What a supplier's truck costs in a week when it comes.
+spec fn charge_of(plan: Plan, site: Warehouse, supplier: Int, week: Int) -> Int {
+  terms = site.suppliers.get(supplier) else return 0
+  rules.charge_due(terms, goods_on(plan, supplier, week))
 }
 
-// Each supplier's charge, once for each week in which it delivers.
+spec fn supplier_charges(plan: Plan, site: Warehouse, supplier: Int) -> Int {
+  range_list(0, site.weeks).sum(week => {
+    if plan.ledgers.any(ledger => brings(ledger, supplier, week)) {
+      charge_of(plan, site, supplier, week)
+    } else {
+      0
+    }
+  })
+}
+
+// Each supplier's charge, once for each week in which it delivers, unless that truck is free.
 pub spec fn all_charges(plan: Plan, site: Warehouse) -> Int {
-  range_list(0, site.suppliers.size)
-    .sum(supplier => delivery_weeks(plan, site, supplier) * charge_of(site, supplier))
+  range_list(0, site.suppliers.size).sum(supplier => supplier_charges(plan, site, supplier))
 }
 
 pub spec fn all_holding(plan: Plan) -> Int {
@@ -129,12 +140,13 @@ pub fn Plan.deliveries(self, site: Warehouse) -> List<Delivery> {
   claim every delivery in result {
     Truck { supplier, week } = delivery.truck
     delivery.goods == goods_on(self, supplier, week)
-      and delivery.charge == charge_of(site, supplier)
+      and delivery.charge == charge_of(self, site, supplier, week)
   }
 
-  goods = @goods_by_truck()
+  loads = @goods_by_truck()
   @trucks().map(truck => {
-    Delivery { truck, goods: goods[truck], charge: site.suppliers[truck.supplier].delivery_charge }
+    goods = loads[truck]
+    Delivery { truck, goods, charge: site.suppliers[truck.supplier].charge_for(goods) }
   })
 }
 

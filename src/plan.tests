@@ -25,6 +25,20 @@ test "a truck is charged once, whether it brings two items or only what was on o
     == Costs { trucks: 3, charges: 2070, holding: 9, waste: 100, purchases: 1000 }
 }
 
+test "a truck is free from the supplier's amount up, counting the cases on order" {
+  (amount, charges) = each((0, 0), (100, 0), (101, 7), (500, 7), (501, 14))
+  site = warehouse_of(
+    [Supplier { name: "A", delivery_charge: 7, free_delivery_from: amount }],
+    [
+      Item { case_price: 100, shelf_life: 9, on_order: [1], demand: [2, 0, 1] },
+      Item { case_size: 10, case_price: 300, shelf_life: 9, demand: [1, 0, 0] },
+    ],
+  )
+
+  found = Plan.item_by_item(site).costs(site)
+  expect found.trucks == 2 and found.charges == charges and found.purchases == 500
+}
+
 test "all the suppliers' cold items share the room" {
   plan = Plan.item_by_item(two_suppliers())
   expect plan.cold_space(0) == 43 and plan.cold_space(1) == 2 and plan.cold_space(2) == 1

@@ -12,6 +12,14 @@ pub spec fn is_plan_for(site: Warehouse, plan: Plan) -> Bool {
   }
 }
 
+// A truck is charged in full, unless its goods reach the supplier's amount.
+pub spec fn charge_due(supplier: Supplier, goods: Int) -> Int {
+  match supplier.free_delivery_from {
+    some(amount) => if goods < amount { supplier.delivery_charge } else { 0 }
+    none => supplier.delivery_charge
+  }
+}
+
 // The order needn't have been placed before the plan begins, and the supplier isn't closed.
 pub spec fn may_arrive(supplier: Supplier, week: Int) -> Bool {
   week - supplier.lead_weeks >= 0 and supplier.closed.get(week) != true

@@ -52,8 +52,9 @@ pub fn job_of(
   lead_weeks: LeadWeeks = 0,
   room: Int = 1_000_000,
   closed: [Bool] = [],
+  free_delivery_from: Cents? = none,
 ) -> Job {
-  supplier = Supplier { name: "sample", delivery_charge, lead_weeks, closed }
+  supplier = Supplier { name: "sample", delivery_charge, free_delivery_from, lead_weeks, closed }
   Job {
     supplier,
     items,
@@ -62,12 +63,18 @@ pub fn job_of(
   }
 }
 
-pub data SampleSupplier { charge: Several, lead_weeks: Few, closed: [Bool; sample_weeks]? }
+pub data SampleSupplier {
+  charge: Several,
+  free_from: Several?,
+  lead_weeks: Few,
+  closed: [Bool; sample_weeks]?,
+}
 
 pub fn SampleSupplier.supplier(self) -> Supplier {
   Supplier {
     name: "sample",
     delivery_charge: @charge * 20,
+    free_delivery_from: @free_from.map(amount => amount * 50),
     lead_weeks: @lead_weeks,
     closed: List.filled_by(sample_weeks, week => @closed is some(closed) and closed[week]),
   }

@@ -118,14 +118,18 @@ fn waste_from(item: Item, stock: Shelf, start: Size) -> i128 {
 
 fn Schedule.after(self, job: Job, take cases: List<Size>, end: Size) -> Schedule? {
   start = @next_week()
-  var next = copy self, has_truck = List.filled(end - start, false)
+  var next = copy self
+  var goods = List.filled<i128?>(end - start, none)  // for each week, or none if no truck comes
   next.cold_space.grow_to(end, 0)
   for index, item in job.items {
     for at in start..end {
-      week =
-        run_week(item, edit next.shelves[index], at, if at == start { cases[index] } else { 0 })
+      ordered = if at == start { cases[index] } else { 0 }
+      week = run_week(item, edit next.shelves[index], at, ordered)
       if week.on_hand() < job.needs[index][at] { return none }
-      if week.received > 0 { has_truck[at - start] = true }
+      if week.received > 0 {
+        goods[at - start] = (goods[at - start] else 0) + costs.goods(item, at, ordered)
+      }
+
       next.cost += costs.holding(item, week) + costs.waste(item, week)
       next.cold_space[at] += costs.cold_space(item, week)
     }
@@ -133,8 +137,8 @@ fn Schedule.after(self, job: Job, take cases: List<Size>, end: Size) -> Schedule
 
   for at in start..end {
     if next.cold_space[at] > job.room[at] { return none }
-    if has_truck[at - start] {
-      next.cost += job.supplier.delivery_charge
+    if goods[at - start] is some(value) {
+      next.cost += job.supplier.charge_for(value)
       next.last_truck = at
     }
   }

@@ -51,8 +51,10 @@ test "a truck in every week gives the old module's plan" (
 test "a schedule's cost and space are those of Python's projection" (
   samples: [SampleItem; 2],
   first_end: Few,
+  free_from: u8?,
 ) {
-  job = job_of(List.filled_by(2, at => samples[at].item()), 25)
+  items = List.filled_by(2, at => samples[at].item())
+  job = job_of(items, 25, free_delivery_from: free_from.map(amount => Int(amount) * 4))
   schedule = with_trucks(job, [first_end + 1, 5, sample_weeks]) else return
   orders = Plan { ledgers: List.filled_by(2, at => Ledger.of(job.items[at], schedule.orders(at))) }
   expect schedule.cost == orders.costs(warehouse_of([job.supplier], job.items)).total()

@@ -53,8 +53,9 @@ fn best_few(job: Job, reached: [Schedule?], may_keep: fn(Schedule) -> Bool) -> L
 
 // Loading more on a schedule's last truck saves one charge at most over the leader, which can send
 // a new truck. But different stock may save it more, and a second charge allows for nearly all of
-// that.
+// that. A larger load may also make the last truck free, which saves another.
 fn may_catch_up(job: Job, schedule: Schedule, leader: Schedule) -> Bool {
-  charges = if schedule.leaves_same_stock(leader, job) { 1 } else { 2 }
+  var charges = if schedule.leaves_same_stock(leader, job) { 1 } else { 2 }
+  if job.supplier.free_delivery_from is not none { charges += 1 }
   schedule.outlook(job) < leader.outlook(job) + charges * job.supplier.delivery_charge
 }

@@ -50,6 +50,19 @@ test "a purchase rides on a truck that's coming anyway" {
   expect orders_for(job_of(items, 100)) == [[0, 0, 0, 0], [0, 1, 0, 0]]
 }
 
+test "weeks are chosen so that trucks are free" {
+  gloves = Item { case_price: 10, holding_per_case: 10, shelf_life: 9, demand: [1, 1, 1, 1] }
+  expect orders_for(job_of([gloves], 19)) == [[2, 0, 2, 0]]
+  expect orders_for(job_of([gloves], 40, free_delivery_from: 10)) == [[1, 1, 1, 1]]
+  expect orders_for(job_of([gloves], 35, free_delivery_from: 40)) == [[4, 0, 0, 0]]
+}
+
+test "a truck that saves nothing yet is still tried, if a larger load would make it free" {
+  gloves = Item { case_price: 10, shelf_life: 9, demand: [3, 1, 0] }
+  masks = Item { case_price: 10, holding_per_case: 10, shelf_life: 9, demand: [0, 0, 2] }
+  expect orders_for(job_of([gloves, masks], 100, free_delivery_from: 30)) == [[3, 1, 0], [0, 2, 0]]
+}
+
 test "a shortage in a closure doesn't cost the other weeks their savings" {
   plates = Item { shelf_life: 2, demand: [1, 1, 1, 1, 1, 1] }
   job = job_of([plates], 100, closed: [false, false, false, true, true])
@@ -90,6 +103,7 @@ test "when nothing expires, no choice of weeks is cheaper" (
   lead_weeks: Few,
   room: u8,
   closed: List<Bool>,
+  free_from: u8?,
 ) {
   items = List.filled_by(3, at => {
     item = samples[at].item()
@@ -100,7 +114,14 @@ test "when nothing expires, no choice of weeks is cheaper" (
     }
   })
 
-  job = job_of(items, charge * 5, lead_weeks, room, closed)
+  job = job_of(
+    items,
+    charge * 5,
+    lead_weeks,
+    room,
+    closed,
+    free_from.map(amount => Int(amount) * 4),
+  )
   expect cheapest_schedule(job)?.cost == least_cost(job)
 }
 

@@ -9,8 +9,18 @@ pub type LeadWeeks = Int where 0 <= it <= max_weeks
 pub data Supplier {
   name: Text,
   delivery_charge: Cents,
+  free_delivery_from: Cents? = none,
   lead_weeks: LeadWeeks = 0,
   closed: List<Bool> = [],  // on each week's delivery day, and may stop before the plan does
+}
+
+// Returns what a truck costs if its goods are worth this much.
+pub fn Supplier.charge_for(self, goods: i128) -> Cents {
+  claim result == rules.charge_due(self, goods)
+  claim (result == 0)
+    == (@delivery_charge == 0 or (@free_delivery_from is some(amount) and goods >= amount))
+
+  if @free_delivery_from is some(amount) and goods >= amount { 0 } else { @delivery_charge }
 }
 
 // Says whether a new order can arrive in this week.

@@ -22,6 +22,7 @@ data WarehouseFile is Json {
 data SupplierEntry is Json {
   name: Name,
   delivery_charge: Price,
+  free_delivery_from: Price?,
   lead_weeks: LeadWeeks = 0,
   closed: List<Closure> = [],
 }
@@ -113,6 +114,7 @@ spec fn is_closed_on(entry: SupplierEntry, day: Int) -> Bool {
 spec fn is_supplier_of(file: WarehouseFile, entry: SupplierEntry, supplier: Supplier) -> Bool {
   supplier.name == entry.name
     and supplier.delivery_charge == entry.delivery_charge.units
+    and supplier.free_delivery_from == entry.free_delivery_from?.units
     and supplier.lead_weeks == entry.lead_weeks
     and supplier.closed.size == file.weeks
     and every week, is_closed in supplier.closed {
@@ -207,6 +209,7 @@ fn WarehouseFile.supplier(self, entry: SupplierEntry) -> Supplier {
   Supplier {
     name: entry.name,
     delivery_charge: entry.delivery_charge.units,
+    free_delivery_from: entry.free_delivery_from?.units,
     lead_weeks: entry.lead_weeks,
     closed: List.filled_by(@weeks, week => {
       day = @first_day.day_number() + 7 * week

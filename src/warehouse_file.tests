@@ -1,5 +1,5 @@
 const supplier = `
-  {"name": "Acme", "delivery_charge": 85.5, "lead_weeks": 1,
+  {"name": "Acme", "delivery_charge": 85.5, "free_delivery_from": 900.01, "lead_weeks": 1,
   "closed": [{"from": "2027-01-18", "to": "2027-01-19"}]}
   `
 const item_entry = `
@@ -20,7 +20,13 @@ test "every field is read" {
   site = read(file_with())
   expect "{site.start_of(2)}" == "2027-01-25" and site.weeks == 3 and site.cold_room == 40_000
   expect site.suppliers == [
-    Supplier { name: "Acme", delivery_charge: 85_50, lead_weeks: 1, closed: [false, true, false] },
+    Supplier {
+      name: "Acme",
+      delivery_charge: 85_50,
+      free_delivery_from: 900_01,
+      lead_weeks: 1,
+      closed: [false, true, false],
+    },
   ]
   expect site.items == [
     Item {
@@ -89,6 +95,8 @@ test "a value that's out of range, or a misspelled field, is refused" {
     ("[2]", "[1.5]"),
     ("[4, 6, 7]", "[4, -6, 7]"),
     ("240", "-240"),
+    ("900.01", "-1"),
+    ("900.01", "900.011"),
     ("1.25", "1.255"),
     ("0.75", "10000.001"),
     ("2027-01-24", "2027-02-30"),

@@ -2,7 +2,7 @@
 """Checks the reports for small, awkward warehouses against replay.py's model.
 
 They have missing fields, expired and tied lots, free trucks, lead times that outlast the plan,
-overlapping closures, and cold rooms that are too small.
+overlapping closures, free delivery, and cold rooms that are too small.
 """
 import random
 from datetime import timedelta
@@ -64,7 +64,11 @@ def odd_site(rng):
 
 def with_odd_terms(rng, site):
     for supplier in site["suppliers"]:
-        supplier |= maybe(rng, closed=[odd_closure(rng) for _ in range(rng.randint(0, 3))])
+        supplier |= maybe(
+            rng,
+            closed=[odd_closure(rng) for _ in range(rng.randint(0, 3))],
+            free_delivery_from=rng.choice([0, 9.99, 25, 60, rng.randint(1, 200)]),
+        )
     return site
 
 

@@ -105,6 +105,11 @@ def cents(amount):
     return int(exact(amount) * 100)
 
 
+def charge_for(supplier, goods):
+    is_free = "free_delivery_from" in supplier and goods >= cents(supplier["free_delivery_from"])
+    return 0 if is_free else cents(supplier["delivery_charge"])
+
+
 def items_of(site):
     return [DEFAULTS | entry for entry in site["items"]]
 
@@ -135,7 +140,7 @@ def replay(site, orders):
         money["Purchases"] += sum(cases) * price
 
     trucks = [
-        Truck(week, name, goods[week, name], cents(supplier["delivery_charge"]))
+        Truck(week, name, goods[week, name], charge_for(supplier, goods[week, name]))
         for week in range(site["weeks"])
         for name, supplier in suppliers.items()
         if (week, name) in goods
