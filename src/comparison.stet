@@ -18,6 +18,7 @@ pub type Comparison {
   claim rules.loses_no_safety_stock(@site, @old_plan, @new_plan)
   claim rules.adds_no_overflow(@site, @old_plan, @new_plan)
   claim rules.costs_no_more(@site, @old_plan, @new_plan)
+  claim rules.pads_no_order(@new_plan)
 
 // A rule that a new plan broke, which only a bug can cause.
 pub table Breach | message: Str {
@@ -27,6 +28,7 @@ pub table Breach | message: Str {
   no_delivery    | "needs a delivery too soon, or while its supplier is closed"
   cold_room      | "overfills the cold room"
   dearer         | "costs more than the old one"
+  padded         | "orders a case that isn't needed"
 }
 
 pub fn Comparison.make(site: Warehouse) -> Comparison {
@@ -52,7 +54,8 @@ fn Comparison.checked(site: Warehouse, old_plan: Plan, new_plan: Plan) -> Compar
       and rules.loses_no_demand(site, old_plan, new_plan)
       and rules.loses_no_safety_stock(site, old_plan, new_plan)
       and rules.adds_no_overflow(site, old_plan, new_plan)
-      and rules.costs_no_more(site, old_plan, new_plan))
+      and rules.costs_no_more(site, old_plan, new_plan)
+      and rules.pads_no_order(new_plan))
   }
 
   if not covers(site, old_plan) or not covers(site, new_plan) { fail Breach.wrong_items }
@@ -61,6 +64,7 @@ fn Comparison.checked(site: Warehouse, old_plan: Plan, new_plan: Plan) -> Compar
   if not can_be_delivered(site, new_plan) { fail Breach.no_delivery }
   if not fits_cold_room(site, old_plan, new_plan) { fail Breach.cold_room }
   if new_plan.costs(site).total() > old_plan.costs(site).total() { fail Breach.dearer }
+  if new_plan.ledgers.any(ledger => ledger.padded_week() is not none) { fail Breach.padded }
 
   // The new plan's shortages need no check of their own.
   proof rules.no_new_shortage(site, old_plan, new_plan)

@@ -84,6 +84,15 @@ test "a breach is found in whichever item and week it's in" {
   }
 }
 
+test "a padded order is refused, even if it earns free delivery" {
+  var site = Warehouse { ..blood_bank(), cold_room: 10 }
+  position = each(0..3)
+  site.items[position].case_price = 1
+  site.suppliers[site.items[position].supplier].delivery_charge = 50
+  site.suppliers[site.items[position].supplier].free_delivery_from = 4
+  expect check_one_change(site, position, each(2, 3), 4) fails :padded
+}
+
 test "nothing may join a truck on a closed day" {
   var site = pharmacy()
   site.suppliers[0].closed = [false, false, true]
@@ -110,12 +119,14 @@ test "the search's plan always passes the check" (sample: SampleWarehouse) {
   expect Comparison.make(sample.warehouse()).site == sample.warehouse()
 }
 
-// The real module may order larger lots than legacy/reorder.py, or let safety stock run down.
+// A changed module might order larger lots, or let safety stock run down. Free delivery is left
+// out, since a padded old plan that earned it could be cheaper than any plan that may be printed.
 test "the search's plan passes the check whatever else the old module orders" (
   sample: SampleWarehouse,
   extra_cases: [[Few; sample_weeks]; 4],
 ) {
-  site = sample.warehouse()
+  var site = sample.warehouse()
+  for edit supplier in site.suppliers { supplier.free_delivery_from = none }
   var old_orders = List<List<Size>>()
   for position, item in site.items {
     var orders = List.filled(sample_weeks, Size(0)), last_open: Size? = none

@@ -18,19 +18,20 @@ data Share {
 
 // Starts from the old plan, and changes a supplier's orders only to make them cheaper.
 pub fn consolidate(site: Warehouse, old_plan: Plan) -> Plan {
-  old_shares = List.filled_by(site.suppliers.size, supplier => old_share(site, old_plan, supplier))
+  // The old module has no reason to pad an order, but if it does, that mustn't reach the calendar.
+  var plan = Plan { ledgers: old_plan.ledgers.map(ledger => ledger.trimmed()) }
+  old_shares = List.filled_by(site.suppliers.size, supplier => old_share(site, plan, supplier))
   free = List.filled_by(site.weeks, week => max(site.cold_room - old_plan.cold_space(week), 0))
   shares = divide_room(site, old_shares, free)
 
-  var ledgers = copy old_plan.ledgers
   for share in shares {
     some(schedule) = share.schedule else continue
     for index, position in share.positions {
-      ledgers[position] = Ledger.of(site.items[position], schedule.orders(index))
+      plan.ledgers[position] = Ledger.of(site.items[position], schedule.orders(index))
     }
   }
 
-  Plan { ledgers }
+  plan
 }
 
 fn old_share(site: Warehouse, old_plan: Plan, supplier: Size) -> Share {

@@ -2,6 +2,7 @@
 // so a Ledger is made only from an answer that matches the proved projection.
 import ./item { Item }
 import ./legacy { Legacy }
+import ./padding
 import ./projection {
   Week, balances, loses_no_good_stock, uses_all_stock_in_date, uses_only_stock_in_date,
 }
@@ -31,6 +32,24 @@ pub fn Ledger.needs(self) -> List<Size> {
   List.filled_by(@weeks.size, at => {
     min(@weeks[at].on_hand(), @item.demand[at] + @item.safety_stock)
   })
+}
+
+pub fn Ledger.padded_week(self) -> Size? {
+  claim (result is none) == rules.needs_every_case(@item, @orders)
+
+  padding.padded_week(@item, @orders, @weeks)
+}
+
+// Leaves out any cases that aren't needed.
+pub fn Ledger.trimmed(self) -> Ledger {
+  var ledger = copy self
+  while ledger.padded_week() is some(week) {
+    var orders = copy ledger.orders
+    orders[week] -= 1
+    ledger = Ledger.of(@item, orders)
+  }
+
+  ledger
 }
 
 // The old module gave an answer for this item that can't be right.

@@ -73,7 +73,7 @@ pub spec fn uses_only_stock_in_date(item: Item, orders: [Size], weeks: [Week]) -
 }
 
 // Of the stock that's left after `count` weeks, the units that are good for the week `later`.
-spec fn left_in_date(item: Item, orders: [Size], count: Int, later: Int) -> Int {
+pub spec fn left_in_date(item: Item, orders: [Size], count: Int, later: Int) -> Int {
   if count <= 0 or count > min(orders.size, item.demand.size) {
     return in_date(item.opening_stock, later)
   }
@@ -85,6 +85,13 @@ spec fn left_in_date(item: Item, orders: [Size], count: Int, later: Int) -> Int 
 
   // The oldest is used first, so what's left over is the freshest that there was.
   min(left_in_date(item, orders, week, later) + fresh, left_over)
+}
+
+// The units that are in date in a week, once its trucks have come.
+pub spec fn units_on_hand(item: Item, orders: [Size], week: Int) -> Int {
+  if week < 0 or week >= orders.size { return 0 }
+  left_in_date(item, orders, week, week)
+    + (orders[week] + item.cases_on_order(week)) * item.case_size
 }
 
 // Each week meets its demand from all the stock that's in date, keeps the rest of that, and throws

@@ -2,6 +2,7 @@
 // them. Keep the two apart, or one slip would change both.
 import ./item { Item }
 import ./plan { Plan, all_charges, all_holding, all_waste, space_in_use }
+import ./projection { units_on_hand }
 import ./warehouse { Supplier, Warehouse }
 
 // The plan has every item, in the warehouse's order, for every week.
@@ -79,6 +80,27 @@ pub spec fn adds_no_overflow(site: Warehouse, old_plan: Plan, new_plan: Plan) ->
 pub spec fn costs_no_more(site: Warehouse, old_plan: Plan, new_plan: Plan) -> Bool {
   all_charges(new_plan, site) + all_holding(new_plan) + all_waste(new_plan)
     <= all_charges(old_plan, site) + all_holding(old_plan) + all_waste(old_plan)
+}
+
+// With the `fewer` orders, some week has less on hand, and not enough for demand and safety stock.
+pub spec fn provides_less(item: Item, orders: [Size], fewer: [Size]) -> Bool {
+  any week in 0..item.demand.size {
+    left = units_on_hand(item, fewer, week)
+    left < units_on_hand(item, orders, week) and left - item.demand[week] < item.safety_stock
+  }
+}
+
+// Leaving out any one case would cost some week demand or safety stock.
+pub spec fn needs_every_case(item: Item, orders: [Size]) -> Bool {
+  every week, cases in orders {
+    if cases > 0 {
+      provides_less(item, orders, orders.with_item_at(week, cases - 1))
+    }
+  }
+}
+
+pub spec fn pads_no_order(plan: Plan) -> Bool {
+  every ledger in plan.ledgers { needs_every_case(ledger.item, ledger.orders) }
 }
 
 // No week uses more than its demand, so one that uses as much as the old plan did meets all of it.

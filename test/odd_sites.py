@@ -7,7 +7,7 @@ overlapping closures, free delivery, and cold rooms that are too small.
 import random
 from datetime import timedelta
 
-from replay import FIRST_DAY, check
+from replay import FIRST_DAY, check, is_padded, items_of
 
 
 def maybe(rng, **fields):
@@ -72,13 +72,19 @@ def with_odd_terms(rng, site):
     return site
 
 
+def check_closely(site):
+    """Adds the checks that are too slow for a large warehouse."""
+    _, new, _ = check(site)
+    assert not any(is_padded(item, new.orders[item["name"]]) for item in items_of(site))
+
+
 if __name__ == "__main__":
     for seed in range(150):
         try:
             rng = random.Random(seed)
             site = odd_site(rng)
-            check(site)
-            check(with_odd_terms(rng, site))
+            check_closely(site)
+            check_closely(with_odd_terms(rng, site))
         except Exception as error:
             error.add_note(f"The seed is {seed}.")
             raise

@@ -30,7 +30,7 @@ DEFAULTS = {
 
 Flow = namedtuple("Flow", "expired cases used closing lots")
 Truck = namedtuple("Truck", "week supplier goods charge")
-Plan = namedtuple("Plan", "costs liters flows trucks")
+Plan = namedtuple("Plan", "orders costs liters flows trucks")
 
 
 def exact(number):
@@ -118,11 +118,13 @@ def replay(site, orders):
     """Follows each item's `orders`, or if that's None, orders as buyers do today."""
     suppliers = {supplier["name"]: supplier for supplier in site["suppliers"]}
     openings = {name: open_weeks(supplier, site["weeks"]) for name, supplier in suppliers.items()}
+    if orders is None:
+        orders = {item["name"]: old_orders(item, openings[item["supplier"]]) for item in items_of(site)}
+
     goods, money, cold, flows = Counter(), Counter(), [0] * site["weeks"], {}
     for item in items_of(site):
         name, size, price = item["name"], item["case_size"], cents(item["case_price"])
-        can_arrive = openings[item["supplier"]]
-        cases = old_orders(item, can_arrive) if orders is None else orders[name]
+        cases, can_arrive = orders[name], openings[item["supplier"]]
         assert {week for week, count in enumerate(cases) if count} <= set(can_arrive)
         flows[name] = list(follow(item, opening_lots(item), 0, cases))
         for start, end in weeks_covered(item, can_arrive):
@@ -152,7 +154,7 @@ def replay(site, orders):
     costs["Trucks"] = len(trucks)
     costs["Units wasted"] = sum(flow.expired for weeks in flows.values() for flow in weeks)
     costs["Cold room peak, liters"] = max(liters)
-    return Plan(costs, liters, flows, trucks)
+    return Plan(orders, costs, liters, flows, trucks)
 
 
 def provides_less(item, flow, other):
@@ -167,6 +169,15 @@ def is_no_worse(site, plan, old):
         for item in items_of(site)
         for now, was in zip(plan.flows[item["name"]], old.flows[item["name"]])
     )
+
+
+def is_padded(item, orders):
+    flows = list(follow(item, opening_lots(item), 0, orders))
+    for week, cases in enumerate(orders):
+        fewer = follow(item, opening_lots(item), 0, [*orders[:week], cases - 1, *orders[week + 1 :]])
+        if cases and not any(provides_less(item, now, was) for now, was in zip(fewer, flows)):
+            return True
+    return False
 
 
 def cases_early(item, week, flow, cases):
@@ -224,7 +235,7 @@ def read_calendar(site, rows):
 
 
 def check(site):
-    """Checks the whole report, and returns both plans' totals and the seconds that it took."""
+    """Checks the whole report, and returns both plans and the seconds that it took."""
     with open("site.json", "w") as file:
         json.dump(site, file)
     started = time.monotonic()
@@ -258,11 +269,12 @@ def check(site):
     balances = {item["name"]: balance(item, new.flows[item["name"]]) for item in items_of(site)}
     assert {name: list(map(exact, figures)) for name, *figures in balance_rows} == balances
 
-    return old.costs["Total"], new.costs["Total"], seconds
+    return old, new, seconds
 
 
 def check_saving(label, site):
-    old_total, new_total, seconds = check(site)
+    old, new, seconds = check(site)
+    old_total, new_total = old.costs["Total"], new.costs["Total"]
     assert new_total < old_total
     print(f"{label}: saved {float(1 - new_total / old_total):.0%} in {seconds:.1f} s")
 
