@@ -1,0 +1,173 @@
+// One supplier's orders for the whole plan, which can be topped up: cases are brought forward from
+// an item's next order, so that a charged truck becomes free.
+import ./costs
+import ./item { Item }
+import ./padding { padded_week }
+import ./projection { Week, project }
+import ./schedule { Job }
+
+// What arrives in one week, counting the cases already on order.
+data Load { cases: Int = 0, goods: i128 = 0 }
+
+pub type Draft {
+  pub readonly orders: List<List<Size>>,  // for each of the job's items, the new cases by week
+  pub readonly cost: i128,                // charges, holding and waste, in cents
+  pub readonly cold_space: List<i128>,    // for each week
+  weeks: List<List<Week>>,                // each item's projection
+  loads: List<Load>,
+}
+
+// Brings cases of the job's item at `index` forward, from one week's order to another's.
+data Move { index: Size, from: Size, to: Size, cases: Size }
+
+// Why a move can't be made, with the first week that shows it.
+type Obstacle = saves_nothing | short(Size) | overfull(Size) | padded(Size)
+
+// What a move would do to its item, and to the draft's cost.
+data Trial {
+  move: Move,
+  orders: List<Size>,
+  weeks: List<Week>,
+  charges_saved: i128,
+  saving: i128,
+  obstacle: Obstacle?,
+}
+
+pub fn Draft.of(job: Job, take orders: List<List<Size>>) -> Draft {
+  weeks = List.filled_by(job.items.size, index => project(job.items[index], orders[index]))
+  var cost: i128 = 0, cold_space = List.filled(job.room.size, i128(0))
+  var loads = List.filled(job.room.size, Load {})
+  for index, item in job.items {
+    cost += stock_cost(item, weeks[index])
+    for at, cases in orders[index] {
+      cold_space[at] += costs.cold_space(item, weeks[index][at])
+      loads[at].cases += cases + item.cases_on_order(at)
+      loads[at].goods += costs.goods(item, at, cases)
+    }
+  }
+
+  cost += loads.sum(load => load.charge(job))
+  Draft { orders, cost, cold_space, weeks, loads }
+}
+
+fn stock_cost(item: Item, weeks: [Week]) -> i128 {
+  weeks.sum(week => costs.holding(item, week) + costs.waste(item, week))
+}
+
+fn Load.charge(self, job: Job) -> i128 {
+  if @cases == 0 { 0 } else { job.supplier.charge_for(@goods) }
+}
+
+fn Load.plus(self, item: Item, cases: Int) -> Load {
+  Load { cases: @cases + cases, goods: @goods + i128(cases) * item.case_price }
+}
+
+// Tops up trucks until no top-up is left that would keep every rule and lower the cost.
+pub fn Draft.top_up(edit self, job: Job) {
+  // One top-up can open the way for another, even in an earlier week.
+  loop {
+    cost_before = @cost
+    for week in 0..job.room.size {
+      if @best_top_up(job, week) is some(trial) { @apply(job, trial) }
+    }
+
+    if @cost == cost_before { return }
+  }
+}
+
+fn Draft.best_top_up(self, job: Job, week: Size) -> Trial? {
+  amount = try job.supplier.free_delivery_from
+  if @loads[week].charge(job) == 0 or not job.supplier.can_deliver(week) { return none }
+
+  var trials = List<Trial>()
+  for index, item in job.items {
+    gap = @orders[index][week + 1..].find_where(cases => cases > 0) else continue
+    if item.case_price == 0 { continue }
+    all = Move { index, from: week + 1 + gap, to: week, cases: @orders[index][week + 1 + gap] }
+    needed = Int(amount - @loads[week].goods).ceil_div(item.case_price)
+    if needed > all.cases { continue }
+
+    fewest = @trial(job, Move { ..all, cases: needed })
+    most = @trial(job, all)
+    @try_between(job, fewest, most, edit trials)
+    trials.append([fewest, most])
+  }
+
+  trials.retain(trial => trial.obstacle is none)
+  trials.sort_by(trial => (-trial.saving, trial.move.cases))
+  trials.first()
+}
+
+// The best move is nearly always the fewest cases or all of them, but expiry can put it in between.
+// An order may have a billion cases, so this passes over any stretch in which every case has the
+// same effect, where nothing can do better than the two ends.
+fn Draft.try_between(self, job: Job, low: Trial, high: Trial, edit trials: List<Trial>) {
+  if high.move.cases - low.move.cases < 2 { return }
+  middle = @trial(job, Move { ..low.move, cases: (low.move.cases + high.move.cases) / 2 })
+  ends_alike = low.obstacle == high.obstacle and low.charges_saved == high.charges_saved
+  if ends_alike and is_straight(low, middle, high) { return }
+
+  @try_between(job, low, middle, edit trials)
+  @try_between(job, middle, high, edit trials)
+  trials.push(middle)
+}
+
+// Says whether each week's figures are on a straight line through three trials. Three are enough.
+// If the earlier weeks are straight, what's on hand can only bend down, as more of it expires. If
+// that's straight too, closing stock can only bend up, as it runs out.
+fn is_straight(low: Trial, middle: Trial, high: Trial) -> Bool {
+  for at, first in low.weeks {
+    for (start, between, end) in [
+      (first.used, middle.weeks[at].used, high.weeks[at].used),
+      (first.closing, middle.weeks[at].closing, high.weeks[at].closing),
+    ] {
+      if i128(between - start) * (high.move.cases - low.move.cases)
+          != i128(end - start) * (middle.move.cases - low.move.cases) {
+        return false
+      }
+    }
+  }
+
+  true
+}
+
+fn Draft.trial(self, job: Job, move: Move) -> Trial {
+  item = job.items[move.index]
+  var orders = copy @orders[move.index]
+  orders[move.from] -= move.cases
+  orders[move.to] += move.cases
+  weeks = project(item, orders)
+
+  charges_saved = @loads[move.to].charge(job)
+    + @loads[move.from].charge(job)
+    - @loads[move.to].plus(item, move.cases).charge(job)
+    - @loads[move.from].plus(item, -move.cases).charge(job)
+  saving = charges_saved + stock_cost(item, @weeks[move.index]) - stock_cost(item, weeks)
+  obstacle = if saving <= 0 { :saves_nothing } else { @broken_rule(job, move.index, orders, weeks) }
+  Trial { move, orders, weeks, charges_saved, saving, obstacle }
+}
+
+fn Draft.broken_rule(self, job: Job, index: Size, orders: [Size], weeks: [Week]) -> Obstacle? {
+  for at, week in weeks {
+    if week.on_hand() < job.needs[index][at] { return :short(at) }
+    if @space_with(job, index, at, week) > job.room[at] { return :overfull(at) }
+  }
+
+  :padded(try padded_week(job.items[index], orders, weeks))
+}
+
+// Returns the cold space that the week `at` would take, if one item's part in it were `week`.
+fn Draft.space_with(self, job: Job, index: Size, at: Size, week: Week) -> i128 {
+  item = job.items[index]
+  @cold_space[at] - costs.cold_space(item, @weeks[index][at]) + costs.cold_space(item, week)
+}
+
+fn Draft.apply(edit self, job: Job, take trial: Trial) {
+  Move { index, from, to, cases } = trial.move
+  for at, week in trial.weeks { @cold_space[at] = @space_with(job, index, at, week) }
+  @loads[from] = @loads[from].plus(job.items[index], -cases)
+  @loads[to] = @loads[to].plus(job.items[index], cases)
+  @cost -= trial.saving
+  @orders[index] = trial.orders
+  @weeks[index] = trial.weeks
+}
