@@ -1,19 +1,20 @@
 // Makes the new plan. Suppliers have only the cold room in common, so each is scheduled by itself,
 // in the room that the others leave.
+import ./draft { Draft }
 import ./ledger { Ledger }
 import ./plan { Plan }
-import ./schedule { Job, Rent, Schedule }
+import ./schedule { Job, Rent }
 import ./search
 import ./warehouse { Supplier, Warehouse }
 
 // A supplier's part of the plan so far.
 data Share {
   supplier: Size,
-  positions: List<Size>,            // where its items are in the warehouse's list
-  needs: Frozen<List<List<Size>>>,  // what the old plan provides of each, which has to be matched
+  positions: List<Size>,             // where its items are in the warehouse's list
+  needs: Frozen<List<List<Size>>>,   // what the old plan provides of each, which has to be matched
+  orders: Frozen<List<List<Size>>>,  // each one's new cases, by week
   cost: i128,
   cold_space: List<i128>,
-  schedule: Schedule? = none,  // none until something beats the old plan
 }
 
 // Starts from the old plan, and changes a supplier's orders only to make them cheaper.
@@ -22,12 +23,13 @@ pub fn consolidate(site: Warehouse, old_plan: Plan) -> Plan {
   var plan = Plan { ledgers: old_plan.ledgers.map(ledger => ledger.trimmed()) }
   old_shares = List.filled_by(site.suppliers.size, supplier => old_share(site, plan, supplier))
   free = List.filled_by(site.weeks, week => max(site.cold_room - old_plan.cold_space(week), 0))
-  shares = divide_room(site, old_shares, free)
+  var shares = divide_room(site, old_shares, free)
+  top_up_trucks(site, edit shares, old_shares, free)
 
   for share in shares {
-    some(schedule) = share.schedule else continue
     for index, position in share.positions {
-      plan.ledgers[position] = Ledger.of(site.items[position], schedule.orders(index))
+      if share.orders[index] == plan.ledgers[position].orders { continue }
+      plan.ledgers[position] = Ledger.of(site.items[position], share.orders[index])
     }
   }
 
@@ -39,7 +41,8 @@ fn old_share(site: Warehouse, old_plan: Plan, supplier: Size) -> Share {
   part = Plan { ledgers: positions.map(position => old_plan.ledgers[position]) }
   cold_space = List.filled_by(site.weeks, week => part.cold_space(week))
   needs = Frozen.of(part.ledgers.map(ledger => ledger.needs()))
-  Share { supplier, positions, needs, cost: part.costs(site).total(), cold_space }
+  orders = Frozen.of(part.ledgers.map(ledger => ledger.orders))
+  Share { supplier, positions, needs, orders, cost: part.costs(site).total(), cold_space }
 }
 
 // `free` has the room that the old plan leaves in each week.
@@ -75,6 +78,58 @@ fn falling_rents(rivals: [Supplier], free: [i128]) -> List<Rent> {
   rents
 }
 
+// Has the suppliers that offer free delivery top up their trucks, in the room that's still left.
+fn top_up_trucks(site: Warehouse, edit shares: [Share], old_shares: [Share], free: [i128]) {
+  var left = copy free
+  for at, share in shares { trade_room(edit left, old_shares[at], share) }
+  offers = positions_where(site.suppliers, supplier => supplier.free_delivery_from is not none)
+
+  // The search knows nothing of top-ups, so the old orders may beat its own once they have them.
+  for at in offers {
+    next = topped_up(site, shares[at], left, [shares[at].orders, old_shares[at].orders])
+    trade_room(edit left, shares[at], next)
+    shares[at] = next
+  }
+
+  // Stock that comes sooner may expire sooner, and so leave room for another supplier's top-up.
+  loop {
+    cost_before = shares.sum(share => share.cost)
+    for at in offers {
+      next = topped_up(site, shares[at], left, [shares[at].orders])
+      trade_room(edit left, shares[at], next)
+      shares[at] = next
+    }
+
+    if shares.sum(share => share.cost) == cost_before { return }
+  }
+}
+
+// Returns the cheapest that any of these orders can be made, if that fits and beats this share.
+fn topped_up(
+  site: Warehouse,
+  share: Share,
+  free: [i128],
+  choices: [Frozen<List<List<Size>>>],
+) -> Share {
+  job = job_for(site, share, free)
+  var best = copy share
+  for orders in choices {
+    var draft = Draft.of(job, orders)
+    if not draft.fits(job) { continue }
+    draft.top_up(job)
+    if draft.cost < best.cost {
+      best = Share {
+        ..share,
+        orders: Frozen.of(draft.orders),
+        cost: draft.cost,
+        cold_space: draft.cold_space,
+      }
+    }
+  }
+
+  best
+}
+
 // Gives back one share's room, and takes another's.
 fn trade_room(edit free: [i128], before: Share, after: Share) {
   for week in 0..free.size {
@@ -82,19 +137,24 @@ fn trade_room(edit free: [i128], before: Share, after: Share) {
   }
 }
 
-// Returns a cheaper share that takes at most the `free` room on top of its own, or else this one.
-fn improved(site: Warehouse, share: Share, free: [i128], rent: Rent) -> Share {
-  job = Job {
+// The share may take the `free` room on top of its own.
+fn job_for(site: Warehouse, share: Share, free: [i128], rent: Rent = Rent {}) -> Job {
+  Job {
     supplier: site.suppliers[share.supplier],
     items: share.positions.map(position => site.items[position]),
     needs: share.needs,
     room: List.filled_by(site.weeks, week => share.cold_space[week] + free[week]),
     rent,
   }
+}
 
+// Returns a cheaper share that fits, or else this one.
+fn improved(site: Warehouse, share: Share, free: [i128], rent: Rent) -> Share {
+  job = job_for(site, share, free, rent)
   schedule = search.cheapest_schedule(job) else return share
   if schedule.cost >= share.cost { return share }
-  Share { ..share, cost: schedule.cost, cold_space: schedule.cold_space, schedule }
+  orders = Frozen.of(List.filled_by(job.items.size, index => schedule.orders(index)))
+  Share { ..share, orders, cost: schedule.cost, cold_space: schedule.cold_space }
 }
 
 fn positions_where<T>(values: [T], matches: fn(T) -> Bool) -> List<Size> {

@@ -377,3 +377,42 @@ test "nothing joins a truck on a closed day, and covering it may overfill the co
 
   expect_report(warehouse, report)
 }
+
+test "part of the next order is brought forward to make a truck free" with scenarios {
+  warehouse = `
+    {"first_day": "2027-01-11", "weeks": 2, "cold_room_liters": 100,
+    "suppliers": [{"name": "Northline", "delivery_charge": 50, "free_delivery_from": 500}],
+    "items": [{"name": "Gloves", "supplier": "Northline", "case_size": 100, "case_price": 100,
+    "holding_per_case_week": 4, "demand": [400, 900]}]}
+    `
+
+  report = """
+    Order calendar
+    Order on    Arrives     Supplier   Item    Cases  Early
+    2027-01-11  2027-01-11  Northline  Gloves      5      1
+    2027-01-18  2027-01-18  Northline  Gloves      8      0
+
+    Deliveries
+    Arrives     Supplier    Goods  Charge
+    2027-01-11  Northline  500.00    0.00
+    2027-01-18  Northline  800.00    0.00
+
+    Both plans
+                            Old plan  New plan  Change
+    Trucks                         2         2       0
+    Delivery charges           50.00      0.00  -50.00
+    Holding                     0.00      4.00   +4.00
+    Waste                       0.00      0.00    0.00
+    Total                      50.00      4.00  -46.00
+    Purchases               1,300.00  1,300.00    0.00
+    Units wasted                   0         0       0
+    Cold room peak, liters     0.000     0.000   0.000
+
+    Stock under the new plan, in units
+    Item    Opening  Received   Used  Wasted  Closing
+    Gloves        0     1,300  1,300       0        0
+
+    """
+
+  expect_report(warehouse, report)
+}

@@ -6,8 +6,11 @@ overlapping closures, free delivery, and cold rooms that are too small.
 """
 import random
 from datetime import timedelta
+from itertools import product
 
-from replay import FIRST_DAY, check, is_padded, items_of
+from replay import (
+    FIRST_DAY, cents, charge_for, check, is_no_worse, is_padded, items_of, open_weeks, replay,
+)
 
 
 def maybe(rng, **fields):
@@ -72,10 +75,31 @@ def with_odd_terms(rng, site):
     return site
 
 
+def top_ups(site, plan):
+    """Yields each charged truck with every way to bring forward cases of one item's next order."""
+    suppliers = {supplier["name"]: supplier for supplier in site["suppliers"]}
+    openings = open_weeks(site)
+    for truck, item in product(plan.trucks, items_of(site)):
+        supplier, orders = suppliers[truck.supplier], plan.orders[item["name"]]
+        may_join = item["supplier"] == truck.supplier and truck.week in openings[truck.supplier]
+        later = [week for week, cases in enumerate(orders) if cases and week > truck.week]
+        if truck.charge and may_join and later:
+            for cases in range(1, orders[later[0]] + 1):
+                if charge_for(supplier, truck.goods + cases * cents(item["case_price"])) == 0:
+                    moved = list(orders)
+                    moved[truck.week] += cases
+                    moved[later[0]] -= cases
+                    yield item, moved
+
+
 def check_closely(site):
     """Adds the checks that are too slow for a large warehouse."""
-    _, new, _ = check(site)
+    old, new, _ = check(site)
     assert not any(is_padded(item, new.orders[item["name"]]) for item in items_of(site))
+    for item, orders in top_ups(site, new):
+        other = replay(site, new.orders | {item["name"]: orders})
+        keeps_rules = is_no_worse(site, other, old) and not is_padded(item, orders)
+        assert not (keeps_rules and other.costs["Total"] < new.costs["Total"]), (item["name"], orders)
 
 
 if __name__ == "__main__":

@@ -42,14 +42,16 @@ def day_of(week, days=0):
     return FIRST_DAY + timedelta(weeks=week, days=days)
 
 
-def open_weeks(supplier, weeks):
-    """Returns the weeks in which a new order can arrive."""
-    periods = [(period["from"], period["to"]) for period in supplier.get("closed", [])]
-    return [
-        week
-        for week in range(supplier.get("lead_weeks", 0), weeks)
-        if not any(first <= str(day_of(week)) <= last for first, last in periods)
-    ]
+def open_weeks(site):
+    """Returns the weeks in which a new order can arrive from each supplier."""
+    return {
+        supplier["name"]: [
+            week
+            for week in range(supplier.get("lead_weeks", 0), site["weeks"])
+            if not any(shut["from"] <= str(day_of(week)) <= shut["to"] for shut in supplier.get("closed", []))
+        ]
+        for supplier in site["suppliers"]
+    }
 
 
 def opening_lots(item):
@@ -117,19 +119,14 @@ def items_of(site):
 def replay(site, orders):
     """Follows each item's `orders`, or if that's None, orders as buyers do today."""
     suppliers = {supplier["name"]: supplier for supplier in site["suppliers"]}
-    openings = {name: open_weeks(supplier, site["weeks"]) for name, supplier in suppliers.items()}
     if orders is None:
+        openings = open_weeks(site)
         orders = {item["name"]: old_orders(item, openings[item["supplier"]]) for item in items_of(site)}
 
     goods, money, cold, flows = Counter(), Counter(), [0] * site["weeks"], {}
     for item in items_of(site):
         name, size, price = item["name"], item["case_size"], cents(item["case_price"])
-        cases, can_arrive = orders[name], openings[item["supplier"]]
-        assert {week for week, count in enumerate(cases) if count} <= set(can_arrive)
-        flows[name] = list(follow(item, opening_lots(item), 0, cases))
-        for start, end in weeks_covered(item, can_arrive):
-            assert all(units_lacking(item, week, flows[name][week]) <= 0 for week in range(start, end))
-
+        flows[name] = list(follow(item, opening_lots(item), 0, orders[name]))
         milliliters = int(exact(item["cold_liters_per_case"]) * 1000)
         for week, flow in enumerate(flows[name]):
             if flow.cases:
@@ -139,7 +136,7 @@ def replay(site, orders):
             cold[week] += -(-(flow.used + flow.closing) // size) * milliliters
         cases_held = sum(-(-flow.closing // size) for flow in flows[name])
         money["Holding"] += cases_held * cents(item["holding_per_case_week"])
-        money["Purchases"] += sum(cases) * price
+        money["Purchases"] += sum(orders[name]) * price
 
     trucks = [
         Truck(week, name, goods[week, name], charge_for(supplier, goods[week, name]))
@@ -155,6 +152,16 @@ def replay(site, orders):
     costs["Units wasted"] = sum(flow.expired for weeks in flows.values() for flow in weeks)
     costs["Cold room peak, liters"] = max(liters)
     return Plan(orders, costs, liters, flows, trucks)
+
+
+def check_arrivals(site, plan):
+    """Orders come only when they can, and provide in full for every week that one could reach."""
+    openings = open_weeks(site)
+    for item in items_of(site):
+        flows, can_arrive = plan.flows[item["name"]], openings[item["supplier"]]
+        assert {week for week, cases in enumerate(plan.orders[item["name"]]) if cases} <= set(can_arrive)
+        for start, end in weeks_covered(item, can_arrive):
+            assert all(units_lacking(item, week, flows[week]) <= 0 for week in range(start, end))
 
 
 def provides_less(item, flow, other):
@@ -247,6 +254,8 @@ def check(site):
     orders, printed_early = read_calendar(site, calendar)
 
     old, new = replay(site, None), replay(site, orders)
+    check_arrivals(site, old)
+    check_arrivals(site, new)
     assert is_no_worse(site, new, old) and new.costs["Total"] <= old.costs["Total"]
     assert printed_early == {
         (item["name"], week): cases_early(item, week, new.flows[item["name"]][week], cases)
