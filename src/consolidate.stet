@@ -7,12 +7,15 @@ import ./schedule { Job, Rent }
 import ./search
 import ./warehouse { Supplier, Warehouse }
 
+// The new cases of each of a supplier's items, by week.
+type Orders = Frozen<List<List<Size>>>
+
 // A supplier's part of the plan so far.
 data Share {
   supplier: Size,
-  positions: List<Size>,             // where its items are in the warehouse's list
-  needs: Frozen<List<List<Size>>>,   // what the old plan provides of each, which has to be matched
-  orders: Frozen<List<List<Size>>>,  // each one's new cases, by week
+  positions: List<Size>,            // where its items are in the warehouse's list
+  needs: Frozen<List<List<Size>>>,  // what the old plan provides of each, which has to be matched
+  orders: Orders,
   cost: i128,
   cold_space: List<i128>,
 }
@@ -84,33 +87,31 @@ fn top_up_trucks(site: Warehouse, edit shares: [Share], old_shares: [Share], fre
   for at, share in shares { trade_room(edit left, old_shares[at], share) }
   offers = positions_where(site.suppliers, supplier => supplier.free_delivery_from is not none)
 
-  // The search knows nothing of top-ups, so the old orders may beat its own once they have them.
-  for at in offers {
-    next = topped_up(site, shares[at], left, [shares[at].orders, old_shares[at].orders])
-    trade_room(edit left, shares[at], next)
-    shares[at] = next
-  }
-
-  // Stock that comes sooner may expire sooner, and so leave room for another supplier's top-up.
-  loop {
-    cost_before = shares.sum(share => share.cost)
+  // One supplier's change may leave room for another's top-up, so this goes on until none does.
+  var is_first_round = true, has_freed_room = true
+  while has_freed_room {
+    has_freed_room = false
     for at in offers {
-      next = topped_up(site, shares[at], left, [shares[at].orders])
+      var choices: List<Orders> = [shares[at].orders]
+
+      // The search knows nothing of top-ups, so the old orders may beat its own once they have
+      // them.
+      if is_first_round { choices.push_unique(old_shares[at].orders) }
+      next = topped_up(site, shares[at], left, choices)
+      for week, space in next.cold_space {
+        if space < shares[at].cold_space[week] { has_freed_room = true }
+      }
+
       trade_room(edit left, shares[at], next)
       shares[at] = next
     }
 
-    if shares.sum(share => share.cost) == cost_before { return }
+    is_first_round = false
   }
 }
 
 // Returns the cheapest that any of these orders can be made, if that fits and beats this share.
-fn topped_up(
-  site: Warehouse,
-  share: Share,
-  free: [i128],
-  choices: [Frozen<List<List<Size>>>],
-) -> Share {
+fn topped_up(site: Warehouse, share: Share, free: [i128], choices: [Orders]) -> Share {
   job = job_for(site, share, free)
   var best = copy share
   for orders in choices {

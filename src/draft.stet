@@ -21,7 +21,7 @@ pub type Draft {
 data Move { index: Size, from: Size, to: Size, cases: Size }
 
 // Why a move can't be made, with the first week that shows it.
-type Obstacle = saves_nothing | short(Size) | overfull(Size) | padded(Size)
+type Obstacle = short(Size) | overfull(Size) | saves_nothing | padded(Size)
 
 // What a move would do to its item, and to the draft's cost.
 data Trial {
@@ -83,7 +83,7 @@ fn Draft.best_top_up(self, job: Job, week: Size) -> Trial? {
   amount = try job.supplier.free_delivery_from
   if @loads[week].charge(job) == 0 or not job.supplier.can_deliver(week) { return none }
 
-  var trials = List<Trial>()
+  var best: Trial? = none
   for index, item in job.items {
     gap = @orders[index][week + 1..].find_where(cases => cases > 0) else continue
     if item.case_price == 0 { continue }
@@ -93,27 +93,29 @@ fn Draft.best_top_up(self, job: Job, week: Size) -> Trial? {
 
     fewest = @trial(job, Move { ..all, cases: needed })
     most = @trial(job, all)
-    @try_between(job, fewest, most, edit trials)
-    trials.append([fewest, most])
+    keep_better(edit best, fewest)
+    @try_between(job, fewest, most, edit best)
+    keep_better(edit best, most)
   }
 
-  trials.retain(trial => trial.obstacle is none)
-  trials.sort_by(trial => (-trial.saving, trial.move.cases))
-  trials.first()
+  best
+}
+
+fn keep_better(edit best: Trial?, trial: Trial) {
+  if trial.obstacle is none and trial.saving > (best?.saving else 0) { best = trial }
 }
 
 // The best move is nearly always the fewest cases or all of them, but expiry can put it in between.
 // An order may have a billion cases, so this passes over any stretch in which every case has the
-// same effect, where nothing can do better than the two ends.
-fn Draft.try_between(self, job: Job, low: Trial, high: Trial, edit trials: List<Trial>) {
+// same effect, and nothing can do better than the two ends.
+fn Draft.try_between(self, job: Job, low: Trial, high: Trial, edit best: Trial?) {
   if high.move.cases - low.move.cases < 2 { return }
   middle = @trial(job, Move { ..low.move, cases: (low.move.cases + high.move.cases) / 2 })
-  ends_alike = low.obstacle == high.obstacle and low.charges_saved == high.charges_saved
-  if ends_alike and is_straight(low, middle, high) { return }
+  if is_straight(low, middle, high) and not may_beat_both(low, high) { return }
 
-  @try_between(job, low, middle, edit trials)
-  @try_between(job, middle, high, edit trials)
-  trials.push(middle)
+  @try_between(job, low, middle, edit best)
+  keep_better(edit best, middle)
+  @try_between(job, middle, high, edit best)
 }
 
 // Says whether each week's figures are on a straight line through three trials. Three are enough.
@@ -135,6 +137,19 @@ fn is_straight(low: Trial, middle: Trial, high: Trial) -> Bool {
   true
 }
 
+// Says whether a move on the straight stretch between two trials might do better than both.
+fn may_beat_both(low: Trial, high: Trial) -> Bool {
+  // A rule that's broken in the same week at both ends is broken all the way between them.
+  if low.obstacle is some(obstacle) and obstacle != :saves_nothing {
+    return high.obstacle != obstacle
+  }
+
+  // Until the later truck is empty, more cases save no more in charges, so the stock has to cost
+  // less.
+  is_stock_cheaper = high.saving - high.charges_saved > low.saving - low.charges_saved
+  is_stock_cheaper and (high.obstacle != low.obstacle or high.charges_saved != low.charges_saved)
+}
+
 fn Draft.trial(self, job: Job, move: Move) -> Trial {
   item = job.items[move.index]
   var orders = copy @orders[move.index]
@@ -147,16 +162,24 @@ fn Draft.trial(self, job: Job, move: Move) -> Trial {
     - @loads[move.to].plus(item, move.cases).charge(job)
     - @loads[move.from].plus(item, -move.cases).charge(job)
   saving = charges_saved + stock_cost(item, @weeks[move.index]) - stock_cost(item, weeks)
-  obstacle = if saving <= 0 { :saves_nothing } else { @broken_rule(job, move.index, orders, weeks) }
+  obstacle = @obstacle(job, move.index, orders, weeks, saving)
   Trial { move, orders, weeks, charges_saved, saving, obstacle }
 }
 
-fn Draft.broken_rule(self, job: Job, index: Size, orders: [Size], weeks: [Week]) -> Obstacle? {
+fn Draft.obstacle(
+  self,
+  job: Job,
+  index: Size,
+  orders: [Size],
+  weeks: [Week],
+  saving: i128,
+) -> Obstacle? {
   for at, week in weeks {
     if week.on_hand() < job.needs[index][at] { return :short(at) }
     if @space_with(job, index, at, week) > job.room[at] { return :overfull(at) }
   }
 
+  if saving <= 0 { return :saves_nothing }
   :padded(try padded_week(job.items[index], orders, weeks))
 }
 
