@@ -2,20 +2,19 @@
 // in the room that the others leave.
 import ./draft { Draft }
 import ./ledger { Ledger }
+import ./padding { padded_week }
 import ./plan { Plan }
-import ./schedule { Job, Rent }
+import ./projection { project }
+import ./schedule { Job, Rent, Schedule }
 import ./search
 import ./warehouse { Supplier, Warehouse }
-
-// The new cases of each of a supplier's items, by week.
-type Orders = Frozen<List<List<Size>>>
 
 // A supplier's part of the plan so far.
 data Share {
   supplier: Size,
-  positions: List<Size>,            // where its items are in the warehouse's list
-  needs: Frozen<List<List<Size>>>,  // what the old plan provides of each, which has to be matched
-  orders: Orders,
+  positions: List<Size>,             // where its items are in the warehouse's list
+  needs: Frozen<List<List<Size>>>,   // what the old plan provides of each, by week
+  orders: Frozen<List<List<Size>>>,  // the new cases of each, by week
   cost: i128,
   cold_space: List<i128>,
 }
@@ -27,7 +26,7 @@ pub fn consolidate(site: Warehouse, old_plan: Plan) -> Plan {
   old_shares = List.filled_by(site.suppliers.size, supplier => old_share(site, plan, supplier))
   free = List.filled_by(site.weeks, week => max(site.cold_room - old_plan.cold_space(week), 0))
   var shares = divide_room(site, old_shares, free)
-  top_up_trucks(site, edit shares, old_shares, free)
+  earn_free_delivery(site, edit shares, old_shares, free)
 
   for share in shares {
     for index, position in share.positions {
@@ -81,23 +80,28 @@ fn falling_rents(rivals: [Supplier], free: [i128]) -> List<Rent> {
   rents
 }
 
-// Has the suppliers that offer free delivery top up their trucks, in the room that's still left.
-fn top_up_trucks(site: Warehouse, edit shares: [Share], old_shares: [Share], free: [i128]) {
+// Has the suppliers that offer free delivery try for it, in the room that's still left.
+fn earn_free_delivery(site: Warehouse, edit shares: [Share], old_shares: [Share], free: [i128]) {
   var left = copy free
   for at, share in shares { trade_room(edit left, old_shares[at], share) }
   offers = positions_where(site.suppliers, supplier => supplier.free_delivery_from is not none)
+  for at in offers {
+    next = rescheduled(site, shares[at], left)
+    trade_room(edit left, shares[at], next)
+    shares[at] = next
+  }
 
-  // One supplier's change may leave room for another's top-up, so this goes on until none does.
-  var is_first_round = true, has_freed_room = true
+  top_up_trucks(site, edit shares, offers, edit left)
+}
+
+// Makes every top-up that's left to the suppliers in `offers`.
+fn top_up_trucks(site: Warehouse, edit shares: [Share], offers: [Size], edit left: [i128]) {
+  // Stock that comes sooner may expire sooner, and so leave room for another supplier's top-up.
+  var has_freed_room = true
   while has_freed_room {
     has_freed_room = false
     for at in offers {
-      var choices: List<Orders> = [shares[at].orders]
-
-      // The search knows nothing of top-ups, so the old orders may beat its own once they have
-      // them.
-      if is_first_round { choices.push_unique(old_shares[at].orders) }
-      next = topped_up(site, shares[at], left, choices)
+      next = topped_up(site, shares[at], left)
       for week, space in next.cold_space {
         if space < shares[at].cold_space[week] { has_freed_room = true }
       }
@@ -105,30 +109,28 @@ fn top_up_trucks(site: Warehouse, edit shares: [Share], old_shares: [Share], fre
       trade_room(edit left, shares[at], next)
       shares[at] = next
     }
-
-    is_first_round = false
   }
 }
 
-// Returns the cheapest that any of these orders can be made, if that fits and beats this share.
-fn topped_up(site: Warehouse, share: Share, free: [i128], choices: [Orders]) -> Share {
+// Other weeks may be best when trucks can be topped up. Returns a cheaper share, or else this one.
+fn rescheduled(site: Warehouse, share: Share, free: [i128]) -> Share {
   job = job_for(site, share, free)
-  var best = copy share
-  for orders in choices {
-    var draft = Draft.of(job, orders)
-    if not draft.fits(job) { continue }
-    draft.top_up(job)
-    if draft.cost < best.cost {
-      best = Share {
-        ..share,
-        orders: Frozen.of(draft.orders),
-        cost: draft.cost,
-        cold_space: draft.cold_space,
-      }
-    }
+  schedule = search.schedule_with_top_ups(job) else return share
+  if schedule.cost >= share.cost { return share }
+  next = share.following(schedule)
+  for index, item in job.items {
+    orders = next.orders[index]
+    if padded_week(item, orders, project(item, orders)) is not none { return share }
   }
 
-  best
+  next
+}
+
+fn topped_up(site: Warehouse, share: Share, free: [i128]) -> Share {
+  job = job_for(site, share, free)
+  var draft = Draft.of(job, share.orders)
+  draft.top_up(job)
+  Share { ..share, orders: Frozen.of(draft.orders), cost: draft.cost, cold_space: draft.cold_space }
 }
 
 // Gives back one share's room, and takes another's.
@@ -151,11 +153,14 @@ fn job_for(site: Warehouse, share: Share, free: [i128], rent: Rent = Rent {}) ->
 
 // Returns a cheaper share that fits, or else this one.
 fn improved(site: Warehouse, share: Share, free: [i128], rent: Rent) -> Share {
-  job = job_for(site, share, free, rent)
-  schedule = search.cheapest_schedule(job) else return share
+  schedule = search.cheapest_schedule(job_for(site, share, free, rent)) else return share
   if schedule.cost >= share.cost { return share }
-  orders = Frozen.of(List.filled_by(job.items.size, index => schedule.orders(index)))
-  Share { ..share, orders, cost: schedule.cost, cold_space: schedule.cold_space }
+  share.following(schedule)
+}
+
+fn Share.following(self, schedule: Schedule) -> Share {
+  orders = Frozen.of(List.filled_by(@positions.size, index => schedule.orders(index)))
+  Share { ..self, orders, cost: schedule.cost, cold_space: schedule.cold_space }
 }
 
 fn positions_where<T>(values: [T], matches: fn(T) -> Bool) -> List<Size> {

@@ -55,6 +55,47 @@ test "one week with a full cold room doesn't cost the other weeks their savings"
   expect consolidate(site, old_plan).trucks().size == 8
 }
 
+fn offering(delivery_charge: u16, amount: u16) -> Supplier {
+  Supplier { name: "", delivery_charge, free_delivery_from: amount }
+}
+
+fn new_orders(site: Warehouse) -> List<List<Size>> {
+  consolidate(site, Plan.item_by_item(site)).ledgers.map(ledger => ledger.orders)
+}
+
+test "a truck is topped up even if the next then has to be topped up too" {
+  gloves = Item { case_price: 150, holding_per_case: 2, shelf_life: 9, demand: [3, 4, 7] }
+  expect new_orders(warehouse_of([offering(120, 600)], [gloves])) == [[4, 4, 6]]
+}
+
+// A third case in week 0 would be used in week 1, but the truck that covers the closure has plenty.
+test "a truck isn't topped up with a case that the next one makes needless" {
+  plates = Item { case_price: 1, shelf_life: 2, safety_stock: 2, demand: [0, 1, 0] }
+  supplier = Supplier { ..offering(50, 3), closed: [false, false, true] }
+  expect new_orders(warehouse_of([supplier], [plates])) == [[2, 2, 0]]
+}
+
+test "two suppliers don't both top up into the same cold space" {
+  vials = Item { ..vaccine(0), case_price: 100, demand: [4, 6] }
+  site = warehouse_of(
+    [offering(50, 500), offering(50, 500)],
+    [vials, Item { ..vials, supplier: 1 }],
+    cold_room: 90,
+  )
+  expect new_orders(site) == [[5, 5], [4, 6]]
+}
+
+test "a top-up is made once another supplier's has left room for it" {
+  vials = Item { ..vaccine(0), case_price: 100, demand: [0, 0, 1, 1] }
+  plates = Item { ..vials, supplier: 1, case_size: 10, shelf_life: 2, demand: [10, 1, 0, 0] }
+  site = warehouse_of([offering(50, 200), offering(50, 200)], [vials, plates], cold_room: 20)
+  old_plan = Plan.item_by_item(site)
+  var shares = List.filled_by(2, supplier => old_share(site, old_plan, supplier))
+  var left: List<i128> = [10, 10, 0, 10]
+  top_up_trucks(site, edit shares, [0, 1], edit left)
+  expect shares[0].orders[0] == [0, 0, 2, 0] and shares[1].orders[0] == [2, 0, 0, 0]
+}
+
 test "the old orders stay when nothing is saved, or a supplier has no items" {
   expect orders_with([1, 100], [vaccine(0)], 40) == [[1, 1]]
 }

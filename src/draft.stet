@@ -50,10 +50,6 @@ pub fn Draft.of(job: Job, take orders: List<List<Size>>) -> Draft {
   Draft { orders, cost, cold_space, weeks, loads }
 }
 
-pub fn Draft.fits(self, job: Job) -> Bool {
-  every week, space in @cold_space { space <= job.room[week] }
-}
-
 fn stock_cost(item: Item, weeks: [Week]) -> i128 {
   weeks.sum(week => costs.holding(item, week) + costs.waste(item, week))
 }

@@ -1,7 +1,8 @@
 // One supplier's deliveries, built up a truck at a time.
 //
 // Once the trucks' weeks are chosen, the orders follow: each truck brings the fewest cases that
-// last until the next. Anything more would be older by then, and would have to be held.
+// last until the next. Anything more would be older by then, and would have to be held, which only
+// free delivery can make up for.
 import ./costs
 import ./item { Item, Lot }
 import ./projection { opening_shelf, run_week }
@@ -59,11 +60,41 @@ pub fn Schedule.lead_time(job: Job) -> Schedule? {
 pub fn Schedule.extended(self, job: Job, end: Size) -> Schedule? {
   require job.next_opening(end) == end  // Another truck has to be able to follow.
 
-  cases = List.filled_by(job.items.size, at => {
+  @after(job, @cases_until(job, end), end)
+}
+
+// Adds the same truck as `extended`, but made free by more cases of one item, which later weeks
+// need while they last. Returns none if that can't be done, or costs more to hold than it saves.
+pub fn Schedule.extended_free(self, job: Job, end: Size) -> Schedule? {
+  start = @next_week()
+  amount = try job.supplier.free_delivery_from
+  var cases = @cases_until(job, end), goods: i128 = 0
+  for index, item in job.items { goods += costs.goods(item, start, cases[index]) }
+  if goods == 0 or goods >= amount { return none }
+
+  var best: (Size, Size)? = none, least = i128(job.supplier.delivery_charge)
+  for index, item in job.items {
+    if item.case_price == 0 { continue }
+    extra = Int(amount - goods).ceil_div(item.case_price)
+    holding = i128(extra) * item.holding_per_case * (end - start)
+    if holding >= least { continue }
+    expiry = min(start + item.shelf_life, job.room.size)
+    if cases[index] + extra
+        <= cases_needed(item, job.needs[index], @shelves[index], start, expiry) {
+      best = (index, extra)
+      least = holding
+    }
+  }
+
+  (index, extra) = try best
+  cases[index] += extra
+  @after(job, cases, end)
+}
+
+fn Schedule.cases_until(self, job: Job, end: Size) -> List<Size> {
+  List.filled_by(job.items.size, at => {
     cases_needed(job.items[at], job.needs[at], @shelves[at], @next_week(), end)
   })
-
-  @after(job, cases, end)
 }
 
 // Says whether the rest of the plan would fit in the cold room, and meet its needs, if a truck came

@@ -34,6 +34,14 @@ test "a load has to fit in the cold room" {
   expect with_trucks(job_of([plates()], 100, room: 14), [3]) is none
 }
 
+test "a truck is made free only with cases that will be needed while they last" {
+  amount = each(1..=4)
+  job = job_of([Item { ..plates(), case_price: 1 }], 100, free_delivery_from: amount)
+  start = Schedule.lead_time(job) else panic("there's no lead time")
+  cases = start.extended_free(job, 1).map(schedule => schedule.orders(0)[0])
+  if amount is 2 | 3 { expect cases == amount } else { expect cases is none }
+}
+
 test "a truck in every week gives the old module's plan" (
   samples: [SampleItem; 2],
   lead_weeks: Few,

@@ -15,7 +15,11 @@ pub fn cheapest_schedule(job: Job) -> Schedule? {
   search(job, _ => true) else search(job, schedule => schedule.can_finish_weekly(job))
 }
 
-fn search(job: Job, may_keep: fn(Schedule) -> Bool) -> Schedule? {
+// Also tries topping up each truck. A later truck may make those cases needless, so the orders may
+// be padded.
+pub fn schedule_with_top_ups(job: Job) -> Schedule? { search(job, _ => true, tops_up: true) }
+
+fn search(job: Job, may_keep: fn(Schedule) -> Bool, tops_up: Bool = false) -> Schedule? {
   var best: List<Schedule> = [try Schedule.lead_time(job)]
 
   // The earlier schedules from which one more truck might still be the best way to go on.
@@ -24,7 +28,11 @@ fn search(job: Job, may_keep: fn(Schedule) -> Bool) -> Schedule? {
     if job.next_opening(end) != end { continue }
     var tried = replace(edit starts, [])
     tried.append(best)
-    reached = tried.map(start => start.extended(job, end))
+    var reached = tried.map(start => start.extended(job, end))
+    if tops_up {
+      reached.append(tried.map(start => start.extended_free(job, end)))
+    }
+
     best = best_few(job, reached, may_keep)
     leader = try best.first()
     for at, start in take tried {
