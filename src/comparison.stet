@@ -1,6 +1,7 @@
 // The old plan beside a new one. The search isn't proved, so its plan is checked here, and the
 // claims say that every Comparison keeps the rules that the checks are meant to enforce.
 import ./consolidate { consolidate }
+import ./padding { padded_week }
 import ./plan { Plan }
 import ./rules
 import ./warehouse { Warehouse }
@@ -64,7 +65,7 @@ fn Comparison.checked(site: Warehouse, old_plan: Plan, new_plan: Plan) -> Compar
   if not can_be_delivered(site, new_plan) { fail Breach.no_delivery }
   if not fits_cold_room(site, old_plan, new_plan) { fail Breach.cold_room }
   if new_plan.costs(site).total() > old_plan.costs(site).total() { fail Breach.dearer }
-  if new_plan.ledgers.any(ledger => ledger.padded_week() is not none) { fail Breach.padded }
+  if not is_unpadded(new_plan) { fail Breach.padded }
 
   // The new plan's shortages need no check of their own.
   proof rules.no_new_shortage(site, old_plan, new_plan)
@@ -118,4 +119,10 @@ fn fits_cold_room(site: Warehouse, old_plan: Plan, new_plan: Plan) -> Bool {
   every week in 0..site.weeks {
     new_plan.cold_space(week) <= max(site.cold_room, old_plan.cold_space(week))
   }
+}
+
+fn is_unpadded(plan: Plan) -> Bool {
+  claim result == rules.pads_no_order(plan)
+
+  plan.ledgers.all(ledger => padded_week(ledger.item, ledger.orders) is none)
 }

@@ -4,7 +4,6 @@ import ./draft { Draft }
 import ./ledger { Ledger }
 import ./padding { padded_week }
 import ./plan { Plan }
-import ./projection { project }
 import ./schedule { Job, Rent, Schedule }
 import ./search
 import ./warehouse { Supplier, Warehouse }
@@ -119,8 +118,7 @@ fn rescheduled(site: Warehouse, share: Share, free: [i128]) -> Share {
   if schedule.cost >= share.cost { return share }
   next = share.following(schedule)
   for index, item in job.items {
-    orders = next.orders[index]
-    if padded_week(item, orders, project(item, orders)) is not none { return share }
+    if padded_week(item, next.orders[index]) is not none { return share }
   }
 
   next

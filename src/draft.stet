@@ -176,7 +176,7 @@ fn Draft.obstacle(
   }
 
   if saving <= 0 { return :saves_nothing }
-  :padded(try padded_week(job.items[index], orders, weeks))
+  :padded(try padded_week(job.items[index], orders))
 }
 
 // Returns the cold space that the week `at` would take, if one item's part in it were `week`.

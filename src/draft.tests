@@ -90,7 +90,7 @@ fn has_top_up(job: Job, draft: Draft) -> Bool {
 
 fn keeps_rules(job: Job, draft: Draft) -> Bool {
   for index, item in job.items {
-    if padded_week(item, draft.orders[index], draft.weeks[index]) is not none { return false }
+    if padded_week(item, draft.orders[index]) is not none { return false }
     for at, week in draft.weeks[index] {
       if week.on_hand() < job.needs[index][at] or draft.cold_space[at] > job.room[at] {
         return false

@@ -2,7 +2,7 @@
 // so a Ledger is made only from an answer that matches the proved projection.
 import ./item { Item }
 import ./legacy { Legacy }
-import ./padding
+import ./padding { padded_week }
 import ./projection {
   Week, balances, loses_no_good_stock, uses_all_stock_in_date, uses_only_stock_in_date,
 }
@@ -34,16 +34,10 @@ pub fn Ledger.needs(self) -> List<Size> {
   })
 }
 
-pub fn Ledger.padded_week(self) -> Size? {
-  claim (result is none) == rules.needs_every_case(@item, @orders)
-
-  padding.padded_week(@item, @orders, @weeks)
-}
-
 // Leaves out any cases that aren't needed.
 pub fn Ledger.trimmed(self) -> Ledger {
   var ledger = copy self
-  while ledger.padded_week() is some(week) {
+  while padded_week(@item, ledger.orders) is some(week) {
     var orders = copy ledger.orders
     orders[week] -= 1
     ledger = Ledger.of(@item, orders)

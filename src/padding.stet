@@ -1,17 +1,27 @@
 // Finds cases that are ordered but not needed.
 import ./item { Item }
-import ./projection { Week, opening_shelf, run_week, uses_all_stock_in_date }
+import ./projection { Week, left_in_date, opening_shelf, project, run_week, units_on_hand }
 import ./rules
-import ./shelf { Shelf }
+import ./shelf { Shelf, in_date }
 
-// Returns a week whose order could lose a case at no cost in demand or safety stock. `weeks` is the
-// projection of `orders`.
-pub fn padded_week(item: Item, orders: [Size], weeks: [Week]) -> Size? {
-  proved require orders.size == item.demand.size and uses_all_stock_in_date(item, orders, weeks)
+// Returns a week whose order could lose a case at no cost in demand or safety stock.
+pub fn padded_week(item: Item, orders: [Size]) -> Size? {
+  require orders.size == item.demand.size
   claim (result is none) == rules.needs_every_case(item, orders)
 
+  weeks = project(item, orders)
   var stock = opening_shelf(item)
   for week, cases in orders {
+    invariant every later: Int {
+      in_date(stock.lots, later) == left_in_date(item, orders, week, later)
+    }
+
+    invariant every at in 0..week {
+      if orders[at] > 0 {
+        rules.provides_less(item, orders, orders.with_item_at(at, orders[at] - 1))
+      }
+    }
+
     if cases > 0 and not would_miss_a_case(item, orders, weeks, stock, week) { return week }
     _ = run_week(item, edit stock, week, cases)
   }
@@ -22,8 +32,31 @@ pub fn padded_week(item: Item, orders: [Size], weeks: [Week]) -> Size? {
 // `stock` is what's left as the week `start` begins. A missing case is nearly always felt before
 // the next order comes, so this is much quicker than projecting the whole plan again.
 fn would_miss_a_case(item: Item, orders: [Size], weeks: [Week], stock: Shelf, start: Size) -> Bool {
+  proved require orders.size == item.demand.size and weeks.size == orders.size
+  proved require start < orders.size and orders[start] > 0
+  proved require every at, week in weeks {
+    week.used + week.closing == units_on_hand(item, orders, at)
+  }
+
+  proved require every later: Int {
+    in_date(stock.lots, later) == left_in_date(item, orders, start, later)
+  }
+
+  claim result == rules.provides_less(item, orders, orders.with_item_at(start, orders[start] - 1))
+
+  spec fewer = orders.with_item_at(start, orders[start] - 1)
+  proof same_until(item, orders, fewer, start)
   var left = copy stock
   for at in start..orders.size {
+    invariant every later: Int {
+      in_date(left.lots, later) == left_in_date(item, fewer, at, later)
+    }
+
+    invariant every week in 0..at {
+      units_on_hand(item, fewer, week)
+        >= min(units_on_hand(item, orders, week), item.demand[week] + item.safety_stock)
+    }
+
     cases = if at == start { orders[at] - 1 } else { orders[at] }
     on_hand = run_week(item, edit left, at, cases).on_hand()
     if on_hand < weeks[at].on_hand() and on_hand < item.demand[at] + item.safety_stock {
@@ -32,4 +65,19 @@ fn would_miss_a_case(item: Item, orders: [Size], weeks: [Week], stock: Shelf, st
   }
 
   false
+}
+
+// Orders that are the same before a week give the same stock until then.
+proof fn same_until(item: Item, ours: [Size], theirs: [Size], end: Int) {
+  require ours.size == theirs.size and 0 <= end <= ours.size
+  require every week in 0..end { ours[week] == theirs[week] }
+  claim every later: Int {
+    left_in_date(item, ours, end, later) == left_in_date(item, theirs, end, later)
+  }
+
+  claim every week in 0..end {
+    units_on_hand(item, ours, week) == units_on_hand(item, theirs, week)
+  }
+
+  if end > 0 { same_until(item, ours, theirs, end - 1) }
 }

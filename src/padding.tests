@@ -1,20 +1,15 @@
-import ./projection { project }
 import ./samples { Few, SampleItem, sample_weeks }
-
-fn padding_of(item: Item, orders: [Size]) -> Size? {
-  padded_week(item, orders, project(item, orders))
-}
 
 test "a case is needed if any week would miss it, for demand or for safety stock" {
   gauze = Item { case_size: 10, shelf_life: 3, safety_stock: 1, demand: [5, 5, 5, 0] }
-  expect padding_of(gauze, [2, 0, 0, 1]) is none
-  expect padding_of(gauze, [1, 1, 0, 0]) is none
-  expect padding_of(gauze, [3, 0, 0, 1]) == 0
-  expect padding_of(gauze, [1, 1, 0, 1]) == 3
+  expect padded_week(gauze, [2, 0, 0, 1]) is none
+  expect padded_week(gauze, [1, 1, 0, 0]) is none
+  expect padded_week(gauze, [3, 0, 0, 1]) == 0
+  expect padded_week(gauze, [1, 1, 0, 1]) == 3
 }
 
 test "a case that only eases a shortage is needed" {
-  expect padding_of(Item { shelf_life: 1, demand: [5] }, [2]) is none
+  expect padded_week(Item { shelf_life: 1, demand: [5] }, [2]) is none
 }
 
 test "padding is found just where leaving a case out changes nothing that matters" (
@@ -31,5 +26,5 @@ test "padding is found just where leaving a case out changes nothing that matter
     project(item, fewer).map(week => (week.used, min(week.closing, item.safety_stock))) == provided
   })
 
-  expect padding_of(item, orders) == is_padded.find(true)
+  expect padded_week(item, orders) == is_padded.find(true)
 }

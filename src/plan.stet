@@ -123,8 +123,20 @@ fn Plan.goods_by_truck(self) -> Map<Truck, i128> {
   }
 
   var goods = Map<Truck, i128>()
-  for ledger in @ledgers {
+  for done, ledger in @ledgers {
+    invariant every truck: Truck {
+      (goods.get(truck) else 0)
+        == @ledgers[..done].sum(each => goods_brought(each, truck.supplier, truck.week))
+    }
+
+    spec before = goods
     for week, cases in ledger.orders {
+      invariant every truck: Truck {
+        (goods.get(truck) else 0)
+          == (before.get(truck) else 0)
+            + if truck.week < week { goods_brought(ledger, truck.supplier, truck.week) } else { 0 }
+      }
+
       if ledger.weeks[week].received == 0 { continue }
       truck = Truck { supplier: ledger.item.supplier, week }
       goods.get_or_insert(truck, 0) += costs.goods(ledger.item, week, cases)
