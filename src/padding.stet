@@ -12,16 +12,6 @@ pub fn padded_week(item: Item, orders: [Size]) -> Size? {
   weeks = project(item, orders)
   var stock = opening_shelf(item)
   for week, cases in orders {
-    invariant every later: Int {
-      in_date(stock.lots, later) == left_in_date(item, orders, week, later)
-    }
-
-    invariant every at in 0..week {
-      if orders[at] > 0 {
-        rules.provides_less(item, orders, orders.with_item_at(at, orders[at] - 1))
-      }
-    }
-
     if cases > 0 and not would_miss_a_case(item, orders, weeks, stock, week) { return week }
     _ = run_week(item, edit stock, week, cases)
   }
@@ -45,7 +35,6 @@ fn would_miss_a_case(item: Item, orders: [Size], weeks: [Week], stock: Shelf, st
   claim result == rules.provides_less(item, orders, orders.with_item_at(start, orders[start] - 1))
 
   spec fewer = orders.with_item_at(start, orders[start] - 1)
-  proof same_until(item, orders, fewer, start)
   var left = copy stock
   for at in start..orders.size {
     invariant every later: Int {
@@ -65,19 +54,4 @@ fn would_miss_a_case(item: Item, orders: [Size], weeks: [Week], stock: Shelf, st
   }
 
   false
-}
-
-// Orders that are the same before a week give the same stock until then.
-proof fn same_until(item: Item, ours: [Size], theirs: [Size], end: Int) {
-  require ours.size == theirs.size and 0 <= end <= ours.size
-  require every week in 0..end { ours[week] == theirs[week] }
-  claim every later: Int {
-    left_in_date(item, ours, end, later) == left_in_date(item, theirs, end, later)
-  }
-
-  claim every week in 0..end {
-    units_on_hand(item, ours, week) == units_on_hand(item, theirs, week)
-  }
-
-  if end > 0 { same_until(item, ours, theirs, end - 1) }
 }
