@@ -23,12 +23,15 @@ None.
 - The old module's way of ordering is right. In each week when an order can arrive, an item gets the
   fewest cases that meet demand and safety stock until the next such week, or for as long as that
   delivery lasts, if that's shorter. It makes no effort to earn free delivery.
+- In a closed week that no delivery would last to, the new plan still meets as much demand, and keeps
+  as much safety stock, as the old plan did from the stock on hand and on order.
 - A supplier is closed for a week's truck only if it's closed on the day that the week begins. Orders
   may still be placed then, and lead times don't change.
 - A shortage within the lead time is reported as "before any order can arrive", even if the supplier
   is closed too. A later one is reported as "while" the supplier "is closed".
 - The new plan never leaves a charged truck that could be made free by bringing forward some or all
   of one item's next order, if that would keep every rule above and lower the total.
+- A top-up that would leave some other case unneeded breaks rule 10, so it needn't be made.
 - The new plan may waste more, or buy more, if its total is lower.
 - Oldest means first to expire. A lot with no date counts as fresh on the first day.
 - In each week, expired stock is thrown out, then trucks come, and then demand is met.

@@ -3,7 +3,8 @@
 Times a hospital warehouse's orders around shared delivery charges and shelf life. The old Python
 module, legacy/reorder.py, orders each item as it runs low. restock keeps that module's stock
 projection, and chooses the weeks in which each supplier's truck comes, buying some things early
-while watching expiry dates and cold room space.
+while watching expiry dates and cold room space. Both plans work around suppliers' closures. The new
+one also tops up trucks from later orders, where that earns free delivery and lowers the total.
 
 Building it takes Stet, Python 3.11 or later, and a C compiler. Keep main.foreign, which is built
 beside the program, in the same folder.
@@ -11,28 +12,32 @@ beside the program, in the same folder.
     stet build
     tmp/main examples/hospital.json
 
-That prints [examples/hospital.txt](examples/hospital.txt): an order calendar, both plans' costs,
-and each item's stock balance. In the calendar, "Early" is how many of the cases aren't needed until
-a later week. Warnings follow if an item runs out before an order can arrive, or the cold room is
-overfull even so.
+That prints [examples/hospital.txt](examples/hospital.txt): an order calendar, each truck's goods
+and charge, both plans' costs, and each item's stock balance. In the calendar, "Early" is how many of
+the cases aren't needed until a later week. "Purchases" is the price of a plan's new orders, and
+isn't part of its total. Warnings follow if an item runs out before an order can arrive or while its
+supplier is closed, or if the cold room is overfull.
 
-                            Old plan  New plan     Change
-    Trucks                        15         6         -9
-    Delivery charges        2,280.00    960.00  -1,320.00
-    Holding                   128.40    392.30    +263.90
-    Waste                      78.75     78.75       0.00
-    Total                   2,487.15  1,431.05  -1,056.10
+                             Old plan   New plan     Change
+    Trucks                         15          6         -9
+    Delivery charges         2,280.00     960.00  -1,320.00
+    Holding                    128.40     392.30    +263.90
+    Waste                       78.75      78.75       0.00
+    Total                    2,487.15   1,431.05  -1,056.10
+    Purchases               21,245.50  21,245.50       0.00
 
-A year for 5,000 items from 60 suppliers takes about 8 seconds. Twice the weeks can take six times
-as long if trucks are far apart, so ten years of 100 slow-moving items take about 30 seconds.
+A year for 5,000 items from 60 suppliers takes about 8 seconds, or about 10 if they all close and
+offer free delivery. Twice the weeks can take six times as long if trucks are far apart, so ten years
+of 100 slow-moving items take about 30 seconds.
 
 The exit code is 0 for a plan, even with warnings, 1 if the old module failed or a check below did,
 2 for bad input, and 3 if output was lost, or 141 if a pipe was closed. It's 101 for a crash, as when
 the old module calls `sys.exit`.
 
 ## The warehouse file
-[examples/hospital.json](examples/hospital.json) has every field. Quantities are whole units, unless
-they're called cases. Money has up to two decimal places, and liters up to three.
+[examples/hospital.json](examples/hospital.json) has every field but `closed` and
+`free_delivery_from`. Quantities are whole units, unless they're called cases. Money has up to two
+decimal places, and liters up to three.
 
 | Field | Meaning | If it's left out |
 |-|-|-|
@@ -40,7 +45,9 @@ they're called cases. Money has up to two decimal places, and liters up to three
 | `weeks` | How many weeks to plan, up to 520. | |
 | `cold_room_liters` | The cold space that all the items share. | |
 | **`suppliers`** | Each has a `name`, and: | |
-| `delivery_charge` | What one truck costs, whatever it brings. | |
+| `delivery_charge` | What one truck costs, unless it's free. | |
+| `free_delivery_from` | A truck is free if its goods are worth at least this, at case prices and counting cases already on order. | Every truck is charged. |
+| `closed` | Periods in which no new order arrives, such as `[{"from": "2027-12-24", "to": "2028-01-03"}]`. Both days are included. They may overlap, or lie outside the plan. | It never closes. |
 | `lead_weeks` | Weeks from an order to its delivery. | 0 |
 | **`items`** | Each has a `name`, its `supplier`'s name, and: | |
 | `case_size`, `case_price` | The units in a case, and its price. | |
@@ -56,41 +63,49 @@ they're called cases. Money has up to two decimal places, and liters up to three
 **Proved,** for any warehouse and any orders. The proofs don't rule out a crash.
 - *Reading.* Once the JSON is parsed, the warehouse has just the file's suppliers, items, lots,
   quantities, prices and shelf lives. A lot is in date in just the weeks that it's good on all seven
-  days, or if it has no date, until its item's shelf life has passed. A parsed file is refused only
-  if it repeats a name exactly, names an unknown supplier, has the wrong number of weeks, or reaches
-  the end of the year 9999, and then it always is.
+  days, or if it has no date, until its item's shelf life has passed. A supplier is closed in just
+  the weeks whose first day is in one of its periods. A parsed file is refused only if it repeats a
+  name exactly, names an unknown supplier, has the wrong number of weeks, has a closure that ends
+  before it starts, or reaches the end of the year 9999, and then it always is.
 - *The stock projection.* For every item, opening stock plus receipts equals use, waste and closing
   stock, and receipts are whole cases. Every week's demand is met from all the stock that's in date,
   oldest first, and never from expired stock. Nothing is thrown out before its date, and demand goes
   unmet only when nothing is left.
-- *A plan's sums.* Each supplier is charged once for each week in which it delivers. Holding and cold
-  space are those of the fewest cases that hold each item, and each week's waste of an item is
-  valued to the nearest cent.
+- *A plan's sums.* A supplier has one truck in each week in which it delivers, and its goods are the
+  price of all its cases, new or already on order. It's free exactly when they reach the supplier's
+  amount or the charge is zero, and is otherwise charged in full. Purchases are the price of the new
+  orders. Holding and cold space are those of the fewest cases that hold each item, and each week's
+  waste of an item is valued to the nearest cent.
 
 **Checked on every run,** since nothing is proved of Python or of the search. It's proved that the
 two plans that a report is made from keep these rules, for every item and week. A run that finds one
 broken prints no plan, and exits with 1.
 - Python's projection of both plans equals the proved one.
-- Both plans respect lead times, and run short only before an order can arrive.
+- In both plans, no new order arrives within the lead time or while its supplier is closed, and an
+  item runs short only in a week that no delivery could reach in date.
 - No demand that the old plan met goes unmet.
 - The new plan keeps the safety stock that the old one kept.
 - It overfills the cold room only in weeks when the old plan did, and by no more.
 - Its charges, holding and waste add up to no more than the old plan's.
+- None of its orders is padded: leaving out any one case would cost some week demand or safety stock.
 
 src/rules.stet states all of those but the first. It's also proved that the comparison of the two
 plans never refuses a new plan that keeps them.
 
 **Only tested:**
 - Parsing the JSON, with its field names, defaults, limits and decimal places.
-- That the old module orders the fewest cases and keeps safety stock. No run checks this, so a module
-  that orders too much would make the saving look larger.
+- That the old module orders the fewest cases and keeps safety stock, through closures too. No run
+  checks this, so a module that orders too much would make the saving look larger.
 - That the search finds a plan that passes the checks, and saves anything, even when some week has
   no cold space to spare.
+- That no top-up is left which would keep every rule and lower the total. Small warehouses are
+  checked against every possible one.
 - The way from a checked plan to the printed report, and the exit codes. A separate model follows
-  the printed calendar, and checks every figure, date and warning. test/replay.py does that at full
-  size, and test/odd_sites.py for small, awkward warehouses.
+  the printed calendar, and checks every figure, date and warning. test/replay.py and
+  test/large_terms.py do that at full size, and test/odd_sites.py for small, awkward warehouses.
 
 The search doesn't promise the cheapest plan. On small one-supplier cases, compared with every choice
 of weeks, it matched the cheapest whenever nothing expired, and at least 98 times in 100 when stock
 did. Scarce cold space is divided among suppliers by a rule of thumb, which misses the cheapest plan
-more often.
+more often. A truck is topped up with one item at a time, so two that would make it free only
+together may be missed.
