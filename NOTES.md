@@ -1,7 +1,8 @@
 # Notes
 
 ## Open questions
-None.
+- Should the new plan buy a perishable item early on purpose, so that its leftovers expire before a
+  week in which it would be over its limit? For now it doesn't try to, and that week gets a warning.
 
 ## What must always hold
 1. No demand that the old plan met goes unmet, for any item in any week.
@@ -18,8 +19,14 @@ None.
 9. A truck is free exactly when its goods reach its supplier's amount, or its charge is zero.
 10. No order is padded: leaving out any one case in the calendar would cost some week demand or
     safety stock. So nothing is bought just to earn free delivery.
+11. Buying early to save money never takes an item over its limit. A week in which the old plan has
+    it over may stay so, by no more, and then holds no case that a later truck could bring.
+12. An item is warned of as over its limit in exactly the weeks when the new plan has it over.
 
 ## Other rules that a user would notice
+- Demand and safety stock come before an item's limit. If one week's needs, or a closure's, take more
+  cases than its space holds, they're still ordered, and the week gets a warning.
+- A top-up adds no case to a week that it would leave over the item's limit.
 - The old module's way of ordering is right. In each week when an order can arrive, an item gets the
   fewest cases that meet demand and safety stock until the next such week, or for as long as that
   delivery lasts, if that's shorter. It makes no effort to earn free delivery.
@@ -37,8 +44,8 @@ None.
 - In each week, expired stock is thrown out, then trucks come, and then demand is met.
 - A lot that expires partway through a week is that week's waste, and meets none of its demand.
 - Unmet demand is lost, and isn't carried into the next week.
-- Cold space is measured just after the trucks come, and holding is charged on a week's closing
-  stock. For both, an item's units are rounded up to whole cases.
+- Cold space and an item's limit are measured just after the trucks come, and holding is charged on a
+  week's closing stock. For all three, an item's units are rounded up to whole cases.
 - An item's waste is priced by the unit, at its purchase price, and rounded to the nearest cent each
   week.
 - Cases already on order are never moved, and aren't in the calendar. They come even on a closed day.
@@ -54,3 +61,4 @@ None.
   that could overflow: over a billion units, a million units in a case, cases on order in a week or
   weeks of shelf life, 520 weeks of lead time, 10 million in money, 10,000 liters in a case or a
   billion in the room.
+- `max_cases` may be left out, but can't be `null`.
