@@ -8,6 +8,7 @@ pub const max_weeks = 520
 pub type Units = Int where 0 <= it <= 1_000_000_000
 pub type CaseSize = Int where 1 <= it <= 1_000_000
 pub type CasesOnOrder = Int where 0 <= it <= 1_000_000
+pub type MaxCases = Int where 1 <= it <= 1_000_000_000
 pub type ShelfLife = Int where 1 <= it <= 1_000_000
 pub type Cents = Int where 0 <= it <= 1_000_000_000
 pub type Milliliters = Int where 0 <= it <= 1_000_000_000_000
@@ -24,7 +25,8 @@ pub data Item {
   case_price: Cents = 0,
   holding_per_case: Cents = 0,  // for each week
   cold_space_per_case: CaseMilliliters = 0,
-  shelf_life: ShelfLife,  // in weeks, counting the week of delivery
+  max_cases: MaxCases? = none,  // the most that its own space holds
+  shelf_life: ShelfLife,        // in weeks, counting the week of delivery
   safety_stock: Units = 0,
   opening_stock: List<Lot> = [],
   on_order: List<CasesOnOrder> = [],  // by week of delivery, and may stop before the plan does

@@ -59,6 +59,8 @@ test "bad input is refused, with the reason" with scenarios {
     expect run_command("x") == refusal(2, `"x": no such file or folder`)
     expect run_changed(`"case_size": 12`, `"case_size": 0`)
       == refusal(2, `"items[1].case_size": must be 1 to 1000000`)
+    expect run_changed(`"case_size": 12`, `"case_size": 12, "max_cases": null`)
+      == refusal(2, `"items[1]": max_cases can't be null`)
     expect run_changed(`"weeks": 8`, `"weeks": 9`)
       == refusal(2, `"Exam gloves": demand has 8 weeks, but the plan has 9`)
   })
@@ -415,4 +417,19 @@ test "part of the next order is brought forward to make a truck free" with scena
     """
 
   expect_report(warehouse, report)
+}
+
+test "a limit of no cases is refused" with scenarios {
+  warehouse = `
+    {"first_day": "2027-01-11", "weeks": 4, "cold_room_liters": 100,
+    "suppliers": [{"name": "Northline", "delivery_charge": 100}], "items": [{"name": "Saline",
+    "supplier": "Northline", "case_size": 12, "case_price": 30, "holding_per_case_week": 1,
+    "max_cases": 0, "demand": [24, 24, 24, 24]}]}
+    `
+
+  with_tool(() => {
+    write_file("warehouse.json", warehouse)
+    expect run_command("warehouse.json")
+      == refusal(2, `"items[0].max_cases": must be 1 to 1000000000`)
+  })
 }

@@ -1,7 +1,7 @@
 // Reads the JSON file that describes a warehouse. README.md explains its fields.
 import json { Json }
 import time
-import ./item { CaseSize, CasesOnOrder, Item, Lot, ShelfLife, Units }
+import ./item { CaseSize, CasesOnOrder, Item, Lot, MaxCases, ShelfLife, Units }
 import ./warehouse { LeadWeeks, Supplier, Warehouse, WeekCount }
 
 type Name = Text where not it.is_blank(), "can't be blank"
@@ -37,12 +37,13 @@ data ItemEntry is Json {
   case_price: Price,
   holding_per_case_week: Price,
   cold_liters_per_case: CaseLiters = 0,
+  max_cases: MaxCases??,  // The inner none is a null, which mustn't pass for a missing field.
   shelf_life_weeks: ShelfLife?,
   safety_stock: Units = 0,
   stock: List<LotEntry> = [],
   cases_on_order: List<CasesOnOrder> = [],
   demand: List<Units>,
-}
+} where max_cases is not some(none), "max_cases can't be null"
 
 data LotEntry is Json { units: Units, expires: time.Date? }
 
@@ -97,6 +98,7 @@ spec fn is_item_of(file: WarehouseFile, entry: ItemEntry, item: Item) -> Bool {
     and item.case_price == entry.case_price.units
     and item.holding_per_case == entry.holding_per_case_week.units
     and item.cold_space_per_case == entry.cold_liters_per_case.units
+    and item.max_cases == (entry.max_cases else none)
     and has_shelf_life
     and item.safety_stock == entry.safety_stock
     and item.on_order == entry.cases_on_order
@@ -238,6 +240,7 @@ fn WarehouseFile.item(self, entry: ItemEntry) -> Item {
     case_price: entry.case_price.units,
     holding_per_case: entry.holding_per_case_week.units,
     cold_space_per_case: entry.cold_liters_per_case.units,
+    max_cases: entry.max_cases else none,
     shelf_life,
     safety_stock: entry.safety_stock,
     opening_stock: entry.stock.map(lot => Lot {

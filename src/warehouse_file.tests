@@ -6,7 +6,7 @@ const item_entry = `
   {"name": "Insulin", "supplier": "Acme", "case_size": 10, "case_price": 240,
   "holding_per_case_week": 1.25, "cold_liters_per_case": 0.75, "shelf_life_weeks": 12,
   "safety_stock": 5, "stock": [{"units": 8, "expires": "2027-01-24"}, {"units": 3}],
-  "cases_on_order": [2], "demand": [4, 6, 7]}
+  "max_cases": 30, "cases_on_order": [2], "demand": [4, 6, 7]}
   `
 
 fn file_with(suppliers: [Str] = [supplier], items: [Str] = [item_entry]) -> Text {
@@ -36,6 +36,7 @@ test "every field is read" {
       case_price: 240_00,
       holding_per_case: 1_25,
       cold_space_per_case: 750,
+      max_cases: 30,
       shelf_life: 12,
       safety_stock: 5,
       opening_stock: [Lot { last_week: 1, units: 8 }, Lot { last_week: 11, units: 3 }],
@@ -77,6 +78,20 @@ test "a week is closed if its first day is in any period, counting both ends" {
 
 test "an item with no shelf life lasts through the plan" {
   expect read_changed(`"shelf_life_weeks": 12,`, "").items[0].shelf_life == 3
+}
+
+test "an item's limit is from 1 to a billion, and may be left out" {
+  limit = each(1, 1_000_000_000)
+  expect read_changed(`"max_cases": 30`, "\"max_cases\": {limit}").items[0].max_cases == limit
+  expect read_changed(`"max_cases": 30,`, "").items[0].max_cases is none
+}
+
+test "any other limit is refused, by the field's name" {
+  limit = each("0", "-1", "1000000001", "99999999999999999999", "2.5", `"4"`, "true", "[4]")
+  expect read_changed(`"max_cases": 30`, "\"max_cases\": {limit}") fails json.Error {
+    path: "items[0].max_cases",
+    ..,
+  }
 }
 
 test "a file that contradicts itself is refused" {
