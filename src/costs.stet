@@ -28,6 +28,13 @@ pub spec fn space_taken(item: Item, week: Week) -> Int {
   cases_for(item, week.used + week.closing) * item.cold_space_per_case
 }
 
+// How far an item is over its limit with these units on hand, or 0 if it's within it.
+pub spec fn excess_cases(item: Item, units: Int) -> Int {
+  claim (result > 0) == (item.max_cases is some(limit) and units > limit * item.case_size)
+
+  if item.max_cases is some(limit) { max(cases_for(item, units) - limit, 0) } else { 0 }
+}
+
 // An opened case takes as much room as a full one.
 fn cases_holding(item: Item, units: Size) -> i128 { units.ceil_div(item.case_size) }
 
@@ -56,6 +63,14 @@ pub fn cold_space(item: Item, week: Week) -> i128 {
   claim result * item.case_size >= (week.used + week.closing) * item.cold_space_per_case
 
   cases_holding(item, week.used + week.closing) * item.cold_space_per_case
+}
+
+// An item's own space is measured as the cold room is.
+pub fn cases_over(item: Item, week: Week) -> Size {
+  claim result == excess_cases(item, week.used + week.closing)
+
+  limit = item.max_cases else return 0
+  max(week.on_hand().ceil_div(item.case_size) - limit, 0)
 }
 
 test "a part of a case is held as a whole one, but wasted by the unit" {

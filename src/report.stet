@@ -2,6 +2,7 @@
 import printf
 import unicode
 import ./comparison { Comparison }
+import ./costs
 import ./ledger { Ledger }
 import ./plan { Plan, Truck }
 import ./warehouse { Supplier, Warehouse }
@@ -146,6 +147,13 @@ fn warnings(site: Warehouse, plan: Plan) -> Text {
       name = printf.replace_control_chars(ledger.item.name)
       cause = shortage_cause(site.suppliers[ledger.item.supplier], week)
       lines.add("{when}: {name} is short by {unmet.with_commas()}, {cause}.\n")
+    }
+
+    for ledger in plan.ledgers {
+      cases = costs.cases_over(ledger.item, ledger.weeks[week])
+      if cases == 0 { continue }
+      name = printf.replace_control_chars(ledger.item.name)
+      lines.add("{when}: {name} is over its limit by {cases.with_noun("case", "cases")}.\n")
     }
 
     excess = plan.cold_space(week) - site.cold_room

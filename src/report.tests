@@ -105,6 +105,32 @@ test "a closure is blamed for a shortage only after the lead time" {
     """
 }
 
+test "items over their limits are listed after the shortages, and before the cold room" {
+  vials = Item {
+    name: "Vi\nals",
+    case_size: 10,
+    cold_space_per_case: 1,
+    max_cases: 2,
+    shelf_life: 9,
+    opening_stock: [Lot { last_week: 9, units: 12_011 }, Lot { last_week: -1, units: 500 }],
+    demand: [11_990, 1, 0],
+  }
+
+  gauze = Item { name: "Gauze", supplier: 1, max_cases: 1, shelf_life: 9, demand: [0, 1, 2] }
+  site = warehouse_of(clinic().suppliers, [vials, gauze])
+  expect warnings(site, Plan.item_by_item(site)) == """
+    Warnings
+    Week of 2027-01-11: Vi\u{fffd}als is over its limit by 1,200 cases.
+    Week of 2027-01-11: the cold room is over by 1.202 liters.
+    Week of 2027-01-18: Gauze is short by 1, before any order can arrive.
+    Week of 2027-01-18: Vi\u{fffd}als is over its limit by 1 case.
+    Week of 2027-01-18: the cold room is over by 0.003 liters.
+    Week of 2027-01-25: Gauze is over its limit by 1 case.
+    Week of 2027-01-25: the cold room is over by 0.002 liters.
+
+    """
+}
+
 test "amounts are written exactly" {
   expect decimal(0, 2) == "0.00" and decimal(-5, 2) == "-0.05" and decimal(1234, 0) == "1,234"
   expect decimal(i128(1_000_000_000_000) * 1_000_000_000 + 1, 2) == "10,000,000,000,000,000,000.01"
