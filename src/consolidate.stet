@@ -13,6 +13,7 @@ data Share {
   supplier: Size,
   positions: List<Size>,             // where its items are in the warehouse's list
   needs: Frozen<List<List<Size>>>,   // what the old plan provides of each, by week
+  excess: Frozen<List<List<Size>>>,  // how far the old plan has each over its limit, by week
   orders: Frozen<List<List<Size>>>,  // the new cases of each, by week
   cost: i128,
   cold_space: List<i128>,
@@ -42,8 +43,9 @@ fn old_share(site: Warehouse, old_plan: Plan, supplier: Size) -> Share {
   part = Plan { ledgers: positions.map(position => old_plan.ledgers[position]) }
   cold_space = List.filled_by(site.weeks, week => part.cold_space(week))
   needs = Frozen.of(part.ledgers.map(ledger => ledger.needs()))
+  excess = Frozen.of(part.ledgers.map(ledger => ledger.cases_over()))
   orders = Frozen.of(part.ledgers.map(ledger => ledger.orders))
-  Share { supplier, positions, needs, orders, cost: part.costs(site).total(), cold_space }
+  Share { supplier, positions, needs, excess, orders, cost: part.costs(site).total(), cold_space }
 }
 
 // `free` has the room that the old plan leaves in each week.
@@ -144,6 +146,7 @@ fn job_for(site: Warehouse, share: Share, free: [i128], rent: Rent = Rent {}) ->
     supplier: site.suppliers[share.supplier],
     items: share.positions.map(position => site.items[position]),
     needs: share.needs,
+    excess: share.excess,
     room: List.filled_by(site.weeks, week => share.cold_space[week] + free[week]),
     rent,
   }

@@ -1,5 +1,6 @@
 // An item's orders, with the old module's projection of them. Nothing can be proved about Python,
 // so a Ledger is made only from an answer that matches the proved projection.
+import ./costs
 import ./item { Item }
 import ./legacy { Legacy }
 import ./padding { padded_week }
@@ -33,6 +34,9 @@ pub fn Ledger.needs(self) -> List<Size> {
     min(@weeks[at].on_hand(), @item.demand[at] + @item.safety_stock)
   })
 }
+
+// Returns the cases by which the item is over its limit in each week.
+pub fn Ledger.cases_over(self) -> List<Size> { @weeks.map(week => costs.cases_over(@item, week)) }
 
 // Leaves out any cases that aren't needed.
 pub fn Ledger.trimmed(self) -> Ledger {

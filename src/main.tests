@@ -433,3 +433,218 @@ test "a limit of no cases is refused" with scenarios {
       == refusal(2, `"items[0].max_cases": must be 1 to 1000000000`)
   })
 }
+
+test "an item stays within its limit, though that takes more trucks" with scenarios {
+  warehouse = `
+    {"first_day": "2027-01-11", "weeks": 4, "cold_room_liters": 100,
+    "suppliers": [{"name": "Northline", "delivery_charge": 100}], "items": [{"name": "Saline",
+    "supplier": "Northline", "case_size": 12, "case_price": 30, "holding_per_case_week": 1,
+    "max_cases": 4, "demand": [24, 24, 24, 24]}]}
+    `
+
+  report = """
+    Order calendar
+    Order on    Arrives     Supplier   Item    Cases  Early
+    2027-01-11  2027-01-11  Northline  Saline      4      2
+    2027-01-25  2027-01-25  Northline  Saline      4      2
+
+    Deliveries
+    Arrives     Supplier    Goods  Charge
+    2027-01-11  Northline  120.00  100.00
+    2027-01-25  Northline  120.00  100.00
+
+    Both plans
+                            Old plan  New plan   Change
+    Trucks                         4         2       -2
+    Delivery charges          400.00    200.00  -200.00
+    Holding                     0.00      4.00    +4.00
+    Waste                       0.00      0.00     0.00
+    Total                     400.00    204.00  -196.00
+    Purchases                 240.00    240.00     0.00
+    Units wasted                   0         0        0
+    Cold room peak, liters     0.000     0.000    0.000
+
+    Stock under the new plan, in units
+    Item    Opening  Received  Used  Wasted  Closing
+    Saline        0        96    96       0        0
+
+    """
+
+  expect_report(warehouse, report)
+}
+
+test "items share trucks as far as their limits allow" with scenarios {
+  warehouse = `
+    {"first_day": "2027-01-11", "weeks": 5, "cold_room_liters": 100,
+    "suppliers": [{"name": "Northline", "delivery_charge": 100, "lead_weeks": 1}],
+    "items": [{"name": "Gloves", "supplier": "Northline", "case_size": 100, "case_price": 60,
+    "holding_per_case_week": 0.5, "stock": [{"units": 100}], "demand": [100, 100, 100, 100,
+    100]}, {"name": "Saline", "supplier": "Northline", "case_size": 12, "case_price": 30,
+    "holding_per_case_week": 1, "max_cases": 5, "stock": [{"units": 12}], "demand": [12, 24, 12,
+    24, 36]}]}
+    `
+
+  report = """
+    Order calendar
+    Order on    Arrives     Supplier   Item    Cases  Early
+    2027-01-11  2027-01-18  Northline  Gloves      2      1
+                                       Saline      3      1
+    2027-01-25  2027-02-01  Northline  Gloves      2      1
+                                       Saline      5      3
+
+    Deliveries
+    Arrives     Supplier    Goods  Charge
+    2027-01-18  Northline  210.00  100.00
+    2027-02-01  Northline  270.00  100.00
+
+    Both plans
+                            Old plan  New plan   Change
+    Trucks                         4         2       -2
+    Delivery charges          400.00    200.00  -200.00
+    Holding                     0.00      5.00    +5.00
+    Waste                       0.00      0.00     0.00
+    Total                     400.00    205.00  -195.00
+    Purchases                 480.00    480.00     0.00
+    Units wasted                   0         0        0
+    Cold room peak, liters     0.000     0.000    0.000
+
+    Stock under the new plan, in units
+    Item    Opening  Received  Used  Wasted  Closing
+    Gloves      100       400   500       0        0
+    Saline       12        96   108       0        0
+
+    """
+
+  expect_report(warehouse, report)
+}
+
+test "an opened case counts toward the limit" with scenarios {
+  warehouse = `
+    {"first_day": "2027-01-11", "weeks": 3, "cold_room_liters": 100,
+    "suppliers": [{"name": "Northline", "delivery_charge": 100}], "items": [{"name": "Morphine",
+    "supplier": "Northline", "case_size": 10, "case_price": 80, "holding_per_case_week": 1,
+    "max_cases": 4, "safety_stock": 3, "stock": [{"units": 3}], "demand": [10, 10, 20]}]}
+    `
+
+  report = """
+    Order calendar
+    Order on    Arrives     Supplier   Item      Cases  Early
+    2027-01-11  2027-01-11  Northline  Morphine      2      1
+    2027-01-25  2027-01-25  Northline  Morphine      2      0
+
+    Deliveries
+    Arrives     Supplier    Goods  Charge
+    2027-01-11  Northline  160.00  100.00
+    2027-01-25  Northline  160.00  100.00
+
+    Both plans
+                            Old plan  New plan   Change
+    Trucks                         3         2       -1
+    Delivery charges          300.00    200.00  -100.00
+    Holding                     3.00      4.00    +1.00
+    Waste                       0.00      0.00     0.00
+    Total                     303.00    204.00   -99.00
+    Purchases                 320.00    320.00     0.00
+    Units wasted                   0         0        0
+    Cold room peak, liters     0.000     0.000    0.000
+
+    Stock under the new plan, in units
+    Item      Opening  Received  Used  Wasted  Closing
+    Morphine        3        40    40       0        3
+
+    """
+
+  expect_report(warehouse, report)
+}
+
+test "exactly at the limit is within it" with scenarios {
+  warehouse = `
+    {"first_day": "2027-01-11", "weeks": 3, "cold_room_liters": 100,
+    "suppliers": [{"name": "Northline", "delivery_charge": 100}], "items": [{"name": "Morphine",
+    "supplier": "Northline", "case_size": 10, "case_price": 80, "holding_per_case_week": 1,
+    "max_cases": 5, "safety_stock": 3, "stock": [{"units": 3}], "demand": [10, 10, 20]}]}
+    `
+
+  report = """
+    Order calendar
+    Order on    Arrives     Supplier   Item      Cases  Early
+    2027-01-11  2027-01-11  Northline  Morphine      4      3
+
+    Deliveries
+    Arrives     Supplier    Goods  Charge
+    2027-01-11  Northline  320.00  100.00
+
+    Both plans
+                            Old plan  New plan   Change
+    Trucks                         3         1       -2
+    Delivery charges          300.00    100.00  -200.00
+    Holding                     3.00      8.00    +5.00
+    Waste                       0.00      0.00     0.00
+    Total                     303.00    108.00  -195.00
+    Purchases                 320.00    320.00     0.00
+    Units wasted                   0         0        0
+    Cold room peak, liters     0.000     0.000    0.000
+
+    Stock under the new plan, in units
+    Item      Opening  Received  Used  Wasted  Closing
+    Morphine        3        40    40       0        3
+
+    """
+
+  expect_report(warehouse, report)
+}
+
+test "stock on hand or on order may be over the limit, which is only warned of" with scenarios {
+  warehouse = `
+    {"first_day": "2027-01-11", "weeks": 4, "cold_room_liters": 20,
+    "suppliers": [{"name": "Northline", "delivery_charge": 100}, {"name": "Polar",
+    "delivery_charge": 150, "lead_weeks": 1}], "items": [{"name": "Insulin",
+    "supplier": "Polar", "case_size": 10, "case_price": 400, "holding_per_case_week": 2,
+    "cold_liters_per_case": 6, "max_cases": 2, "stock": [{"units": 35}], "demand": [10, 10, 10,
+    10]}, {"name": "Plates", "supplier": "Polar", "case_size": 10, "case_price": 50,
+    "holding_per_case_week": 1, "demand": [10, 0, 0, 0]}, {"name": "Saline",
+    "supplier": "Northline", "case_size": 12, "case_price": 30, "holding_per_case_week": 1,
+    "max_cases": 3, "cases_on_order": [1, 4], "demand": [12, 24, 24, 12]}]}
+    `
+
+  report = """
+    Order calendar
+    Order on    Arrives     Supplier   Item     Cases  Early
+    2027-01-25  2027-02-01  Polar      Insulin      1      0
+    2027-02-01  2027-02-01  Northline  Saline       1      0
+
+    Deliveries
+    Arrives     Supplier    Goods  Charge
+    2027-01-11  Northline   30.00  100.00
+    2027-01-18  Northline  120.00  100.00
+    2027-02-01  Northline   30.00  100.00
+    2027-02-01  Polar      400.00  150.00
+
+    Both plans
+                            Old plan  New plan  Change
+    Trucks                         4         4       0
+    Delivery charges          450.00    450.00    0.00
+    Holding                    16.00     16.00    0.00
+    Waste                       0.00      0.00    0.00
+    Total                     466.00    466.00    0.00
+    Purchases                 430.00    430.00    0.00
+    Units wasted                   0         0       0
+    Cold room peak, liters    24.000    24.000   0.000
+
+    Stock under the new plan, in units
+    Item     Opening  Received  Used  Wasted  Closing
+    Insulin       35        10    40       0        5
+    Plates         0         0     0       0        0
+    Saline         0        72    72       0        0
+
+    Warnings
+    Week of 2027-01-11: Plates is short by 10, before any order can arrive.
+    Week of 2027-01-11: Insulin is over its limit by 2 cases.
+    Week of 2027-01-11: the cold room is over by 4.000 liters.
+    Week of 2027-01-18: Insulin is over its limit by 1 case.
+    Week of 2027-01-18: Saline is over its limit by 1 case.
+
+    """
+
+  expect_report(warehouse, report)
+}

@@ -55,10 +55,12 @@ pub fn job_of(
   free_delivery_from: Cents? = none,
 ) -> Job {
   supplier = Supplier { name: "sample", delivery_charge, free_delivery_from, lead_weeks, closed }
+  ledgers = items.map(item => Ledger.reordered(item, supplier))
   Job {
     supplier,
     items,
-    needs: items.map(item => Ledger.reordered(item, supplier).needs()),
+    needs: ledgers.map(ledger => ledger.needs()),
+    excess: ledgers.map(ledger => ledger.cases_over()),
     room: List.filled(items[0].demand.size, i128(room)),
   }
 }

@@ -5,7 +5,7 @@
 // free delivery can make up for.
 import ./costs
 import ./item { Item, Lot }
-import ./projection { opening_shelf, run_week }
+import ./projection { Week, opening_shelf, run_week }
 import ./shelf { Shelf }
 import ./warehouse { Supplier }
 
@@ -18,6 +18,7 @@ pub data Job {
   supplier: Supplier,
   items: List<Item>,
   needs: List<List<Size>>,  // for each item and week, the units to have on hand (Ledger.needs)
+  excess: List<List<Size>>,  // for each item and week, the cases by which it may be over its limit
   room: List<i128>,  // for each week, the milliliters of the cold room that these items may take
   rent: Rent = Rent {},
 }
@@ -27,6 +28,12 @@ pub fn Job.next_opening(self, start: Size) -> Size {
   var week = start
   while week < @room.size and not @supplier.can_deliver(week) { week += 1 }
   week
+}
+
+// Says whether the item at `index` would be further over its limit than it may be in the week `at`.
+pub fn Job.is_crowded(self, index: Size, at: Size, week: Week) -> Bool {
+  over = costs.cases_over(@items[index], week)
+  over > 0 and over > @excess[index][at]
 }
 
 // The new cases of each of the job's items.
@@ -56,7 +63,7 @@ pub fn Schedule.lead_time(job: Job) -> Schedule? {
 }
 
 // Adds a truck in the next week that covers the weeks before `end`, or none if nothing is needed.
-// Returns none if its load would expire too soon, or wouldn't fit in the cold room.
+// Returns none if its load would expire too soon, or wouldn't fit in the cold room or on a shelf.
 pub fn Schedule.extended(self, job: Job, end: Size) -> Schedule? {
   require job.next_opening(end) == end  // Another truck has to be able to follow.
 
@@ -97,8 +104,8 @@ fn Schedule.cases_until(self, job: Job, end: Size) -> List<Size> {
   })
 }
 
-// Says whether the rest of the plan would fit in the cold room, and meet its needs, if a truck came
-// in every week that it can.
+// Says whether the rest of the plan would fit, and meet its needs, if a truck came in every week
+// that it can.
 pub fn Schedule.can_finish_weekly(self, job: Job) -> Bool {
   ever_closes = job.supplier.closed.has(true)
   var shelves = copy @shelves
@@ -106,10 +113,10 @@ pub fn Schedule.can_finish_weekly(self, job: Job) -> Bool {
     end = if job.supplier.can_deliver(at) { job.next_opening(at + 1) } else { at }
     var space: i128 = 0
     for index, item in job.items {
-      if item.cold_space_per_case == 0 and not ever_closes { continue }
+      if item.cold_space_per_case == 0 and item.max_cases is none and not ever_closes { continue }
       cases = cases_needed(item, job.needs[index], shelves[index], at, end)
       week = run_week(item, edit shelves[index], at, cases)
-      if week.on_hand() < job.needs[index][at] { return false }
+      if week.on_hand() < job.needs[index][at] or job.is_crowded(index, at, week) { return false }
       space += costs.cold_space(item, week)
     }
 
@@ -156,7 +163,7 @@ fn Schedule.after(self, job: Job, take cases: List<Size>, end: Size) -> Schedule
     for at in start..end {
       ordered = if at == start { cases[index] } else { 0 }
       week = run_week(item, edit next.shelves[index], at, ordered)
-      if week.on_hand() < job.needs[index][at] { return none }
+      if week.on_hand() < job.needs[index][at] or job.is_crowded(index, at, week) { return none }
       if week.received > 0 {
         goods[at - start] = (goods[at - start] else 0) + costs.goods(item, at, ordered)
       }

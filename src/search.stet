@@ -7,7 +7,8 @@ import ./schedule { Job, Schedule }
 
 const schedules_per_week = 4
 
-// Always finds a schedule if a truck in every open week would fit in the cold room.
+// Always finds a schedule if a truck in every open week would fit in the cold room and on the
+// shelves.
 pub fn cheapest_schedule(job: Job) -> Schedule? {
   // Stock that's bought early expires early, and replacing it can take extra room many weeks later.
   // If that stops every schedule that was kept, start again and keep only those with a way to the

@@ -41,6 +41,31 @@ test "shelf life and the cold room each limit how far ahead an item is bought" {
   expect orders_for(job_of([vials], 100, room: 20)) == [[2, 0, 2, 0]]
 }
 
+test "an item's limit takes more trucks, and the other items share them" {
+  saline = Item { holding_per_case: 1, max_cases: 2, shelf_life: 9, demand: [1, 1, 1, 1] }
+  gloves = Item { ..saline, max_cases: none }
+  expect orders_for(job_of([gloves, saline], 100)) == [[2, 0, 2, 0], [2, 0, 2, 0]]
+  expect orders_for(job_of([Item { ..saline, max_cases: 4 }], 100)) == [[4, 0, 0, 0]]
+}
+
+test "room is left for cases that are already on order" {
+  saline = Item {
+    holding_per_case: 1,
+    max_cases: 3,
+    shelf_life: 9,
+    on_order: [0, 3],
+    demand: [1, 1, 1, 2],
+  }
+
+  expect orders_for(job_of([saline], 100, closed: [false, true])) == [[1, 0, 0, 1]]
+}
+
+test "a week whose needs don't fit is no further over, and doesn't cost the others their savings" {
+  saline = Item { holding_per_case: 1, max_cases: 2, shelf_life: 9, demand: [1, 1, 5, 1, 1] }
+  expect orders_for(job_of([saline], 100)) == [[2, 0, 5, 2, 0]]
+  expect orders_for(job_of([saline], 100, closed: [false, false, false, true])) == [[2, 0, 6, 0, 1]]
+}
+
 test "a purchase rides on a truck that's coming anyway" {
   items = [
     Item { shelf_life: 9, on_order: [0, 1], demand: [0, 1, 0, 0] },
