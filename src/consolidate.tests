@@ -111,6 +111,11 @@ test "the new plan is in no way worse than the old" (sample: SampleWarehouse) {
       ledger = new_plan.ledgers[at]
       supplier = site.suppliers[item.supplier]
       was = old_plan.ledgers[at].weeks[week]
+      if item.max_cases is some(limit) {
+        expect ledger.weeks[week].on_hand()
+          <= max(limit * item.case_size, was.on_hand().round_up(item.case_size))
+      }
+
       if supplier.closed[week] { expect ledger.orders[week] == 0 }
       if week < supplier.lead_weeks {
         expect ledger.orders[week] == 0 and ledger.weeks[week] == was

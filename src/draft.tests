@@ -1,5 +1,5 @@
 import random
-import ./item { Lot }
+import ./item { Lot, MaxCases }
 import ./ledger { Ledger }
 import ./plan { Plan }
 import ./samples { SampleItem, SampleSupplier, job_of, warehouse_of }
@@ -54,6 +54,15 @@ test "a top-up has to last, and to fit in the cold room" {
   expect topped_up(job) == [[4, 9]]
 }
 
+test "a top-up keeps to the item's limit, in the week that it comes and while it's held" {
+  saline = Item { ..gloves([4, 0, 9]), max_cases: 5 }
+  expect topped_up(job_of([saline], 50, free_delivery_from: 500)) == [[5, 0, 8]]
+  expect topped_up(job_of([saline], 50, free_delivery_from: 501)) == [[4, 0, 9]]
+
+  on_order = Item { ..saline, on_order: [0, 5], demand: [4, 5, 9] }
+  expect topped_up(job_of([on_order], 50, free_delivery_from: 500)) == [[4, 0, 9]]
+}
+
 test "an order of a billion cases is topped up at once" {
   item = Item {
     ..gloves([1, 1_000_000_000]),
@@ -92,6 +101,7 @@ fn keeps_rules(job: Job, draft: Draft) -> Bool {
   for index, item in job.items {
     if padded_week(item, draft.orders[index]) is not none { return false }
     for at, week in draft.weeks[index] {
+      if costs.cases_over(item, week) > job.excess[index][at] { return false }
       if week.on_hand() < job.needs[index][at] or draft.cold_space[at] > job.room[at] {
         return false
       }
@@ -134,13 +144,14 @@ test "topping up keeps every rule, and leaves no top-up that pays" (
 
 // Large safety stocks that expire, and opening stock that outlasts a delivery, bend a move's
 // effect.
-fn bending_job(seed: u64) -> Job {
+fn bending_job(seed: u64, max_cases: MaxCases? = none) -> Job {
   var rng = random.new(seed)
   item = Item {
     case_size: 1 + rng.below(3),
     case_price: 1 + rng.below(20),
     holding_per_case: rng.below(8),
     cold_space_per_case: rng.below(2),
+    max_cases,
     shelf_life: 2 + rng.below(4),
     safety_stock: rng.below(40),
     opening_stock: [Lot { last_week: rng.below(12), units: rng.below(60) }],
@@ -154,4 +165,8 @@ fn bending_job(seed: u64) -> Job {
 
 test "no top-up is left even if it takes more than the fewest cases, and fewer than all" {
   for seed in 0..3000 { check_top_ups(bending_job(u64(seed)), seed % 30) }
+}
+
+test "no top-up is left when a limit lies between the fewest cases and all of them" {
+  for seed in 0..3000 { check_top_ups(bending_job(u64(seed), 10 + seed % 60), 100) }
 }

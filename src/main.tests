@@ -648,3 +648,47 @@ test "stock on hand or on order may be over the limit, which is only warned of" 
 
   expect_report(warehouse, report)
 }
+
+test "a truck is topped up with an item that has space" with scenarios {
+  warehouse = `
+    {"first_day": "2027-01-11", "weeks": 2, "cold_room_liters": 100,
+    "suppliers": [{"name": "Northline", "delivery_charge": 100, "free_delivery_from": 800}],
+    "items": [{"name": "Saline", "supplier": "Northline", "case_size": 12, "case_price": 100,
+    "holding_per_case_week": 1, "max_cases": 4, "demand": [48, 48]}, {"name": "Gloves",
+    "supplier": "Northline", "case_size": 100, "case_price": 100, "holding_per_case_week": 3,
+    "demand": [300, 600]}]}
+    `
+
+  report = """
+    Order calendar
+    Order on    Arrives     Supplier   Item    Cases  Early
+    2027-01-11  2027-01-11  Northline  Saline      4      0
+                                       Gloves      4      1
+    2027-01-18  2027-01-18  Northline  Saline      4      0
+                                       Gloves      5      0
+
+    Deliveries
+    Arrives     Supplier    Goods  Charge
+    2027-01-11  Northline  800.00    0.00
+    2027-01-18  Northline  900.00    0.00
+
+    Both plans
+                            Old plan  New plan   Change
+    Trucks                         2         2        0
+    Delivery charges          100.00      0.00  -100.00
+    Holding                     0.00      3.00    +3.00
+    Waste                       0.00      0.00     0.00
+    Total                     100.00      3.00   -97.00
+    Purchases               1,700.00  1,700.00     0.00
+    Units wasted                   0         0        0
+    Cold room peak, liters     0.000     0.000    0.000
+
+    Stock under the new plan, in units
+    Item    Opening  Received  Used  Wasted  Closing
+    Saline        0        96    96       0        0
+    Gloves        0       900   900       0        0
+
+    """
+
+  expect_report(warehouse, report)
+}

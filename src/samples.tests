@@ -16,6 +16,7 @@ pub data SampleItem {
   price: Several,
   holding: Few,
   cold_space: Few,
+  max_cases: Several?,
   shelf_life: Several,
   safety_stock: Few,
   lots: [(Several, Several); 2],
@@ -32,6 +33,7 @@ pub fn SampleItem.item(self, supplier: Size = 0) -> Item {
     case_price: @price * 10,
     holding_per_case: @holding,
     cold_space_per_case: @cold_space,
+    max_cases: @max_cases.map(limit => limit + 1),
     shelf_life: @shelf_life + 1,
     safety_stock: @safety_stock,
     opening_stock: @lots.map(((expiry, units)) => Lot { last_week: expiry - 1, units }),

@@ -84,7 +84,7 @@ pub fn Schedule.extended_free(self, job: Job, end: Size) -> Schedule? {
     if item.case_price == 0 { continue }
     extra = Int(amount - goods).ceil_div(item.case_price)
     holding = i128(extra) * item.holding_per_case * (end - start)
-    if holding >= least { continue }
+    if holding >= least or not @has_space(job, index, cases[index] + extra, end) { continue }
     expiry = min(start + item.shelf_life, job.room.size)
     if cases[index] + extra
         <= cases_needed(item, job.needs[index], @shelves[index], start, expiry) {
@@ -96,6 +96,19 @@ pub fn Schedule.extended_free(self, job: Job, end: Size) -> Schedule? {
   (index, extra) = try best
   cases[index] += extra
   @after(job, cases, end)
+}
+
+// Says whether the item at `index` stays within its limit until `end`, if `cases` come next week.
+fn Schedule.has_space(self, job: Job, index: Size, cases: Size, end: Size) -> Bool {
+  item = job.items[index]
+  if item.max_cases is none { return true }
+  var left = copy @shelves[index]
+  for at in @next_week()..end {
+    week = run_week(item, edit left, at, if at == @next_week() { cases } else { 0 })
+    if costs.cases_over(item, week) > 0 { return false }
+  }
+
+  true
 }
 
 fn Schedule.cases_until(self, job: Job, end: Size) -> List<Size> {

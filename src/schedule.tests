@@ -42,6 +42,16 @@ test "a truck is made free only with cases that will be needed while they last" 
   if amount is 2 | 3 { expect cases == amount } else { expect cases is none }
 }
 
+test "a truck is made free with another item, if the cheapest to hold has no space" {
+  saline = Item { case_price: 1, max_cases: each(1, 2), shelf_life: 9, demand: [1, 1] }
+  gloves = Item { ..saline, holding_per_case: 1, max_cases: none }
+  job = job_of([saline, gloves], 100, free_delivery_from: 3)
+  start = Schedule.lead_time(job) else panic("there's no lead time")
+  free = start.extended_free(job, 1) else panic("there's space for gloves")
+  expect (free.orders(0)[0], free.orders(1)[0])
+    == if saline.max_cases == 1 { (1, 2) } else { (2, 1) }
+}
+
 test "a truck in every week gives the old module's plan" (
   samples: [SampleItem; 2],
   lead_weeks: Few,
