@@ -1,6 +1,7 @@
 // The old plan beside a new one. The search isn't proved, so its plan is checked here, and the
 // claims say that every Comparison keeps the rules that the checks are meant to enforce.
 import ./consolidate { consolidate }
+import ./costs
 import ./padding { padded_week }
 import ./plan { Plan }
 import ./rules
@@ -18,6 +19,7 @@ pub type Comparison {
   claim rules.loses_no_demand(@site, @old_plan, @new_plan)
   claim rules.loses_no_safety_stock(@site, @old_plan, @new_plan)
   claim rules.adds_no_overflow(@site, @old_plan, @new_plan)
+  claim rules.crowds_no_shelf(@site, @old_plan, @new_plan)
   claim rules.costs_no_more(@site, @old_plan, @new_plan)
   claim rules.pads_no_order(@new_plan)
 
@@ -28,6 +30,7 @@ pub table Breach | message: Str {
   safety_stock   | "cuts into safety stock"
   no_delivery    | "needs a delivery too soon, or while its supplier is closed"
   cold_room      | "overfills the cold room"
+  over_limit     | "takes an item over its limit"
   dearer         | "costs more than the old one"
   padded         | "orders a case that isn't needed"
 }
@@ -55,6 +58,7 @@ fn Comparison.checked(site: Warehouse, old_plan: Plan, new_plan: Plan) -> Compar
       and rules.loses_no_demand(site, old_plan, new_plan)
       and rules.loses_no_safety_stock(site, old_plan, new_plan)
       and rules.adds_no_overflow(site, old_plan, new_plan)
+      and rules.crowds_no_shelf(site, old_plan, new_plan)
       and rules.costs_no_more(site, old_plan, new_plan)
       and rules.pads_no_order(new_plan))
   }
@@ -64,6 +68,7 @@ fn Comparison.checked(site: Warehouse, old_plan: Plan, new_plan: Plan) -> Compar
   if not keeps_safety_stock(site, old_plan, new_plan) { fail Breach.safety_stock }
   if not can_be_delivered(site, new_plan) { fail Breach.no_delivery }
   if not fits_cold_room(site, old_plan, new_plan) { fail Breach.cold_room }
+  if not fits_shelves(site, old_plan, new_plan) { fail Breach.over_limit }
   if new_plan.costs(site).total() > old_plan.costs(site).total() { fail Breach.dearer }
   if not is_unpadded(new_plan) { fail Breach.padded }
 
@@ -118,6 +123,18 @@ fn fits_cold_room(site: Warehouse, old_plan: Plan, new_plan: Plan) -> Bool {
 
   every week in 0..site.weeks {
     new_plan.cold_space(week) <= max(site.cold_room, old_plan.cold_space(week))
+  }
+}
+
+fn fits_shelves(site: Warehouse, old_plan: Plan, new_plan: Plan) -> Bool {
+  proved require rules.is_plan_for(site, old_plan) and rules.is_plan_for(site, new_plan)
+  claim result == rules.crowds_no_shelf(site, old_plan, new_plan)
+
+  every at, before in old_plan.ledgers {
+    every week, was in before.weeks {
+      costs.cases_over(before.item, new_plan.ledgers[at].weeks[week])
+        <= costs.cases_over(before.item, was)
+    }
   }
 }
 

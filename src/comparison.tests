@@ -108,6 +108,15 @@ test "an overfull week may stay as it was, but get no worse" {
   expect check_one_change(site, position, 3, 4) fails :cold_room
 }
 
+test "an item may be over its limit only as far as it was in the old plan" {
+  var site = Warehouse { ..blood_bank(), cold_room: 99 }
+  position = each(0..3)
+  week = each(2, 3)
+  site.items[position].max_cases = each(1, 3)
+  expect check_one_change(site, position, week, 3) succeeds
+  expect check_one_change(site, position, week, 4) fails :over_limit
+}
+
 test "a plan with its items in the wrong places is refused" {
   site = blood_bank()
   var proposed = Plan.item_by_item(site)

@@ -1,5 +1,6 @@
 // The rules that a printed plan keeps, for claims to use. comparison.stet has the code that checks
 // them. Keep the two apart, or one slip would change both.
+import ./costs { excess_cases }
 import ./item { Item }
 import ./plan { Plan, all_charges, all_holding, all_waste, space_in_use }
 import ./projection { units_on_hand }
@@ -75,6 +76,17 @@ pub spec fn adds_no_overflow(site: Warehouse, old_plan: Plan, new_plan: Plan) ->
     space = space_in_use(new_plan, week)
     if space > site.cold_room { space <= space_in_use(old_plan, week) }
   }
+}
+
+// An item is over its limit only in a week when it was in the old plan, and by no more.
+pub spec fn crowds_no_shelf(site: Warehouse, old_plan: Plan, new_plan: Plan) -> Bool {
+  is_plan_for(site, old_plan)
+    and is_plan_for(site, new_plan)
+    and every at, item in site.items, week in 0..site.weeks {
+      now = new_plan.ledgers[at].weeks[week]
+      was = old_plan.ledgers[at].weeks[week]
+      excess_cases(item, now.used + now.closing) <= excess_cases(item, was.used + was.closing)
+    }
 }
 
 pub spec fn costs_no_more(site: Warehouse, old_plan: Plan, new_plan: Plan) -> Bool {
