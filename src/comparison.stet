@@ -2,7 +2,7 @@
 // claims say that every Comparison keeps the rules that the checks are meant to enforce.
 import ./consolidate { consolidate }
 import ./costs
-import ./padding { padded_week }
+import ./padding { overbought_week, padded_week }
 import ./plan { Plan }
 import ./rules
 import ./warehouse { Warehouse }
@@ -20,6 +20,7 @@ pub type Comparison {
   claim rules.loses_no_safety_stock(@site, @old_plan, @new_plan)
   claim rules.adds_no_overflow(@site, @old_plan, @new_plan)
   claim rules.crowds_no_shelf(@site, @old_plan, @new_plan)
+  claim rules.buys_early_within_limits(@site, @old_plan, @new_plan)
   claim rules.costs_no_more(@site, @old_plan, @new_plan)
   claim rules.pads_no_order(@new_plan)
 
@@ -59,6 +60,7 @@ fn Comparison.checked(site: Warehouse, old_plan: Plan, new_plan: Plan) -> Compar
       and rules.loses_no_safety_stock(site, old_plan, new_plan)
       and rules.adds_no_overflow(site, old_plan, new_plan)
       and rules.crowds_no_shelf(site, old_plan, new_plan)
+      and rules.buys_early_within_limits(site, old_plan, new_plan)
       and rules.costs_no_more(site, old_plan, new_plan)
       and rules.pads_no_order(new_plan))
   }
@@ -71,6 +73,7 @@ fn Comparison.checked(site: Warehouse, old_plan: Plan, new_plan: Plan) -> Compar
   if not fits_shelves(site, old_plan, new_plan) { fail Breach.over_limit }
   if new_plan.costs(site).total() > old_plan.costs(site).total() { fail Breach.dearer }
   if not is_unpadded(new_plan) { fail Breach.padded }
+  if not overbuys_nothing(site, old_plan, new_plan) { fail Breach.over_limit }
 
   // The new plan's shortages need no check of their own.
   proof rules.no_new_shortage(site, old_plan, new_plan)
@@ -135,6 +138,18 @@ fn fits_shelves(site: Warehouse, old_plan: Plan, new_plan: Plan) -> Bool {
       costs.cases_over(before.item, new_plan.ledgers[at].weeks[week])
         <= costs.cases_over(before.item, was)
     }
+  }
+}
+
+// If the old module is changed to order large lots, its orders may be kept as they are.
+fn overbuys_nothing(site: Warehouse, old_plan: Plan, new_plan: Plan) -> Bool {
+  proved require rules.is_plan_for(site, old_plan) and rules.is_plan_for(site, new_plan)
+  claim result == rules.buys_early_within_limits(site, old_plan, new_plan)
+
+  every at, item in site.items {
+    orders = new_plan.ledgers[at].orders
+    overbought_week(site.suppliers[item.supplier], item, orders) is none
+      or every week, cases in orders { cases <= old_plan.ledgers[at].orders[week] }
   }
 }
 

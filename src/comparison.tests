@@ -117,6 +117,18 @@ test "an item may be over its limit only as far as it was in the old plan" {
   expect check_one_change(site, position, week, 4) fails :over_limit
 }
 
+// The old plan has 3 cases in week 2, one of them opened. Here that one has expired by then.
+test "an early case is refused in a week that's over, even if the old plan was as far over" {
+  plates = Item { case_size: 10, max_cases: 2, shelf_life: 2, demand: [8, 7, 20, 8] }
+  site = warehouse_of([Supplier { name: "A", delivery_charge: 20 }], [plates])
+  old_plan = Plan.item_by_item(site)
+  expect old_plan.ledgers[0].cases_over() == [0, 0, 1, 0]
+
+  proposed = Plan { ledgers: [Ledger.of(plates, [2, 0, 3, 0])] }
+  expect Comparison.checked(site, old_plan, proposed) fails :over_limit
+  expect Comparison.make(site).new_plan.ledgers[0].orders == [2, 0, 2, 1]
+}
+
 test "a plan with its items in the wrong places is refused" {
   site = blood_bank()
   var proposed = Plan.item_by_item(site)

@@ -2,7 +2,7 @@
 // in the room that the others leave.
 import ./draft { Draft }
 import ./ledger { Ledger }
-import ./padding { padded_week }
+import ./padding { overbought_week, padded_week }
 import ./plan { Plan }
 import ./schedule { Job, Rent, Schedule }
 import ./search
@@ -121,6 +121,7 @@ fn rescheduled(site: Warehouse, share: Share, free: [i128]) -> Share {
   next = share.following(schedule)
   for index, item in job.items {
     if padded_week(item, next.orders[index]) is not none { return share }
+    if overbought_week(job.supplier, item, next.orders[index]) is not none { return share }
   }
 
   next

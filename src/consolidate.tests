@@ -75,6 +75,21 @@ test "a truck isn't topped up with a case that the next one makes needless" {
   expect new_orders(warehouse_of([supplier], [plates])) == [[2, 2, 0]]
 }
 
+// Week 2 is over in the old plan, which has a case left open then. In this one, it has expired.
+test "a top-up doesn't take the place of leftovers in a week that the old plan has over" {
+  plates = Item {
+    case_size: 10,
+    case_price: 1,
+    holding_per_case: 1,
+    max_cases: 2,
+    shelf_life: 2,
+    demand: [8, 7, 20, 20, 0],
+  }
+
+  gloves = Item { case_price: 2, shelf_life: 1, demand: [2, 0, 1, 2, 0] }
+  expect new_orders(warehouse_of([offering(50, 5)], [plates, gloves]))[0] == [2, 0, 2, 2, 0]
+}
+
 test "two suppliers don't both top up into the same cold space" {
   vials = Item { ..vaccine(0), case_price: 100, demand: [4, 6] }
   site = warehouse_of(

@@ -2,7 +2,7 @@
 // an item's next order, so that a charged truck becomes free.
 import ./costs
 import ./item { Item }
-import ./padding { padded_week }
+import ./padding { overbought_week, padded_week }
 import ./projection { Week, project }
 import ./schedule { Job }
 
@@ -177,7 +177,8 @@ fn Draft.obstacle(
   }
 
   if saving <= 0 { return :saves_nothing }
-  :padded(try padded_week(job.items[index], orders))
+  if padded_week(job.items[index], orders) is some(week) { return :padded(week) }
+  :crowded(try overbought_week(job.supplier, job.items[index], orders))
 }
 
 // Returns the cold space that the week `at` would take, if one item's part in it were `week`.

@@ -1,8 +1,10 @@
-// Finds cases that are ordered but not needed.
+// Finds cases that are ordered but not needed, or not needed yet when there's no space for them.
+import ./costs
 import ./item { Item }
 import ./projection { Week, left_in_date, opening_shelf, project, run_week, units_on_hand }
 import ./rules
 import ./shelf { Shelf, in_date }
+import ./warehouse { Supplier }
 
 // Returns a week whose order could lose a case at no cost in demand or safety stock.
 pub fn padded_week(item: Item, orders: [Size]) -> Size? {
@@ -12,8 +14,34 @@ pub fn padded_week(item: Item, orders: [Size]) -> Size? {
   weeks = project(item, orders)
   var stock = opening_shelf(item)
   for week, cases in orders {
-    if cases > 0 and not would_miss_a_case(item, orders, weeks, stock, week) { return week }
+    if cases > 0 and not would_miss_a_case(item, orders, weeks, stock, week, orders.size) {
+      return week
+    }
+
     _ = run_week(item, edit stock, week, cases)
+  }
+
+  none
+}
+
+// Returns a week in which the item is over its limit, with a case that a later truck could bring.
+pub fn overbought_week(supplier: Supplier, item: Item, orders: [Size]) -> Size? {
+  require orders.size == item.demand.size
+  claim (result is none) == rules.is_over_only_by_need(supplier, item, orders)
+
+  if item.max_cases is none { return none }
+  weeks = project(item, orders)
+  is_over = weeks.map(week => costs.cases_over(item, week) > 0)
+  var stock = opening_shelf(item)
+  for arrival, cases in orders {
+    if cases > 0 {
+      week = arrival + try is_over[arrival..].find(true)
+      later = supplier.next_opening(week + 1, orders.size)
+      if later == orders.size { return none }
+      if not would_miss_a_case(item, orders, weeks, stock, arrival, later) { return week }
+    }
+
+    _ = run_week(item, edit stock, arrival, cases)
   }
 
   none
@@ -21,9 +49,16 @@ pub fn padded_week(item: Item, orders: [Size]) -> Size? {
 
 // `stock` is what's left as the week `start` begins. A missing case is nearly always felt before
 // the next order comes, so this is much quicker than projecting the whole plan again.
-fn would_miss_a_case(item: Item, orders: [Size], weeks: [Week], stock: Shelf, start: Size) -> Bool {
+fn would_miss_a_case(
+  item: Item,
+  orders: [Size],
+  weeks: [Week],
+  stock: Shelf,
+  start: Size,
+  end: Size,
+) -> Bool {
   proved require orders.size == item.demand.size and weeks.size == orders.size
-  proved require start < orders.size and orders[start] > 0
+  proved require start < end <= orders.size and orders[start] > 0
   proved require every at, week in weeks {
     week.used + week.closing == units_on_hand(item, orders, at)
   }
@@ -32,11 +67,12 @@ fn would_miss_a_case(item: Item, orders: [Size], weeks: [Week], stock: Shelf, st
     in_date(stock.lots, later) == left_in_date(item, orders, start, later)
   }
 
-  claim result == rules.provides_less(item, orders, orders.with_item_at(start, orders[start] - 1))
+  claim result
+    == rules.provides_less(item, orders, orders.with_item_at(start, orders[start] - 1), end)
 
   spec fewer = orders.with_item_at(start, orders[start] - 1)
   var left = copy stock
-  for at in start..orders.size {
+  for at in start..end {
     invariant every later: Int {
       in_date(left.lots, later) == left_in_date(item, fewer, at, later)
     }

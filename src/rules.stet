@@ -94,9 +94,10 @@ pub spec fn costs_no_more(site: Warehouse, old_plan: Plan, new_plan: Plan) -> Bo
     <= all_charges(old_plan, site) + all_holding(old_plan) + all_waste(old_plan)
 }
 
-// With the `fewer` orders, some week has less on hand, and not enough for demand and safety stock.
-pub spec fn provides_less(item: Item, orders: [Size], fewer: [Size]) -> Bool {
-  any week in 0..item.demand.size {
+// With the `fewer` orders, some week before `end` has less on hand, and not enough for demand and
+// safety stock.
+pub spec fn provides_less(item: Item, orders: [Size], fewer: [Size], end: Int) -> Bool {
+  any week in 0..min(end, item.demand.size) {
     left = units_on_hand(item, fewer, week)
     left < units_on_hand(item, orders, week) and left - item.demand[week] < item.safety_stock
   }
@@ -106,13 +107,35 @@ pub spec fn provides_less(item: Item, orders: [Size], fewer: [Size]) -> Bool {
 pub spec fn needs_every_case(item: Item, orders: [Size]) -> Bool {
   every week, cases in orders {
     if cases > 0 {
-      provides_less(item, orders, orders.with_item_at(week, cases - 1))
+      provides_less(item, orders, orders.with_item_at(week, cases - 1), orders.size)
     }
   }
 }
 
 pub spec fn pads_no_order(plan: Plan) -> Bool {
   every ledger in plan.ledgers { needs_every_case(ledger.item, ledger.orders) }
+}
+
+// If the item is over its limit in some week, every case that has come by then is needed before
+// another truck could come.
+pub spec fn is_over_only_by_need(supplier: Supplier, item: Item, orders: [Size]) -> Bool {
+  every arrival, cases in orders {
+    every week in arrival..orders.size, later in (week + 1)..orders.size {
+      is_over = excess_cases(item, units_on_hand(item, orders, week)) > 0
+      if cases > 0 and is_over and may_arrive(supplier, later) {
+        provides_less(item, orders, orders.with_item_at(arrival, cases - 1), later)
+      }
+    }
+  }
+}
+
+// That's so for each item of which any week brings more than it did in the old plan.
+pub spec fn buys_early_within_limits(site: Warehouse, old_plan: Plan, new_plan: Plan) -> Bool {
+  is_plan_for(site, old_plan) and is_plan_for(site, new_plan) and every at, item in site.items {
+    orders = new_plan.ledgers[at].orders
+    is_over_only_by_need(site.suppliers[item.supplier], item, orders)
+      or every week, cases in orders { cases <= old_plan.ledgers[at].orders[week] }
+  }
 }
 
 // No week uses more than its demand, so one that uses as much as the old plan did meets all of it.

@@ -24,11 +24,7 @@ pub data Job {
 }
 
 // Returns the first week from `start` on when an order can arrive, or else the end of the plan.
-pub fn Job.next_opening(self, start: Size) -> Size {
-  var week = start
-  while week < @room.size and not @supplier.can_deliver(week) { week += 1 }
-  week
-}
+pub fn Job.next_opening(self, start: Size) -> Size { @supplier.next_opening(start, @room.size) }
 
 // Says whether the item at `index` would be further over its limit than it may be in the week `at`.
 pub fn Job.is_crowded(self, index: Size, at: Size, week: Week) -> Bool {
@@ -111,6 +107,12 @@ fn Schedule.has_space(self, job: Job, index: Size, cases: Size, end: Size) -> Bo
   true
 }
 
+// Says whether a truck after the week `at` could bring some of the `cases` that come next week.
+fn Schedule.is_early(self, job: Job, index: Size, cases: Size, at: Size) -> Bool {
+  later = job.next_opening(at + 1)
+  cases > cases_needed(job.items[index], job.needs[index], @shelves[index], @next_week(), later)
+}
+
 fn Schedule.cases_until(self, job: Job, end: Size) -> List<Size> {
   List.filled_by(job.items.size, at => {
     cases_needed(job.items[at], job.needs[at], @shelves[at], @next_week(), end)
@@ -177,6 +179,10 @@ fn Schedule.after(self, job: Job, take cases: List<Size>, end: Size) -> Schedule
       ordered = if at == start { cases[index] } else { 0 }
       week = run_week(item, edit next.shelves[index], at, ordered)
       if week.on_hand() < job.needs[index][at] or job.is_crowded(index, at, week) { return none }
+      if costs.cases_over(item, week) > 0 and @is_early(job, index, cases[index], at) {
+        return none
+      }
+
       if week.received > 0 {
         goods[at - start] = (goods[at - start] else 0) + costs.goods(item, at, ordered)
       }

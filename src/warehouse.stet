@@ -30,6 +30,13 @@ pub fn Supplier.can_deliver(self, week: Size) -> Bool {
   week >= @lead_weeks and not (week < @closed.size and @closed[week])
 }
 
+// Returns the first of the weeks `start..end` in which an order can arrive, or else `end`.
+pub fn Supplier.next_opening(self, start: Size, end: Size) -> Size {
+  var week = start
+  while week < end and not @can_deliver(week) { week += 1 }
+  week
+}
+
 // Says whether some new order could arrive by this week, and still be in date in it.
 pub fn Supplier.can_reach(self, item: Item, week: Size) -> Bool {
   claim result == rules.is_within_reach(self, item, week)
