@@ -2,14 +2,15 @@
 """Checks the reports for small, awkward warehouses against replay.py's model.
 
 They have missing fields, expired and tied lots, free trucks, lead times that outlast the plan,
-overlapping closures, free delivery, and cold rooms that are too small.
+overlapping closures, free delivery, and cold rooms and shelves that are too small.
 """
 import random
 from datetime import timedelta
 from itertools import product
 
 from replay import (
-    FIRST_DAY, cents, charge_for, check, is_no_worse, is_padded, items_of, open_weeks, replay,
+    FIRST_DAY, cents, charge_for, check, is_no_worse, is_overbought, is_padded, items_of, open_weeks,
+    replay,
 )
 
 
@@ -75,6 +76,13 @@ def with_odd_terms(rng, site):
     return site
 
 
+def with_odd_limits(rng, site):
+    for item in site["items"]:
+        fits_a_week = 20 // item["case_size"] + 1
+        item |= maybe(rng, max_cases=rng.choice([1, 2, fits_a_week, 2 * fits_a_week, 10**9]))
+    return site
+
+
 def top_ups(site, plan):
     """Yields each charged truck with every way to bring forward cases of one item's next order."""
     suppliers = {supplier["name"]: supplier for supplier in site["suppliers"]}
@@ -95,10 +103,15 @@ def top_ups(site, plan):
 def check_closely(site):
     """Adds the checks that are too slow for a large warehouse."""
     old, new, _ = check(site)
-    assert not any(is_padded(item, new.orders[item["name"]]) for item in items_of(site))
+    openings = open_weeks(site)
+
+    def is_too_much(item, orders):
+        return is_padded(item, orders) or is_overbought(item, orders, openings[item["supplier"]])
+
+    assert not any(is_too_much(item, new.orders[item["name"]]) for item in items_of(site))
     for item, orders in top_ups(site, new):
         other = replay(site, new.orders | {item["name"]: orders})
-        keeps_rules = is_no_worse(site, other, old) and not is_padded(item, orders)
+        keeps_rules = is_no_worse(site, other, old) and not is_too_much(item, orders)
         assert not (keeps_rules and other.costs["Total"] < new.costs["Total"]), (item["name"], orders)
 
 
@@ -109,6 +122,7 @@ if __name__ == "__main__":
             site = odd_site(rng)
             check_closely(site)
             check_closely(with_odd_terms(rng, site))
+            check_closely(with_odd_limits(rng, site))
         except Exception as error:
             error.add_note(f"The seed is {seed}.")
             raise

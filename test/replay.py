@@ -169,10 +169,17 @@ def provides_less(item, flow, other):
     return flow.used < other.used or flow.closing < min(other.closing, item["safety_stock"])
 
 
+def cases_over(item, flow):
+    """Returns how many cases don't fit in the item's own space, just after the trucks come."""
+    if "max_cases" not in item:
+        return 0
+    return max(0, -(-(flow.used + flow.closing) // item["case_size"]) - item["max_cases"])
+
+
 def is_no_worse(site, plan, old):
     room = exact(site["cold_room_liters"])
     return all(now <= max(room, was) for now, was in zip(plan.liters, old.liters)) and not any(
-        provides_less(item, now, was)
+        provides_less(item, now, was) or cases_over(item, now) > cases_over(item, was)
         for item in items_of(site)
         for now, was in zip(plan.flows[item["name"]], old.flows[item["name"]])
     )
@@ -183,6 +190,21 @@ def is_padded(item, orders):
     for week, cases in enumerate(orders):
         fewer = follow(item, opening_lots(item), 0, [*orders[:week], cases - 1, *orders[week + 1 :]])
         if cases and not any(provides_less(item, now, was) for now, was in zip(fewer, flows)):
+            return True
+    return False
+
+
+def is_overbought(item, orders, openings):
+    """Says whether a week is over the limit with a case that isn't missed until a later opening."""
+    flows = list(follow(item, opening_lots(item), 0, orders))
+    over = [week for week, flow in enumerate(flows) if cases_over(item, flow)]
+    for week, cases in enumerate(orders):
+        if not cases or not over:
+            continue
+        fewer = follow(item, opening_lots(item), 0, [*orders[:week], cases - 1, *orders[week + 1 :]])
+        missed = [at for at, now in enumerate(fewer) if provides_less(item, now, flows[at])]
+        in_time = min(missed, default=len(orders))
+        if any(week <= crowded < later <= in_time for crowded in over for later in openings):
             return True
     return False
 
@@ -213,6 +235,10 @@ def expected_warnings(site, plan):
                 too_soon = week < lead_weeks[supplier]
                 cause = "before any order can arrive" if too_soon else f"while {supplier} is closed"
                 lines.append(f"Week of {day}: {name} is short by {unmet:,}, {cause}.")
+        for item in site["items"]:
+            if over := cases_over(item, plan.flows[item["name"]][week]):
+                cases = "1 case" if over == 1 else f"{over:,} cases"
+                lines.append(f"Week of {day}: {item['name']} is over its limit by {cases}.")
         if (excess := liters - exact(site["cold_room_liters"])) > 0:
             whole, milliliters = divmod(int(excess * 1000), 1000)
             lines.append(f"Week of {day}: the cold room is over by {whole:,}.{milliliters:03} liters.")
