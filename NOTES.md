@@ -1,8 +1,9 @@
 # Notes
 
 ## Open questions
-- Should the new plan buy a perishable item early on purpose, so that its leftovers expire before a
-  week in which it would be over its limit? For now it doesn't try to, and that week gets a warning.
+- How far should the plan go to clear a week that's over only because of leftovers? It moves its
+  supplier's trucks so that they expire sooner, if the plan still costs no more than the old one. It
+  doesn't put that one item on an earlier truck just to age it, so some such weeks keep their warning.
 
 ## What must always hold
 1. No demand that the old plan met goes unmet, for any item in any week.
@@ -26,7 +27,8 @@
 ## Other rules that a user would notice
 - Demand and safety stock come before an item's limit. If one week's needs, or a closure's, take more
   cases than its space holds, they're still ordered, and the week gets a warning.
-- A top-up adds no case to a week that it would leave over the item's limit.
+- The new plan spends its saving on trucks' weeks that leave items over their limits less often,
+  supplier by supplier in the file's order. It doesn't pay just to make such a week less far over.
 - The old module's way of ordering is right. In each week when an order can arrive, an item gets the
   fewest cases that meet demand and safety stock until the next such week, or for as long as that
   delivery lasts, if that's shorter. It makes no effort to earn free delivery.
@@ -56,7 +58,8 @@
 - Purchases aren't in a plan's total, apart from what's wasted.
 - Nothing after the last week is counted, so closing stock isn't waste even if it's about to expire,
   and the last trucks bring nothing for later weeks. Plan further ahead than you mean to order.
-- A supplier keeps its old orders unless new ones are strictly cheaper.
+- A supplier keeps its old orders unless new ones are strictly cheaper, or leave its items over their
+  limits in fewer weeks.
 - Unknown fields, repeated names and a closure that ends before it starts are refused. So are numbers
   that could overflow: over a billion units, a million units in a case, cases on order in a week or
   weeks of shelf life, 520 weeks of lead time, 10 million in money, 10,000 liters in a case or a

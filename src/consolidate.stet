@@ -1,9 +1,11 @@
 // Makes the new plan. Suppliers have only the cold room in common, so each is scheduled by itself,
 // in the room that the others leave.
+import ./costs
 import ./draft { Draft }
 import ./ledger { Ledger }
 import ./padding { overbought_week, padded_week }
 import ./plan { Plan }
+import ./projection { project }
 import ./schedule { Job, Rent, Schedule }
 import ./search
 import ./warehouse { Supplier, Warehouse }
@@ -13,19 +15,21 @@ data Share {
   supplier: Size,
   positions: List<Size>,             // where its items are in the warehouse's list
   needs: Frozen<List<List<Size>>>,   // what the old plan provides of each, by week
-  excess: Frozen<List<List<Size>>>,  // how far the old plan has each over its limit, by week
+  excess: Frozen<List<List<Size>>>,  // how far each may be over its limit, by week
   orders: Frozen<List<List<Size>>>,  // the new cases of each, by week
   cost: i128,
   cold_space: List<i128>,
 }
 
-// Starts from the old plan, and changes a supplier's orders only to make them cheaper.
+// Starts from the old plan, and changes a supplier's orders only to make them cheaper, or to
+// bring an item within its limit.
 pub fn consolidate(site: Warehouse, old_plan: Plan) -> Plan {
   // The old module has no reason to pad an order, but if it does, that mustn't reach the calendar.
   var plan = Plan { ledgers: old_plan.ledgers.map(ledger => ledger.trimmed()) }
   old_shares = List.filled_by(site.suppliers.size, supplier => old_share(site, plan, supplier))
   free = List.filled_by(site.weeks, week => max(site.cold_room - old_plan.cold_space(week), 0))
   var shares = divide_room(site, old_shares, free)
+  clear_shelves(site, edit shares, old_shares, free)
   earn_free_delivery(site, edit shares, old_shares, free)
 
   for share in shares {
@@ -81,10 +85,48 @@ fn falling_rents(rivals: [Supplier], free: [i128]) -> List<Rent> {
   rents
 }
 
-// Has the suppliers that offer free delivery try for it, in the room that's still left.
-fn earn_free_delivery(site: Warehouse, edit shares: [Share], old_shares: [Share], free: [i128]) {
+// Returns what the shares leave of the `free` room.
+fn room_left(shares: [Share], old_shares: [Share], free: [i128]) -> List<i128> {
   var left = copy free
   for at, share in shares { trade_room(edit left, old_shares[at], share) }
+  left
+}
+
+// An item may be over its limit only because of leftovers, which would have expired if its trucks
+// had come in other weeks. This looks for those weeks, and pays for them out of the plan's saving.
+fn clear_shelves(site: Warehouse, edit shares: [Share], old_shares: [Share], free: [i128]) {
+  var left = room_left(shares, old_shares, free)
+  var saving = old_shares.sum(share => share.cost) - shares.sum(share => share.cost)
+  for edit share in shares {
+    if share.weeks_over() == 0 { continue }
+
+    // The search may still be as far over as the old plan, so that it has a way to the end.
+    budget = share.cost + saving
+    job = Job { ..job_for(site, share, left), fine: budget + 1 }
+    share.allow_no_more_excess(job)
+    schedule = search.cheapest_schedule(job) else continue
+    if schedule.weeks_over >= share.weeks_over() or schedule.cost > budget { continue }
+
+    next = share.following(schedule)
+    trade_room(edit left, share, next)
+    saving = budget - next.cost
+    share = next
+    share.allow_no_more_excess(job)
+  }
+}
+
+fn Share.weeks_over(self) -> Size { @excess.sum(weeks => weeks.count(cases => cases > 0)) }
+
+// From now on, each item may be only as far over its limit as these orders leave it.
+fn Share.allow_no_more_excess(edit self, job: Job) {
+  @excess = Frozen.of(List.filled_by(job.items.size, index => {
+    project(job.items[index], @orders[index]).map(week => costs.cases_over(job.items[index], week))
+  }))
+}
+
+// Has the suppliers that offer free delivery try for it, in the room that's still left.
+fn earn_free_delivery(site: Warehouse, edit shares: [Share], old_shares: [Share], free: [i128]) {
+  var left = room_left(shares, old_shares, free)
   offers = positions_where(site.suppliers, supplier => supplier.free_delivery_from is not none)
   for at in offers {
     next = rescheduled(site, shares[at], left)

@@ -111,6 +111,41 @@ test "a top-up is made once another supplier's has left room for it" {
   expect shares[0].orders[0] == [0, 0, 2, 0] and shares[1].orders[0] == [2, 0, 0, 0]
 }
 
+// The old plan buys a case in week 2, which is still open when the one on order comes.
+fn crowded_plates() -> Item {
+  Item {
+    case_size: 10,
+    max_cases: 1,
+    shelf_life: 2,
+    on_order: [0, 0, 0, 1],
+    demand: [0, 0, 4, 0, 9],
+  }
+}
+
+test "an order comes sooner if its leftovers would put the item over its limit" {
+  expect orders_with([100], [crowded_plates()], 0) == [[0, 1, 0, 0, 0]]
+}
+
+test "the limit is kept with an extra truck, if the plan still costs no more than the old one" {
+  masks = Item { shelf_life: 9, on_order: [0, 0, 1], demand: [0, 0, 1, 0, 0] }
+  gloves = Item { supplier: 1, shelf_life: 9, demand: [1, 1, 0, 0, 0] }
+  expect orders_with([100, 100], [crowded_plates(), masks, gloves], 0)[0] == [0, 1, 0, 0, 0]
+  expect orders_with([100, 99], [crowded_plates(), masks, gloves], 0)[0] == [0, 0, 1, 0, 0]
+}
+
+test "two suppliers don't both spend the same saving" {
+  masks = Item { shelf_life: 9, on_order: [0, 0, 1], demand: [0, 0, 1, 0, 0] }
+  items = [
+    crowded_plates(),
+    Item { ..crowded_plates(), supplier: 1 },
+    masks,
+    Item { ..masks, supplier: 1 },
+    Item { supplier: 2, shelf_life: 9, demand: [1, 1, 0, 0, 0] },
+  ]
+
+  expect orders_with([100, 100, 199], items, 0)[..2] == [[0, 1, 0, 0, 0], [0, 0, 1, 0, 0]]
+}
+
 test "the old orders stay when nothing is saved, or a supplier has no items" {
   expect orders_with([1, 100], [vaccine(0)], 40) == [[1, 1]]
 }

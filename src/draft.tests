@@ -63,6 +63,22 @@ test "a top-up keeps to the item's limit, in the week that it comes and while it
   expect topped_up(job_of([on_order], 50, free_delivery_from: 500)) == [[4, 0, 9]]
 }
 
+// The old plan has 3 cases in week 2, one of them opened. Here that one has expired by then.
+test "a top-up isn't held in a week that's over, even if the old plan was as far over" {
+  plates = Item {
+    case_size: 10,
+    case_price: 1,
+    max_cases: 2,
+    shelf_life: 2,
+    demand: [8, 7, 20, 40],
+  }
+
+  job = job_of([plates], 50, free_delivery_from: 3)
+  var draft = Draft.of(job, [[2, 0, 2, 4]])
+  draft.top_up(job)
+  expect draft.orders == [[2, 0, 2, 4]]
+}
+
 test "an order of a billion cases is topped up at once" {
   item = Item {
     ..gloves([1, 1_000_000_000]),

@@ -21,6 +21,7 @@ pub data Job {
   excess: List<List<Size>>,  // for each item and week, the cases by which it may be over its limit
   room: List<i128>,  // for each week, the milliliters of the cold room that these items may take
   rent: Rent = Rent {},
+  fine: i128 = 0,  // a made-up price for each week in which an item is over its limit
 }
 
 // Returns the first week from `start` on when an order can arrive, or else the end of the plan.
@@ -40,6 +41,7 @@ pub type Schedule {
   pub readonly cost: i128 = 0,               // charges, holding and waste, in cents
   pub readonly waste_ahead: i128 = 0,        // the cost of the leftovers that will expire unused
   pub readonly cold_space: List<i128> = [],  // for each week
+  pub readonly weeks_over: Size = 0,         // for how long each item is over its limit, added up
   pub readonly last_truck: Size? = none,
   shelves: List<Shelf>,  // what's left of each item
   deliveries: List<Frozen<Delivery>> = [],
@@ -47,9 +49,10 @@ pub type Schedule {
 
 pub fn Schedule.next_week(self) -> Size { @cold_space.size }
 
-// What a schedule has cost so far, or is already bound to, along with the rent for its space.
+// What a schedule has cost so far, or is already bound to, along with its rent and fines.
 pub fn Schedule.outlook(self, job: Job) -> i128 {
-  @cost + @waste_ahead + @cold_space.sum() * job.rent.cents / job.rent.per_milliliters
+  rent = @cold_space.sum() * job.rent.cents / job.rent.per_milliliters
+  @cost + @waste_ahead + rent + job.fine * @weeks_over
 }
 
 // Covers the weeks before the supplier can deliver. Returns none if they overfill the room.
@@ -178,9 +181,13 @@ fn Schedule.after(self, job: Job, take cases: List<Size>, end: Size) -> Schedule
     for at in start..end {
       ordered = if at == start { cases[index] } else { 0 }
       week = run_week(item, edit next.shelves[index], at, ordered)
-      if week.on_hand() < job.needs[index][at] or job.is_crowded(index, at, week) { return none }
-      if costs.cases_over(item, week) > 0 and @is_early(job, index, cases[index], at) {
-        return none
+      if week.on_hand() < job.needs[index][at] { return none }
+      if costs.cases_over(item, week) > 0 {
+        if job.is_crowded(index, at, week) or @is_early(job, index, cases[index], at) {
+          return none
+        }
+
+        next.weeks_over += 1
       }
 
       if week.received > 0 {

@@ -39,13 +39,24 @@ fn search(job: Job, may_keep: fn(Schedule) -> Bool, tops_up: Bool = false) -> Sc
     for at, start in take tried {
       some(schedule) = reached[at] else continue
 
-      // If no truck has been needed yet, it might as well come later.
+      // If no truck has been needed yet, it might as well come later, unless that risks a fine.
       has_truck = schedule.last_truck != start.last_truck
-      if has_truck and may_catch_up(job, schedule, leader) { starts.push(start) }
+      if not has_truck and not may_avoid_fine(job, start.next_week(), end) { continue }
+      if may_catch_up(job, schedule, leader) { starts.push(start) }
     }
   }
 
   best[0]
+}
+
+// Says whether something that comes in the week `start` could be held until the week `end`, and
+// would then expire just as its item may be over its limit.
+fn may_avoid_fine(job: Job, start: Size, end: Size) -> Bool {
+  job.fine > 0 and any index, item in job.items {
+    expiry = start + item.shelf_life
+    excess = job.excess[index]
+    end < expiry < job.room.size and excess[end - 1] == 0 and excess[expiry] > 0
+  }
 }
 
 // Of the schedules that leave the same stock, only the cheapest is of any use.

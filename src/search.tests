@@ -66,6 +66,12 @@ test "a week whose needs don't fit is no further over, and doesn't cost the othe
   expect orders_for(job_of([saline], 100, closed: [false, false, false, true])) == [[2, 0, 6, 0, 1]]
 }
 
+// The old plan has 3 cases in week 2, one of them opened. Here that one has expired by then.
+test "an early case doesn't take the place of leftovers in a week that may be over" {
+  plates = Item { case_size: 10, max_cases: 2, shelf_life: 2, demand: [8, 7, 20, 8] }
+  expect orders_for(job_of([plates], 20)) == [[2, 0, 2, 1]]
+}
+
 test "a purchase rides on a truck that's coming anyway" {
   items = [
     Item { shelf_life: 9, on_order: [0, 1], demand: [0, 1, 0, 0] },
