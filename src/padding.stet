@@ -32,13 +32,41 @@ pub fn overbought_week(supplier: Supplier, item: Item, orders: [Size]) -> Size? 
   if item.max_cases is none { return none }
   weeks = project(item, orders)
   is_over = weeks.map(week => costs.cases_over(item, week) > 0)
+  prove every at, over in is_over {
+    over == (costs.excess_cases(item, units_on_hand(item, orders, at)) > 0)
+  }
+
   var stock = opening_shelf(item)
   for arrival, cases in orders {
+    invariant every later: Int {
+      in_date(stock.lots, later) == left_in_date(item, orders, arrival, later)
+    }
+
+    invariant every past in 0..arrival {
+      if orders[past] > 0 {
+        rules.is_missed_when_over(
+          supplier,
+          item,
+          orders,
+          orders.with_item_at(past, orders[past] - 1),
+          past,
+        )
+      }
+    }
+
     if cases > 0 {
-      week = arrival + try is_over[arrival..].find(true)
-      later = supplier.next_opening(week + 1, orders.size)
-      if later == orders.size { return none }
-      if not would_miss_a_case(item, orders, weeks, stock, arrival, later) { return week }
+      spec fewer = orders.with_item_at(arrival, cases - 1)
+      if is_over[arrival..].find(true) is some(gap) {
+        week = arrival + gap
+        later = supplier.next_opening(week + 1, orders.size)
+        if later < orders.size
+            and not would_miss_a_case(item, orders, weeks, stock, arrival, later) {
+          prove not rules.is_missed_when_over(supplier, item, orders, fewer, arrival)
+          return week
+        }
+      }
+
+      prove rules.is_missed_when_over(supplier, item, orders, fewer, arrival)
     }
 
     _ = run_week(item, edit stock, arrival, cases)

@@ -116,15 +116,27 @@ pub spec fn pads_no_order(plan: Plan) -> Bool {
   every ledger in plan.ledgers { needs_every_case(ledger.item, ledger.orders) }
 }
 
-// If the item is over its limit in some week, every case that has come by then is needed before
-// another truck could come.
+// If the item is over its limit in any week from `arrival` on, the `fewer` orders would fall short
+// before another truck could come.
+pub spec fn is_missed_when_over(
+  supplier: Supplier,
+  item: Item,
+  orders: [Size],
+  fewer: [Size],
+  arrival: Int,
+) -> Bool {
+  every week in arrival..orders.size, later in (week + 1)..orders.size {
+    if excess_cases(item, units_on_hand(item, orders, week)) > 0 and may_arrive(supplier, later) {
+      provides_less(item, orders, fewer, later)
+    }
+  }
+}
+
+// No week that's over the item's limit holds a case that a later truck could bring.
 pub spec fn is_over_only_by_need(supplier: Supplier, item: Item, orders: [Size]) -> Bool {
-  every arrival, cases in orders {
-    every week in arrival..orders.size, later in (week + 1)..orders.size {
-      is_over = excess_cases(item, units_on_hand(item, orders, week)) > 0
-      if cases > 0 and is_over and may_arrive(supplier, later) {
-        provides_less(item, orders, orders.with_item_at(arrival, cases - 1), later)
-      }
+  every week, cases in orders {
+    if cases > 0 {
+      is_missed_when_over(supplier, item, orders, orders.with_item_at(week, cases - 1), week)
     }
   }
 }

@@ -32,6 +32,12 @@ pub fn Supplier.can_deliver(self, week: Size) -> Bool {
 
 // Returns the first of the weeks `start..end` in which an order can arrive, or else `end`.
 pub fn Supplier.next_opening(self, start: Size, end: Size) -> Size {
+  claim if start <= end {
+    start <= result <= end and (result == end or rules.may_arrive(self, result))
+  }
+
+  claim every passed in start..result { not rules.may_arrive(self, passed) }
+
   var week = start
   while week < end and not @can_deliver(week) { week += 1 }
   week
