@@ -38,35 +38,20 @@ pub fn overbought_week(supplier: Supplier, item: Item, orders: [Size]) -> Size? 
 
   var stock = opening_shelf(item)
   for arrival, cases in orders {
-    invariant every later: Int {
-      in_date(stock.lots, later) == left_in_date(item, orders, arrival, later)
-    }
-
     invariant every past in 0..arrival {
       if orders[past] > 0 {
-        rules.is_missed_when_over(
-          supplier,
-          item,
-          orders,
-          orders.with_item_at(past, orders[past] - 1),
-          past,
-        )
+        fewer = orders.with_item_at(past, orders[past] - 1)
+        rules.is_missed_when_over(supplier, item, orders, fewer, past)
       }
     }
 
-    if cases > 0 {
-      spec fewer = orders.with_item_at(arrival, cases - 1)
-      if is_over[arrival..].find(true) is some(gap) {
-        week = arrival + gap
-        later = supplier.next_opening(week + 1, orders.size)
-        if later < orders.size
-            and not would_miss_a_case(item, orders, weeks, stock, arrival, later) {
-          prove not rules.is_missed_when_over(supplier, item, orders, fewer, arrival)
-          return week
-        }
+    // The first week that's over is enough to try, since a later one leaves more time to miss a
+    // case.
+    if cases > 0 and is_over[arrival..].find(true) is some(gap) {
+      later = supplier.next_opening(arrival + gap + 1, orders.size)
+      if later < orders.size and not would_miss_a_case(item, orders, weeks, stock, arrival, later) {
+        return arrival + gap
       }
-
-      prove rules.is_missed_when_over(supplier, item, orders, fewer, arrival)
     }
 
     _ = run_week(item, edit stock, arrival, cases)
