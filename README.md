@@ -3,8 +3,9 @@
 Times a hospital warehouse's orders around shared delivery charges and shelf life. The old Python
 module, legacy/reorder.py, orders each item as it runs low. restock keeps that module's stock
 projection, and chooses the weeks in which each supplier's truck comes, buying some things early
-while watching expiry dates and cold room space. Both plans work around suppliers' closures. The new
-one also tops up trucks from later orders, where that earns free delivery and lowers the total.
+while watching expiry dates, cold room space and each item's own shelf space. Both plans work around
+suppliers' closures. The new one also tops up trucks from later orders, where that earns free
+delivery and lowers the total.
 
 Building it takes Stet, Python 3.11 or later, and a C compiler. Keep main.foreign, which is built
 beside the program, in the same folder.
@@ -16,7 +17,7 @@ That prints [examples/hospital.txt](examples/hospital.txt): an order calendar, e
 and charge, both plans' costs, and each item's stock balance. In the calendar, "Early" is how many of
 the cases aren't needed until a later week. "Purchases" is the price of a plan's new orders, and
 isn't part of its total. Warnings follow if an item runs out before an order can arrive or while its
-supplier is closed, or if the cold room is overfull.
+supplier is closed, if an item is over its limit, or if the cold room is overfull.
 
                              Old plan   New plan     Change
     Trucks                         15          6         -9
@@ -27,17 +28,17 @@ supplier is closed, or if the cold room is overfull.
     Purchases               21,245.50  21,245.50       0.00
 
 A year for 5,000 items from 60 suppliers takes about 8 seconds, or about 10 if they all close and
-offer free delivery. Twice the weeks can take six times as long if trucks are far apart, so ten years
-of 100 slow-moving items take about 30 seconds.
+offer free delivery. It takes about as long if every item has a limit. Twice the weeks can take six
+times as long if trucks are far apart, so ten years of 100 slow-moving items take about 30 seconds.
 
 The exit code is 0 for a plan, even with warnings, 1 if the old module failed or a check below did,
 2 for bad input, and 3 if output was lost, or 141 if a pipe was closed. It's 101 for a crash, as when
 the old module calls `sys.exit`.
 
 ## The warehouse file
-[examples/hospital.json](examples/hospital.json) has every field but `closed` and
-`free_delivery_from`. Quantities are whole units, unless they're called cases. Money has up to two
-decimal places, and liters up to three.
+[examples/hospital.json](examples/hospital.json) has every field but `closed`, `free_delivery_from`
+and `max_cases`. Quantities are whole units, unless they're called cases. Money has up to two decimal
+places, and liters up to three.
 
 | Field | Meaning | If it's left out |
 |-|-|-|
@@ -53,6 +54,7 @@ decimal places, and liters up to three.
 | `case_size`, `case_price` | The units in a case, and its price. | |
 | `holding_per_case_week` | What it costs to keep a case for a week. | |
 | `cold_liters_per_case` | The cold space that a case takes. | It isn't kept cold. |
+| `max_cases` | The most cases that its space holds, from 1 to a billion. They're counted just after the week's trucks come, and an opened case counts. The old plan takes no notice of it. | It has no limit. |
 | `shelf_life_weeks` | How long a delivery lasts, counting the week it comes. | It doesn't expire. |
 | `safety_stock` | The least that a week should end with. | 0 |
 | `stock` | The lots on hand. Each has `units`, and may have `expires`, its last good day. A lot without one lasts as long as a delivery in the first week. | None |
@@ -62,8 +64,8 @@ decimal places, and liters up to three.
 ## How sure it is
 **Proved,** for any warehouse and any orders. The proofs don't rule out a crash.
 - *Reading.* Once the JSON is parsed, the warehouse has just the file's suppliers, items, lots,
-  quantities, prices and shelf lives. A lot is in date in just the weeks that it's good on all seven
-  days, or if it has no date, until its item's shelf life has passed. A supplier is closed in just
+  quantities, prices, limits and shelf lives. A lot is in date in just the weeks that it's good on all
+  seven days, or if it has no date, until its item's shelf life has passed. A supplier is closed in just
   the weeks whose first day is in one of its periods. A parsed file is refused only if it repeats a
   name exactly, names an unknown supplier, has the wrong number of weeks, has a closure that ends
   before it starts, or reaches the end of the year 9999, and then it always is.
@@ -75,7 +77,8 @@ decimal places, and liters up to three.
   price of all its cases, new or already on order. It's free exactly when they reach the supplier's
   amount or the charge is zero, and is otherwise charged in full. Purchases are the price of the new
   orders. Holding and cold space are those of the fewest cases that hold each item, and each week's
-  waste of an item is valued to the nearest cent.
+  waste of an item is valued to the nearest cent. An item is over its limit exactly when it has more
+  units than that many cases hold, and by the fewest cases that hold the rest.
 
 **Checked on every run,** since nothing is proved of Python or of the search. It's proved that the
 two plans that a report is made from keep these rules, for every item and week. A run that finds one
@@ -86,6 +89,9 @@ broken prints no plan, and exits with 1.
 - No demand that the old plan met goes unmet.
 - The new plan keeps the safety stock that the old one kept.
 - It overfills the cold room only in weeks when the old plan did, and by no more.
+- It has an item over its limit only in weeks when the old plan did, and by no more. Such a week holds
+  no case that a later truck could bring, unless none of that item's orders is larger than the old
+  plan's for the same week.
 - Its charges, holding and waste add up to no more than the old plan's.
 - None of its orders is padded: leaving out any one case would cost some week demand or safety stock.
 
@@ -101,11 +107,16 @@ plans never refuses a new plan that keeps them.
 - That no top-up is left which would keep every rule and lower the total. Small warehouses are
   checked against every possible one.
 - The way from a checked plan to the printed report, and the exit codes. A separate model follows
-  the printed calendar, and checks every figure, date and warning. test/replay.py and
-  test/large_terms.py do that at full size, and test/odd_sites.py for small, awkward warehouses.
+  the printed calendar, and checks every figure, date and warning. test/replay.py,
+  test/large_terms.py and test/large_limits.py do that at full size, and test/odd_sites.py for small,
+  awkward warehouses.
 
 The search doesn't promise the cheapest plan. On small one-supplier cases, compared with every choice
 of weeks, it matched the cheapest whenever nothing expired, and at least 98 times in 100 when stock
 did. Scarce cold space is divided among suppliers by a rule of thumb, which misses the cheapest plan
 more often. A truck is topped up with one item at a time, so two that would make it free only
 together may be missed.
+
+If an item's stock doesn't expire, it's over its limit only in weeks when any plan that meets its
+demand and safety stock would be. If it does, buying sooner can clear a week, since the leftovers are
+gone by then. The search looks for that, but may miss it.
