@@ -89,9 +89,9 @@ broken prints no plan, and exits with 1.
 - No demand that the old plan met goes unmet.
 - The new plan keeps the safety stock that the old one kept.
 - It overfills the cold room only in weeks when the old plan did, and by no more.
-- It has an item over its limit only in weeks when the old plan did, and by no more. Such a week holds
-  no case that a later truck could bring, unless none of that item's orders is larger than the old
-  plan's for the same week.
+- It has an item over its limit only in weeks when the old plan did, and by no more. While the item
+  is over, it has no case that a later truck could bring, unless none of its orders is larger than the
+  old plan's for the same week.
 - Its charges, holding and waste add up to no more than the old plan's.
 - None of its orders is padded: leaving out any one case would cost some week demand or safety stock.
 
