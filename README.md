@@ -70,38 +70,42 @@ places, and liters up to three.
   name exactly, names an unknown supplier, has the wrong number of weeks, has a closure that ends
   before it starts, or reaches the end of the year 9999, and then it always is.
 - *The stock projection.* For every item, opening stock plus receipts equals use, waste and closing
-  stock, and receipts are whole cases. Every week's demand is met from all the stock that's in date,
-  oldest first, and never from expired stock. Nothing is thrown out before its date, and demand goes
-  unmet only when nothing is left.
+  stock, and receipts are whole cases. Demand is met oldest first, and never from expired stock. It
+  goes unmet only when nothing in date is left. A lot is thrown out as soon as it isn't in date for a
+  whole week, which may be up to six days before its last good day.
 - *A plan's sums.* A supplier has one truck in each week in which it delivers, and its goods are the
   price of all its cases, new or already on order. It's free exactly when they reach the supplier's
   amount or the charge is zero, and is otherwise charged in full. Purchases are the price of the new
   orders. Holding and cold space are those of the fewest cases that hold each item, and each week's
   waste of an item is valued to the nearest cent. An item is over its limit exactly when it has more
-  units than that many cases hold, and by the fewest cases that hold the rest.
+  units than `max_cases` cases hold. It's over by the fewest cases that hold the rest.
 
-**Checked on every run,** since nothing is proved of Python or of the search. It's proved that the
-two plans that a report is made from keep these rules, for every item and week. A run that finds one
-broken prints no plan, and exits with 1.
-- Python's projection of both plans equals the proved one.
+**Checked on every run,** since nothing is proved of Python or of the search. A run that finds one of
+these rules broken prints no plan, and exits with 1. It's proved that the two plans behind a report
+keep the rules, for every item and week, and that the comparison never refuses a new plan that does.
+src/rules.stet states all but the first.
+- Both plans' stock figures are those of the proved projection.
 - In both plans, no new order arrives within the lead time or while its supplier is closed, and an
   item runs short only in a week that no delivery could reach in date.
 - No demand that the old plan met goes unmet.
-- The new plan keeps the safety stock that the old one kept.
+- The new plan keeps the safety stock that the old one kept. A week below it gets no warning.
 - It overfills the cold room only in weeks when the old plan did, and by no more.
-- It has an item over its limit only in weeks when the old plan did, and by no more. While the item
-  is over, it has no case that a later truck could bring, unless none of its orders is larger than the
-  old plan's for the same week.
-- Its charges, holding and waste add up to no more than the old plan's.
+- It has an item over its limit only in weeks when the old plan did, and by no more.
+- While an item is over its limit, it holds no newly ordered case that could have waited for a later
+  week. An item is exempt if no week brings more of it than in the old plan.
+- The new plan's charges, holding and waste add up to no more than the old plan's.
 - None of its orders is padded: leaving out any one case would cost some week demand or safety stock.
+  It may still buy early to earn free delivery, let some of that expire, and buy again.
 
-src/rules.stet states all of those but the first. It's also proved that the comparison of the two
-plans never refuses a new plan that keeps them.
+Several of these only compare the new plan with the old one. They don't show that a week which is over a
+limit, or below safety stock, had to be.
 
 **Only tested:**
-- Parsing the JSON, with its field names, defaults, limits and decimal places.
+- Parsing the JSON, with its field names, defaults, allowed ranges and decimal places.
+- That a run stops if Python's projection differs from the proved one.
 - That the old module orders the fewest cases and keeps safety stock, through closures too. No run
-  checks this, so a module that orders too much would make the saving look larger.
+  checks this, so a module that orders too much would make the saving look larger, and could leave
+  items over their limits.
 - That the search finds a plan that passes the checks, and saves anything, even when some week has
   no cold space to spare.
 - That no top-up is left which would keep every rule and lower the total. Small warehouses are
@@ -117,6 +121,7 @@ did. Scarce cold space is divided among suppliers by a rule of thumb, which miss
 more often. A truck is topped up with one item at a time, so two that would make it free only
 together may be missed.
 
-If an item's stock doesn't expire, it's over its limit only in weeks when any plan that meets its
-demand and safety stock would be. If it does, buying sooner can clear a week, since the leftovers are
-gone by then. The search looks for that, but may miss it.
+As long as the old module orders the fewest cases, an item whose stock doesn't expire is over its limit
+only when demand and safety stock, or what's on hand and on order, leave no choice. A perishable item
+may be over just because of leftovers, which would have expired in time if they'd come sooner. The
+search looks for such orders but may miss them, so some of its warnings could be avoided.
