@@ -1,9 +1,7 @@
 # Notes
 
 ## Open questions
-- How far should the plan go to clear a week that's over only because of leftovers? It moves its
-  supplier's trucks so that they expire sooner, if the plan still costs no more than the old one. It
-  doesn't put that one item on an earlier truck just to age it, so some such weeks keep their warning.
+None.
 
 ## What must always hold
 1. No demand that the old plan met goes unmet, for any item in any week.
@@ -19,7 +17,7 @@
    that the old module could have avoided is a fault, and no plan is printed.
 9. A truck is free exactly when its goods reach its supplier's amount, or its charge is zero.
 10. No order is padded: leaving out any one case in the calendar would cost some week demand or
-    safety stock. So nothing is bought just to earn free delivery.
+    safety stock.
 11. Buying early to save money never takes an item over its limit. A week in which the old plan has
     it over may stay so, by no more, and then holds no case that a later truck could bring.
 12. An item is warned of as over its limit in exactly the weeks when the new plan has it over.
@@ -27,8 +25,10 @@
 ## Other rules that a user would notice
 - Demand and safety stock come before an item's limit. If one week's needs, or a closure's, take more
   cases than its space holds, they're still ordered, and the week gets a warning.
-- The new plan spends its saving on trucks' weeks that leave items over their limits less often,
-  supplier by supplier in the file's order. It doesn't pay just to make such a week less far over.
+- The new plan may spend its whole saving on trucks' weeks that leave items over their limits less
+  often, supplier by supplier in the file's order. It doesn't pay just to make such a week less far
+  over, and no single item takes an earlier truck just to expire sooner.
+- Scarce cold space is divided by a rule of thumb, so a larger room can give a dearer plan.
 - The old module's way of ordering is right. In each week when an order can arrive, an item gets the
   fewest cases that meet demand and safety stock until the next such week, or for as long as that
   delivery lasts, if that's shorter. It makes no effort to earn free delivery.
@@ -40,11 +40,13 @@
   is closed too. A later one is reported as "while" the supplier "is closed".
 - The new plan never leaves a charged truck that could be made free by bringing forward some or all
   of one item's next order, if that would keep every rule above and lower the total.
-- A top-up that would leave some other case unneeded breaks rule 10, so it needn't be made.
-- The new plan may waste more, or buy more, if its total is lower.
+- A top-up uses one item. One that would leave some other case unneeded breaks rule 10, so it needn't
+  be made.
+- The new plan may waste more, or buy more, if its total is lower and no order is padded. That includes
+  choosing weeks that earn free delivery.
 - Oldest means first to expire. A lot with no date counts as fresh on the first day.
 - In each week, expired stock is thrown out, then trucks come, and then demand is met.
-- A lot that expires partway through a week is that week's waste, and meets none of its demand.
+- A lot meets no demand in a week that it doesn't last through, and is that week's waste.
 - Unmet demand is lost, and isn't carried into the next week.
 - Cold space and an item's limit are measured just after the trucks come, and holding is charged on a
   week's closing stock. For all three, an item's units are rounded up to whole cases.

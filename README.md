@@ -118,8 +118,8 @@ limit, or below safety stock, had to be.
 The search doesn't promise the cheapest plan. On small one-supplier cases, compared with every choice
 of weeks, it matched the cheapest whenever nothing expired, and at least 98 times in 100 when stock
 did. Scarce cold space is divided among suppliers by a rule of thumb, which misses the cheapest plan
-more often. A truck is topped up with one item at a time, so two that would make it free only
-together may be missed.
+more often, so a larger room can give a dearer plan. A top-up uses one item, so two that would make a
+truck free only together may be missed.
 
 As long as the old module orders the fewest cases, an item whose stock doesn't expire is over its limit
 only when demand and safety stock, or what's on hand and on order, leave no choice. A perishable item

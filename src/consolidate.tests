@@ -68,6 +68,12 @@ test "a truck is topped up even if the next then has to be topped up too" {
   expect new_orders(warehouse_of([offering(120, 600)], [gloves])) == [[4, 4, 6]]
 }
 
+test "weeks that earn free delivery may waste more, if the total is lower" {
+  plates = Item { case_size: 5, case_price: 5, shelf_life: 2, safety_stock: 10, demand: [0, 8, 0] }
+  expect orders_with([100], [plates], 0) == [[2, 2, 0]]
+  expect new_orders(warehouse_of([offering(100, 20)], [plates])) == [[4, 0, 2]]
+}
+
 // A third case in week 0 would be used in week 1, but the truck that covers the closure has plenty.
 test "a truck isn't topped up with a case that the next one makes needless" {
   plates = Item { case_price: 1, shelf_life: 2, safety_stock: 2, demand: [0, 1, 0] }

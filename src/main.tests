@@ -296,7 +296,7 @@ test "cases already on order count toward free delivery, in both plans" with sce
   expect_report(warehouse, report)
 }
 
-test "nothing is bought just to earn free delivery" with scenarios {
+test "no order is padded to earn free delivery" with scenarios {
   warehouse = `
     {"first_day": "2027-01-11", "weeks": 2, "cold_room_liters": 100,
     "suppliers": [{"name": "Northline", "delivery_charge": 120, "free_delivery_from": 500}],
