@@ -66,6 +66,25 @@ test "bad input is refused, with the reason" with scenarios {
   })
 }
 
+test "an unknown date or shelf life is bad input" with scenarios {
+  (fields, name) = each(
+    (`"shelf_life_weeks": 52, "stock": [{"units": 30, "expires": null}]`, "expires"),
+    (`"shelf_life_weeks": null`, "shelf_life_weeks"),
+  )
+  warehouse = `
+    {"first_day": "2027-01-11", "weeks": 2, "cold_room_liters": 0,
+    "suppliers": [{"name": "Polar", "delivery_charge": 100}], "items": [{"name": "Saline",
+    "supplier": "Polar", "case_size": 5, "case_price": 5, "holding_per_case_week": 1, FIELDS,
+    "demand": [10, 10]}]}
+    `
+
+  with_tool(() => {
+    write_file("warehouse.json", warehouse.replace("FIELDS", fields))
+    outcome = run_command("warehouse.json")
+    expect outcome.exit_code == 2 and outcome.stdout == "" and outcome.stderr.contains(name)
+  })
+}
+
 test "no plan is printed if the old module's answer is wrong" with scenarios {
   Legacy.project.answer_next([])
   with_tool(() => {
