@@ -94,6 +94,32 @@ test "any other limit is refused, by the field's name" {
   }
 }
 
+// Returns the path to every value inside this one, which is at `path`.
+fn paths_in(value: json.Tree, path: List<Text> = []) -> List<List<Text>> {
+  members = match value {
+    :object(fields) =>
+      List.filled_by(fields.names.size, at => (fields.names[at], fields.values[at]))
+    :list(values) => List.filled_by(values.size, at => ("{at}", values[at]))
+    else => return []
+  }
+
+  members.flat_map(((step, member)) => [path + [step]] + paths_in(member, path + [step]))
+}
+
+test "a null anywhere is refused, by its field's name" {
+  var file = json.parse(file_with()).tree()
+  path = each(paths_in(file))
+  field = path.last_where(step => step.to_int() is none) else panic("the file is an object")
+  expect file.put_at(path.map(step => step[..]), :null)
+
+  _ = read(file.json()) catch json.Error(e) {
+    expect "{e}".contains(field)
+    return
+  }
+
+  panic("a null at {path} was read")
+}
+
 test "a file that contradicts itself is refused" {
   expect read(file_with(suppliers: [supplier, supplier])) fails Mistake.repeated_supplier("Acme")
   expect read(file_with(items: [item_entry, item_entry])) fails Mistake.repeated_item("Insulin")
