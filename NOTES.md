@@ -66,4 +66,3 @@ None.
   that could overflow: over a billion units, a million units in a case, cases on order in a week or
   weeks of shelf life, 520 weeks of lead time, 10 million in money, 10,000 liters in a case or a
   billion in the room.
-- `max_cases` may be left out, but can't be `null`.

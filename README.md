@@ -38,7 +38,7 @@ the old module calls `sys.exit`.
 ## The warehouse file
 [examples/hospital.json](examples/hospital.json) has every field but `closed`, `free_delivery_from`
 and `max_cases`. Quantities are whole units, unless they're called cases. Money has up to two decimal
-places, and liters up to three.
+places, and liters up to three. A `null` in any field is bad input, and the message names the field.
 
 | Field | Meaning | If it's left out |
 |-|-|-|

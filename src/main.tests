@@ -60,7 +60,7 @@ test "bad input is refused, with the reason" with scenarios {
     expect run_changed(`"case_size": 12`, `"case_size": 0`)
       == refusal(2, `"items[1].case_size": must be 1 to 1000000`)
     expect run_changed(`"case_size": 12`, `"case_size": 12, "max_cases": null`)
-      == refusal(2, `"items[1]": max_cases can't be null`)
+      == refusal(2, `"items[1].max_cases": is null`)
     expect run_changed(`"weeks": 8`, `"weeks": 9`)
       == refusal(2, `"Exam gloves": demand has 8 weeks, but the plan has 9`)
   })

@@ -19,7 +19,7 @@ data WarehouseFile is Json {
   items: List<ItemEntry>,
 }
 
-data SupplierEntry is Json {
+data SupplierEntry {
   name: Name,
   delivery_charge: Price,
   free_delivery_from: Price?,
@@ -30,22 +30,27 @@ data SupplierEntry is Json {
 // Both days are included.
 data Closure is Json { from: time.Date, to: time.Date }
 
-data ItemEntry is Json {
+data ItemEntry {
   name: Name,
   supplier: Name,
   case_size: CaseSize,
   case_price: Price,
   holding_per_case_week: Price,
   cold_liters_per_case: CaseLiters = 0,
-  max_cases: MaxCases??,  // The inner none is a null, which mustn't pass for a missing field.
+  max_cases: MaxCases?,
   shelf_life_weeks: ShelfLife?,
   safety_stock: Units = 0,
   stock: List<LotEntry> = [],
   cases_on_order: List<CasesOnOrder> = [],
   demand: List<Units>,
-} where max_cases is not some(none), "max_cases can't be null"
+}
 
-data LotEntry is Json { units: Units, expires: time.Date? }
+data LotEntry { units: Units, expires: time.Date? }
+
+// A null may stand for something that isn't known, so it mustn't pass for a missing field.
+SupplierEntry is Json { null_is_none = false }
+ItemEntry is Json { null_is_none = false }
+LotEntry is Json { null_is_none = false }
 
 // A file that's well formed, but contradicts itself.
 pub type Mistake =
@@ -98,7 +103,7 @@ spec fn is_item_of(file: WarehouseFile, entry: ItemEntry, item: Item) -> Bool {
     and item.case_price == entry.case_price.units
     and item.holding_per_case == entry.holding_per_case_week.units
     and item.cold_space_per_case == entry.cold_liters_per_case.units
-    and item.max_cases == (entry.max_cases else none)
+    and item.max_cases == entry.max_cases
     and has_shelf_life
     and item.safety_stock == entry.safety_stock
     and item.on_order == entry.cases_on_order
@@ -240,7 +245,7 @@ fn WarehouseFile.item(self, entry: ItemEntry) -> Item {
     case_price: entry.case_price.units,
     holding_per_case: entry.holding_per_case_week.units,
     cold_space_per_case: entry.cold_liters_per_case.units,
-    max_cases: entry.max_cases else none,
+    max_cases: entry.max_cases,
     shelf_life,
     safety_stock: entry.safety_stock,
     opening_stock: entry.stock.map(lot => Lot {
