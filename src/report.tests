@@ -1,5 +1,5 @@
 import ./item { Item, Lot }
-import ./samples { warehouse_of }
+import ./samples { SampleWarehouse, sample_weeks, warehouse_of }
 
 fn clinic() -> Warehouse {
   warehouse_of(
@@ -129,6 +129,27 @@ test "items over their limits are listed after the shortages, and before the col
     Week of 2027-01-25: the cold room is over by 0.002 liters.
 
     """
+}
+
+test "an item has one warning in just the weeks that it lacks demand or safety stock" (
+  sample: SampleWarehouse,
+) {
+  var site = sample.warehouse()
+  for at, edit item in site.items { item.name = "Item {at}" }
+  plans = Comparison.make(site)
+  lines = full_report(plans).lines().map(line => "{line}")
+  for ledger in plans.new_plan.ledgers {
+    for week in 0..sample_weeks {
+      lacking = ledger.item.demand[week] + ledger.item.safety_stock - ledger.weeks[week].on_hand()
+      subject = "Week of {site.start_of(week)}: {ledger.item.name} is"
+      warned = lines.count(line => {
+        line.starts_with("{subject} short by ")
+          or line == "{subject} below its safety stock by {lacking}."
+      })
+
+      expect warned == Int(lacking > 0)
+    }
+  }
 }
 
 test "amounts are written exactly" {

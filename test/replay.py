@@ -236,6 +236,10 @@ def expected_warnings(site, plan):
                 cause = "before any order can arrive" if too_soon else f"while {supplier} is closed"
                 lines.append(f"Week of {day}: {name} is short by {unmet:,}, {cause}.")
         for item in site["items"]:
+            flow = plan.flows[item["name"]][week]
+            if flow.used == item["demand"][week] and (gap := item.get("safety_stock", 0) - flow.closing) > 0:
+                lines.append(f"Week of {day}: {item['name']} is below its safety stock by {gap:,}.")
+        for item in site["items"]:
             if over := cases_over(item, plan.flows[item["name"]][week]):
                 cases = "1 case" if over == 1 else f"{over:,} cases"
                 lines.append(f"Week of {day}: {item['name']} is over its limit by {cases}.")
