@@ -21,6 +21,7 @@ None.
 11. Buying early to save money never takes an item over its limit. A week in which the old plan has
     it over may stay so, by no more, and then holds no case that a later truck could bring.
 12. An item is warned of as over its limit in exactly the weeks when the new plan has it over.
+13. Every week that an item ends below its safety stock has a warning, of that or of a shortage.
 
 ## Other rules that a user would notice
 - Demand and safety stock come before an item's limit. If one week's needs, or a closure's, take more
@@ -36,6 +37,8 @@ None.
   as much safety stock, as the old plan did from the stock on hand and on order.
 - A supplier is closed for a week's truck only if it's closed on the day that the week begins. Orders
   may still be placed then, and lead times don't change.
+- A week's warnings are its shortages, its items below safety stock, its items over their limits, and
+  then the cold room. Items are in the file's order. One that's short gets no line for safety stock.
 - A shortage within the lead time is reported as "before any order can arrive", even if the supplier
   is closed too. A later one is reported as "while" the supplier "is closed".
 - The new plan never leaves a charged truck that could be made free by bringing forward some or all

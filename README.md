@@ -17,7 +17,8 @@ That prints [examples/hospital.txt](examples/hospital.txt): an order calendar, e
 and charge, both plans' costs, and each item's stock balance. In the calendar, "Early" is how many of
 the cases aren't needed until a later week. "Purchases" is the price of a plan's new orders, and
 isn't part of its total. Warnings follow if an item runs out before an order can arrive or while its
-supplier is closed, if an item is over its limit, or if the cold room is overfull.
+supplier is closed, if it ends a week below its safety stock or is over its limit, or if the cold room
+is overfull.
 
                              Old plan   New plan     Change
     Trucks                         15          6         -9
@@ -88,7 +89,7 @@ src/rules.stet states all but the first.
 - In both plans, no new order arrives within the lead time or while its supplier is closed, and an
   item runs short only in a week that no delivery could reach in date.
 - No demand that the old plan met goes unmet.
-- The new plan keeps the safety stock that the old one kept. A week below it gets no warning.
+- The new plan keeps the safety stock that the old one kept.
 - It overfills the cold room only in weeks when the old plan did, and by no more.
 - It has an item over its limit only in weeks when the old plan did, and by no more.
 - While an item is over its limit, it holds no newly ordered case that could have waited for a later
@@ -110,7 +111,7 @@ limit, or below safety stock, had to be.
   no cold space to spare.
 - That no top-up is left which would keep every rule and lower the total. Small warehouses are
   checked against every possible one.
-- The way from a checked plan to the printed report, and the exit codes. A separate model follows
+- The way from a checked plan to the printed report, its warnings and the exit codes. A model follows
   the printed calendar, and checks every figure, date and warning. test/replay.py,
   test/large_terms.py and test/large_limits.py do that at full size, and test/odd_sites.py for small,
   awkward warehouses.

@@ -150,6 +150,14 @@ fn warnings(site: Warehouse, plan: Plan) -> Text {
     }
 
     for ledger in plan.ledgers {
+      lacking = ledger.item.safety_stock - ledger.weeks[week].closing
+      is_short = ledger.weeks[week].used < ledger.item.demand[week]
+      if lacking <= 0 or is_short { continue }
+      name = printf.replace_control_chars(ledger.item.name)
+      lines.add("{when}: {name} is below its safety stock by {lacking.with_commas()}.\n")
+    }
+
+    for ledger in plan.ledgers {
       cases = costs.cases_over(ledger.item, ledger.weeks[week])
       if cases == 0 { continue }
       name = printf.replace_control_chars(ledger.item.name)
