@@ -271,12 +271,12 @@ def read_calendar(site, rows):
     return orders, early
 
 
-def check(site):
+def check(site, timeout=None):
     """Checks the whole report, and returns both plans and the seconds that it took."""
     with open("site.json", "w") as file:
         json.dump(site, file)
     started = time.monotonic()
-    report = subprocess.check_output([os.environ["PROGRAM"], "site.json"], text=True)
+    report = subprocess.check_output([os.environ["PROGRAM"], "site.json"], text=True, timeout=timeout)
     seconds = time.monotonic() - started
     sections = report.split("\n\n")
     truck_rows = table_rows(sections.pop(1)) if sections[1].startswith("Deliveries\n") else None
