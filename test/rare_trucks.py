@@ -32,6 +32,18 @@ def steady_site(weeks, items, suppliers, room, free_from, **fields):
     }
 
 
+# Each of these makes a different part of the search work hard.
+HABITS = {
+    "nothing expires": {},
+    "cheap holding": {"shelf_life_weeks": 260, "holding_per_case_week": 0.01},
+    "free trucks within reach": {"shelf_life_weeks": 260, "case_price": 200},
+    "standing orders": {"shelf_life_weeks": 260, "case_size": 1, "cases_on_order": [1] * 520},
+    "a large safety stock": {"shelf_life_weeks": 260, "safety_stock": 100},
+    "slow movers": {"shelf_life_weeks": 260, "case_size": 500},
+    "long-dated stock": {"shelf_life_weeks": 260, "stock": [{"units": 900, "expires": "2035-01-01"}]},
+}
+
+
 def timed_total(label, site, promised_seconds):
     _, new, seconds = check(site, timeout=ALLOWANCE * promised_seconds)
     print(f"{label}: {seconds:.1f} s")
@@ -43,3 +55,7 @@ if __name__ == "__main__":
     assert timed_total("a year", year, 10) <= 180_000
     ten_years = steady_site(520, 100, 20, 30_000, 50_000, shelf_life_weeks=260)
     assert timed_total("ten years", ten_years, 30) * 100 <= 13_740_04
+
+    # A tenth of that warehouse gets a tenth of the time.
+    for habit, fields in HABITS.items():
+        timed_total(habit, steady_site(520, 10, 2, 3_000, 50_000, **fields), 3)
