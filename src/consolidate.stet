@@ -107,7 +107,7 @@ fn clear_shelves(site: Warehouse, edit shares: [Share], old_shares: [Share], fre
     schedule = search.cheapest_schedule(job) else continue
     if schedule.weeks_over >= share.weeks_over() or schedule.cost > budget { continue }
 
-    next = share.following(schedule)
+    next = share.following(job, schedule)
     trade_room(edit left, share, next)
     saving = budget - next.cost
     share = next
@@ -160,7 +160,7 @@ fn rescheduled(site: Warehouse, share: Share, free: [i128]) -> Share {
   job = job_for(site, share, free)
   schedule = search.schedule_with_top_ups(job) else return share
   if schedule.cost >= share.cost { return share }
-  next = share.following(schedule)
+  next = share.following(job, schedule)
   for index, item in job.items {
     if padded_week(item, next.orders[index]) is not none { return share }
     if overbought_week(job.supplier, item, next.orders[index]) is not none { return share }
@@ -197,14 +197,15 @@ fn job_for(site: Warehouse, share: Share, free: [i128], rent: Rent = Rent {}) ->
 
 // Returns a cheaper share that fits, or else this one.
 fn improved(site: Warehouse, share: Share, free: [i128], rent: Rent) -> Share {
-  schedule = search.cheapest_schedule(job_for(site, share, free, rent)) else return share
+  job = job_for(site, share, free, rent)
+  schedule = search.cheapest_schedule(job) else return share
   if schedule.cost >= share.cost { return share }
-  share.following(schedule)
+  share.following(job, schedule)
 }
 
-fn Share.following(self, schedule: Schedule) -> Share {
+fn Share.following(self, job: Job, schedule: Schedule) -> Share {
   orders = Frozen.of(List.filled_by(@positions.size, index => schedule.orders(index)))
-  Share { ..self, orders, cost: schedule.cost, cold_space: schedule.cold_space }
+  Share { ..self, orders, cost: schedule.cost, cold_space: schedule.cold_space(job) }
 }
 
 fn positions_where<T>(values: [T], matches: fn(T) -> Bool) -> List<Size> {

@@ -3,7 +3,7 @@
 import time
 import ./item { Cents, Item, Lot, Milliliters }
 import ./ledger { Ledger }
-import ./schedule { Job }
+import ./schedule { Job, Schedule }
 import ./warehouse { LeadWeeks, Supplier, Warehouse }
 
 pub const sample_weeks = 7
@@ -65,6 +65,16 @@ pub fn job_of(
     excess: ledgers.map(ledger => ledger.cases_over()),
     room: List.filled(items[0].demand.size, i128(room)),
   }
+}
+
+// Adds a truck in the next week that covers the weeks before `end`, if that keeps the rules.
+pub fn extended(schedule: Schedule, job: Job, end: Size) -> Schedule? {
+  var next = schedule.with_truck(job)
+  while next.next_week < end {
+    if not next.cover_more(job) { return none }
+  }
+
+  next
 }
 
 pub data SampleSupplier {

@@ -4,9 +4,10 @@
 // last until the next. Anything more would be older by then, and would have to be held, which only
 // free delivery can make up for.
 import ./costs
-import ./item { Item, Lot }
-import ./projection { Week, opening_shelf, run_week }
+import ./item { Item }
+import ./projection { Week, opening_shelf, project, run_week }
 import ./shelf { Shelf }
+import ./supply { Supply }
 import ./warehouse { Supplier }
 
 // A made-up weekly price for cold space, which steers the search and is never part of a plan's
@@ -33,101 +34,229 @@ pub fn Job.is_crowded(self, index: Size, at: Size, week: Week) -> Bool {
   over > 0 and over > @excess[index][at]
 }
 
-// The new cases of each of the job's items.
-data Delivery { week: Size, cases: List<Size> }
-
-// Covers the weeks before `next_week()`.
+// Covers the weeks before `next_week`. Its last truck can be loaded to cover more of them.
 pub type Schedule {
-  pub readonly cost: i128 = 0,               // charges, holding and waste, in cents
-  pub readonly waste_ahead: i128 = 0,        // the cost of the leftovers that will expire unused
-  pub readonly cold_space: List<i128> = [],  // for each week
-  pub readonly weeks_over: Size = 0,         // for how long each item is over its limit, added up
-  pub readonly last_truck: Size? = none,
-  shelves: List<Shelf>,  // what's left of each item
-  deliveries: List<Frozen<Delivery>> = [],
-}
+  pub readonly next_week: Size = 0,
+  pub readonly cost: i128 = 0,  // charges, holding and waste, in cents
+  pub readonly weeks_over: Size = 0,  // for how long each item is over its limit, added up
+  pub readonly outlook: i128 = 0,  // the cost, with rent, fines and the waste that's bound to come
+  space_rented: i128 = 0,  // the cold space of all the weeks, added up
 
-pub fn Schedule.next_week(self) -> Size { @cold_space.size }
-
-// What a schedule has cost so far, or is already bound to, along with its rent and fines.
-pub fn Schedule.outlook(self, job: Job) -> i128 {
-  rent = @cold_space.sum() * job.rent.cents / job.rent.per_milliliters
-  @cost + @waste_ahead + rent + job.fine * @weeks_over
+  // The rest is about the last truck, and the weeks since.
+  pub readonly has_delivery: Bool = false,  // counting the cases already on order
+  pub readonly truck_week: Size = 0,
+  goods: i128? = none,        // what's on it, or none if it needn't come
+  spare_space: i128? = none,  // the least that any week has left for more cases
+  supplies: List<Supply>,     // for each of the job's items
+  needed_by: List<Size>,      // the last week in which a truck could bring each item's last case
+  // how many of each could be used in date, if that's been worked out
+  most_cases: List<Size?> = [],
+  before: Frozen<Schedule>? = none,
 }
 
 // Covers the weeks before the supplier can deliver. Returns none if they overfill the room.
 pub fn Schedule.lead_time(job: Job) -> Schedule? {
-  opening = Schedule { shelves: job.items.map(item => opening_shelf(item)) }
-  opening.after(job, List.filled(job.items.size, Size(0)), job.next_opening(0))
+  var schedule = Schedule {
+    supplies: job.items.map(item => Supply(item, opening_shelf(item), 0)),
+    needed_by: List.filled(job.items.size, Size(0)),
+  }
+
+  if schedule.run_until(job, job.next_opening(0)) { schedule } else { none }
 }
 
-// Adds a truck in the next week that covers the weeks before `end`, or none if nothing is needed.
-// Returns none if its load would expire too soon, or wouldn't fit in the cold room or on a shelf.
-pub fn Schedule.extended(self, job: Job, end: Size) -> Schedule? {
-  require job.next_opening(end) == end  // Another truck has to be able to follow.
-
-  @after(job, @cases_until(job, end), end)
+// Adds a truck in the next week, which is empty until it covers some weeks.
+pub fn Schedule.with_truck(self, job: Job) -> Schedule {
+  Schedule {
+    next_week: @next_week,
+    cost: @cost,
+    weeks_over: @weeks_over,
+    outlook: @outlook,
+    space_rented: @space_rented,
+    truck_week: @next_week,
+    supplies: List.filled_by(job.items.size, index => {
+      Supply(job.items[index], @supplies[index].shelf, @next_week)
+    }),
+    needed_by: List.filled(job.items.size, @next_week),
+    before: Frozen.of(self),
+  }
 }
 
-// Adds the same truck as `extended`, but made free by more cases of one item, which later weeks
+// Loads the last truck to last until the next week in which another could come. Returns false if
+// that would expire too soon, or wouldn't fit in the cold room or on a shelf. The schedule is then
+// of no more use.
+pub fn Schedule.cover_more(edit self, job: Job) -> Bool {
+  end = job.next_opening(@next_week + 1)
+  var late = List<(Size, Size)>()
+  for index, item in job.items {
+    cases = cases_needed(item, job.needs[index], @supplies[index].shelf, @next_week, end)
+    if cases == 0 { continue }
+    @needed_by[index] = @next_week
+    if @supplies[index].is_in_date(@next_week) {
+      if not @has_space(job, index, cases) { return false }
+      @add_cases(job, index, cases)
+    } else {
+      if not @supplies[index].is_outlasted() { return false }
+      late.push((index, cases))
+    }
+  }
+
+  if not late.is_empty() { @reload(job, late) }
+  @run_until(job, end)
+}
+
+// Has each of the schedules cover more, and drops those that can't, or that can't do better than
+// the one before them.
+pub fn cover_more(job: Job, edit schedules: List<Schedule>) {
+  var kept = 0
+  for at in 0..schedules.size {
+    if not schedules[at].cover_more(job) { continue }
+    if kept > 0 and schedules[kept - 1].shadows(schedules[at], job) { continue }
+    schedules.swap(kept, at)
+    kept += 1
+  }
+
+  schedules.truncate(kept)
+}
+
+// Says whether this schedule will stay at least as cheap as the other, however far both are loaded.
+fn Schedule.shadows(self, other: Schedule, job: Job) -> Bool {
+  @truck_week == other.truck_week
+    and @outlook <= other.outlook
+    and @spare_space == other.spare_space
+    and every index, item in job.items { @supplies[index].is_like(other.supplies[index], item) }
+}
+
+// Says whether each week since the last truck could also have held these cases, without needing
+// them.
+fn Schedule.has_space(self, job: Job, index: Size, cases: Size) -> Bool {
+  space = i128(cases) * job.items[index].cold_space_per_case
+  cases <= @supplies[index].spare_cases
+    and not (space > 0 and @spare_space is some(spare) and space > spare)
+}
+
+fn Schedule.add_cases(edit self, job: Job, index: Size, cases: Size) {
+  item = job.items[index]
+  space = i128(cases) * item.cold_space_per_case
+  weeks_held = @next_week - @truck_week
+  @spare_space = @spare_space.map(spare => spare - space)
+  @cost += i128(cases) * item.holding_per_case * weeks_held
+  @space_rented += space * weeks_held
+  @add_goods(job, i128(cases) * item.case_price)
+  @supplies[index].add(item, cases)
+}
+
+fn Schedule.add_goods(edit self, job: Job, value: i128) {
+  if @goods is some(goods) { @cost -= job.supplier.charge_for(goods) }
+  goods = (@goods else 0) + value
+  @cost += job.supplier.charge_for(goods)
+  @goods = goods
+  @has_delivery = true
+}
+
+// Cases that have expired by now change each week differently. So this goes back to the truck's
+// week, and loads it with these `late` cases of some items as well as all that it had.
+fn Schedule.reload(edit self, job: Job, late: [(Size, Size)]) {
+  var cases = @supplies.map(supply => supply.cases)
+  for (index, more) in late { cases[index] += more }
+
+  var again = @before_truck().with_truck(job)
+  again.needed_by = @needed_by
+  for index, count in cases {
+    if count > 0 { again.add_cases(job, index, count) }
+  }
+
+  self = again
+}
+
+fn Schedule.before_truck(self) -> read Schedule {
+  before = @before else panic("the schedule has a truck")
+  before.value
+}
+
+// Runs the weeks before `end` with the cases that are loaded. Returns false if they break a rule.
+fn Schedule.run_until(edit self, job: Job, end: Size) -> Bool {
+  for at in @next_week..end {
+    var space: i128 = 0, on_order: i128? = none
+    for index, item in job.items {
+      week = @supplies[index].run_week(item, at)
+      if week.on_hand() < job.needs[index][at] { return false }
+      if @supplies[index].spare_cases < 0 and costs.cases_over(item, week) > 0 {
+        if job.is_crowded(index, at, week) or at < @needed_by[index] { return false }
+        @weeks_over += 1
+      }
+
+      if week.received > 0 { on_order = (on_order else 0) + costs.goods(item, at, 0) }
+      @cost += costs.holding(item, week) + costs.waste(item, week)
+      space += costs.cold_space(item, week)
+    }
+
+    spare = job.room[at] - space
+    if spare < 0 { return false }
+    @spare_space = min(@spare_space else spare, spare)
+    @space_rented += space
+
+    some(goods) = on_order else continue
+    if at == @truck_week { @add_goods(job, goods) } else { @cost += job.supplier.charge_for(goods) }
+    @has_delivery = true
+  }
+
+  @next_week = end
+  @update_outlook(job)
+  true
+}
+
+fn Schedule.update_outlook(edit self, job: Job) {
+  rent = @space_rented * job.rent.cents / job.rent.per_milliliters
+  @outlook = @cost + rent + job.fine * @weeks_over
+  for index, item in job.items { @outlook += @supplies[index].waste_from(item, @next_week) }
+}
+
+// Returns this schedule with its last truck made free by more cases of one item, which later weeks
 // need while they last. Returns none if that can't be done, or costs more to hold than it saves.
-pub fn Schedule.extended_free(self, job: Job, end: Size) -> Schedule? {
-  start = @next_week()
+pub fn Schedule.made_free(edit self, job: Job) -> Schedule? {
   amount = try job.supplier.free_delivery_from
-  var cases = @cases_until(job, end), goods: i128 = 0
-  for index, item in job.items { goods += costs.goods(item, start, cases[index]) }
+  goods = try @goods
   if goods == 0 or goods >= amount { return none }
 
   var best: (Size, Size)? = none, least = i128(job.supplier.delivery_charge)
   for index, item in job.items {
     if item.case_price == 0 { continue }
     extra = Int(amount - goods).ceil_div(item.case_price)
-    holding = i128(extra) * item.holding_per_case * (end - start)
-    if holding >= least or not @has_space(job, index, cases[index] + extra, end) { continue }
-    expiry = min(start + item.shelf_life, job.room.size)
-    if cases[index] + extra
-        <= cases_needed(item, job.needs[index], @shelves[index], start, expiry) {
+    holding = i128(extra) * item.holding_per_case * (@next_week - @truck_week)
+    if holding >= least or extra > @supplies[index].spare_cases { continue }
+    if @supplies[index].cases + extra <= @cases_usable(job, index) {
       best = (index, extra)
       least = holding
     }
   }
 
   (index, extra) = try best
-  cases[index] += extra
-  @after(job, cases, end)
+  if not @has_space(job, index, extra) { return none }
+  var free = copy self
+  free.add_cases(job, index, extra)
+  free.update_outlook(job)
+  free
 }
 
-// Says whether the item at `index` stays within its limit until `end`, if `cases` come next week.
-fn Schedule.has_space(self, job: Job, index: Size, cases: Size, end: Size) -> Bool {
+// Returns the cases that the last truck would bring if it covered the item's whole shelf life.
+fn Schedule.cases_usable(edit self, job: Job, index: Size) -> Size {
+  @most_cases.grow_to(job.items.size, none)
+  if @most_cases[index] is some(known) { return known }
+
   item = job.items[index]
-  if item.max_cases is none { return true }
-  var left = copy @shelves[index]
-  for at in @next_week()..end {
-    week = run_week(item, edit left, at, if at == @next_week() { cases } else { 0 })
-    if costs.cases_over(item, week) > 0 { return false }
-  }
-
-  true
-}
-
-// Says whether a truck after the week `at` could bring some of the `cases` that come next week.
-fn Schedule.is_early(self, job: Job, index: Size, cases: Size, at: Size) -> Bool {
-  later = job.next_opening(at + 1)
-  cases > cases_needed(job.items[index], job.needs[index], @shelves[index], @next_week(), later)
-}
-
-fn Schedule.cases_until(self, job: Job, end: Size) -> List<Size> {
-  List.filled_by(job.items.size, at => {
-    cases_needed(job.items[at], job.needs[at], @shelves[at], @next_week(), end)
-  })
+  expiry = min(@truck_week + item.shelf_life, job.room.size)
+  stock = @before_truck().supplies[index].shelf
+  cases = cases_needed(item, job.needs[index], stock, @truck_week, expiry)
+  @most_cases[index] = cases
+  cases
 }
 
 // Says whether the rest of the plan would fit, and meet its needs, if a truck came in every week
 // that it can.
 pub fn Schedule.can_finish_weekly(self, job: Job) -> Bool {
   ever_closes = job.supplier.closed.has(true)
-  var shelves = copy @shelves
-  for at in @next_week()..job.room.size {
+  var shelves = @supplies.map(supply => supply.shelf)
+  for at in @next_week..job.room.size {
     end = if job.supplier.can_deliver(at) { job.next_opening(at + 1) } else { at }
     var space: i128 = 0
     for index, item in job.items {
@@ -146,6 +275,13 @@ pub fn Schedule.can_finish_weekly(self, job: Job) -> Bool {
 
 // Returns the cases that make up the worst shortfall of the weeks `start..end`.
 fn cases_needed(item: Item, needs: [Size], stock: Shelf, start: Size, end: Size) -> Size {
+  // The search asks this most often of a single week, for which the shelf needn't be copied.
+  if end == start + 1 {
+    in_date = stock.lots.sum(lot => if lot.last_week >= start { lot.units } else { 0 })
+    shortfall = needs[start] - in_date - item.cases_on_order(start) * item.case_size
+    return if shortfall > 0 { shortfall.ceil_div(item.case_size) } else { 0 }
+  }
+
   var left = copy stock, unmet = 0, shortfall = 0
   for at in start..end {
     week = run_week(item, edit left, at, 0)
@@ -156,86 +292,30 @@ fn cases_needed(item: Item, needs: [Size], stock: Shelf, start: Size, end: Size)
   shortfall.ceil_div(item.case_size)
 }
 
-// Returns the lots that don't last to the end of the plan.
-fn expiring_lots(item: Item, stock: Shelf) -> [Lot] {
-  stock.lots[..stock.lots.partition_point(lot => lot.last_week < item.demand.size - 1)]
-}
-
-// Returns the cost of the waste from `start` on, if nothing more is ordered.
-fn waste_from(item: Item, stock: Shelf, start: Size) -> i128 {
-  var left = copy stock, waste: i128 = 0
-  for at in start..item.demand.size {
-    if expiring_lots(item, left).is_empty() { break }
-    waste += costs.waste(item, run_week(item, edit left, at, 0))
-  }
-
-  waste
-}
-
-fn Schedule.after(self, job: Job, take cases: List<Size>, end: Size) -> Schedule? {
-  start = @next_week()
-  var next = copy self
-  var goods = List.filled<i128?>(end - start, none)  // for each week, or none if no truck comes
-  next.cold_space.grow_to(end, 0)
-  for index, item in job.items {
-    for at in start..end {
-      ordered = if at == start { cases[index] } else { 0 }
-      week = run_week(item, edit next.shelves[index], at, ordered)
-      if week.on_hand() < job.needs[index][at] { return none }
-      if costs.cases_over(item, week) > 0 {
-        if job.is_crowded(index, at, week) or @is_early(job, index, cases[index], at) {
-          return none
-        }
-
-        next.weeks_over += 1
-      }
-
-      if week.received > 0 {
-        goods[at - start] = (goods[at - start] else 0) + costs.goods(item, at, ordered)
-      }
-
-      next.cost += costs.holding(item, week) + costs.waste(item, week)
-      next.cold_space[at] += costs.cold_space(item, week)
-    }
-  }
-
-  for at in start..end {
-    if next.cold_space[at] > job.room[at] { return none }
-    if goods[at - start] is some(value) {
-      next.cost += job.supplier.charge_for(value)
-      next.last_truck = at
-    }
-  }
-
-  next.waste_ahead = 0
-  for index, item in job.items {
-    next.waste_ahead += waste_from(item, next.shelves[index], end)
-  }
-
-  if cases.any(count => count > 0) {
-    next.deliveries.push(Frozen.of(Delivery { week: start, cases }))
-  }
-
-  next
-}
-
 // If two schedules leave the same stock, whatever follows one can follow the other at the same
 // cost.
 pub fn Schedule.leaves_same_stock(self, other: Schedule, job: Job) -> Bool {
-  for index, item in job.items {
-    ours = @shelves[index]
-    theirs = other.shelves[index]
-    if ours.units() != theirs.units() or expiring_lots(item, ours) != expiring_lots(item, theirs) {
-      return false
-    }
+  every index, item in job.items {
+    @supplies[index].leaves_same_stock(other.supplies[index], item)
   }
-
-  true
 }
 
 // Returns the new cases that arrive in each week, for the job's item at `index`.
 pub fn Schedule.orders(self, index: Size) -> List<Size> {
-  var orders = List.filled(@next_week(), Size(0))
-  for delivery in @deliveries { orders[delivery.week] = delivery.cases[index] }
+  before = @before else return List.filled(@next_week, Size(0))
+  var orders = before.orders(index)
+  orders.push(@supplies[index].cases)
+  orders.grow_to(@next_week, 0)
   orders
+}
+
+// Returns the milliliters of the cold room that a finished schedule takes in each week.
+pub fn Schedule.cold_space(self, job: Job) -> List<i128> {
+  var space = List.filled(job.room.size, i128(0))
+  for index, item in job.items {
+    if item.cold_space_per_case == 0 { continue }
+    for at, week in project(item, @orders(index)) { space[at] += costs.cold_space(item, week) }
+  }
+
+  space
 }

@@ -1,11 +1,14 @@
+import random
+import ./item { Lot }
 import ./ledger { Ledger }
+import ./padding { overbought_week }
 import ./plan { Plan }
-import ./samples { Few, SampleItem, job_of, sample_weeks, warehouse_of }
+import ./samples { Few, SampleItem, extended, job_of, sample_weeks, warehouse_of }
 
 // Each truck covers the weeks up to one of `ends`.
 fn with_trucks(job: Job, ends: [Size]) -> Schedule? {
   var schedule = try Schedule.lead_time(job)
-  for end in ends { schedule = try schedule.extended(job, end) }
+  for end in ends { schedule = try extended(schedule, job, end) }
   schedule
 }
 
@@ -20,9 +23,10 @@ fn plates() -> Item {
 }
 
 test "a truck brings the fewest cases that last until the next" {
-  schedule = with_trucks(job_of([plates()], 100), [3, 4]) else panic("the plates last three weeks")
+  job = job_of([plates()], 100)
+  schedule = with_trucks(job, [3, 4]) else panic("the plates last three weeks")
   expect schedule.orders(0) == [3, 0, 0, 1]
-  expect schedule.cost == 2 * 100 + (3 + 2 + 1 + 1) and schedule.cold_space == [15, 15, 10, 5]
+  expect schedule.cost == 2 * 100 + (3 + 2 + 1 + 1) and schedule.cold_space(job) == [15, 15, 10, 5]
 }
 
 test "a truck can't cover more than the shelf life" {
@@ -37,8 +41,8 @@ test "a load has to fit in the cold room" {
 test "a truck is made free only with cases that will be needed while they last" {
   amount = each(1..=4)
   job = job_of([Item { ..plates(), case_price: 1 }], 100, free_delivery_from: amount)
-  start = Schedule.lead_time(job) else panic("there's no lead time")
-  cases = start.extended_free(job, 1).map(schedule => schedule.orders(0)[0])
+  var first_week = with_trucks(job, [1]) else panic("one case fits")
+  cases = first_week.made_free(job).map(schedule => schedule.orders(0)[0])
   if amount is 2 | 3 { expect cases == amount } else { expect cases is none }
 }
 
@@ -46,8 +50,8 @@ test "a truck is made free with another item, if the cheapest to hold has no spa
   saline = Item { case_price: 1, max_cases: each(1, 2), shelf_life: 9, demand: [1, 1] }
   gloves = Item { ..saline, holding_per_case: 1, max_cases: none }
   job = job_of([saline, gloves], 100, free_delivery_from: 3)
-  start = Schedule.lead_time(job) else panic("there's no lead time")
-  free = start.extended_free(job, 1) else panic("there's space for gloves")
+  var first_week = with_trucks(job, [1]) else panic("one case of each fits")
+  free = first_week.made_free(job) else panic("there's space for gloves")
   expect (free.orders(0)[0], free.orders(1)[0])
     == if saline.max_cases == 1 { (1, 2) } else { (2, 1) }
 }
@@ -76,5 +80,80 @@ test "a schedule's cost and space are those of Python's projection" (
   schedule = with_trucks(job, [first_end + 1, 5, sample_weeks]) else return
   orders = Plan { ledgers: List.filled_by(2, at => Ledger.of(job.items[at], schedule.orders(at))) }
   expect schedule.cost == orders.costs(warehouse_of([job.supplier], job.items)).total()
-  expect schedule.cold_space == List.filled_by(sample_weeks, week => orders.cold_space(week))
+  expect schedule.cold_space(job) == List.filled_by(sample_weeks, week => orders.cold_space(week))
+}
+
+// Stock on hand or on order often outlasts a truck's load, and is used once that runs out.
+fn mixed_job(edit rng: random.Rng) -> Job {
+  items = List.filled_by(2, _ => Item {
+    case_size: 1 + rng.below(6),
+    case_price: rng.below(20),
+    holding_per_case: rng.below(3),
+    cold_space_per_case: rng.below(2),
+    max_cases: if rng.below(2) == 0 { 3 + rng.below(12) } else { none },
+    shelf_life: 2 + rng.below(6),
+    safety_stock: rng.below(5),
+    opening_stock: List.filled_by(2, _ => Lot { last_week: rng.below(11), units: rng.below(12) }),
+    on_order: List.filled_by(9, _ => if rng.below(4) == 0 { rng.below(4) } else { 0 }),
+    demand: List.filled_by(9, _ => rng.below(7)),
+  })
+
+  closed = List.filled_by(9, _ => rng.below(8) == 0)
+  job_of(items, 25, rng.below(2), 10 + rng.below(30), closed, rng.below(200))
+}
+
+// Adds a case at a time to each truck, and projects the whole plan again after each.
+fn plain_orders(item: Item, needs: [Size], trucks: [Size]) -> List<Size>? {
+  var orders = List.filled(needs.size, Size(0))
+  for at, start in trucks {
+    end = trucks.get(at + 1) else needs.size
+    while any week in start..end { project(item, orders)[week].on_hand() < needs[week] } {
+      if orders[start] * item.case_size > needs.sum() { return none }
+      orders[start] += 1
+    }
+  }
+
+  orders
+}
+
+fn plain_plan(job: Job, trucks: [Size]) -> Plan? {
+  var plan = Plan { ledgers: [] }
+  for index, item in job.items {
+    ledger = Ledger.of(item, try plain_orders(item, job.needs[index], trucks))
+    if any at, week in ledger.weeks { job.is_crowded(index, at, week) } { return none }
+    if overbought_week(job.supplier, item, ledger.orders) is not none { return none }
+    plan.ledgers.push(ledger)
+  }
+
+  if every week, room in job.room { plan.cold_space(week) <= room } { plan } else { none }
+}
+
+test "loading trucks week by week matches projecting each plan from the start" {
+  var rng = random.new(0), fitting = 0
+  for _ in 0..4000 {
+    job = Job { ..mixed_job(edit rng), rent: Rent { cents: 3 }, fine: 1000 }
+    first = job.next_opening(0)
+    var trucks = List<Size>()
+    for week in first..9 {
+      if week == first or (job.supplier.can_deliver(week) and rng.below(3) == 0) {
+        trucks.push(week)
+      }
+    }
+
+    found = with_trucks(job, trucks[1..] + [9])
+    some(plan) = plain_plan(job, trucks) else {
+      expect found is none
+      continue
+    }
+
+    schedule = found else panic("these trucks keep the rules")
+    for index, ledger in plan.ledgers { expect schedule.orders(index) == ledger.orders }
+    cost = plan.costs(warehouse_of([job.supplier], job.items)).total()
+    rent = 3 * List.filled_by(9, week => plan.cold_space(week)).sum()
+    fines = 1000 * plan.ledgers.sum(ledger => ledger.cases_over().count(cases => cases > 0))
+    expect schedule.cost == cost and schedule.outlook == cost + rent + fines
+    fitting += 1
+  }
+
+  expect fitting > 1000
 }

@@ -3,7 +3,7 @@
 // This is Wagner and Whitin's method: the cheapest way to cover the first n weeks is the cheapest
 // way to cover fewer, and then one more truck. That's exact when nothing expires. When stock does
 // expire, a dearer start may leave fresher stock, so a few runners-up are kept too.
-import ./schedule { Job, Schedule }
+import ./schedule { Job, Schedule, cover_more }
 
 const schedules_per_week = 4
 
@@ -23,30 +23,33 @@ pub fn schedule_with_top_ups(job: Job) -> Schedule? { search(job, _ => true, top
 fn search(job: Job, may_keep: fn(Schedule) -> Bool, tops_up: Bool = false) -> Schedule? {
   var best: List<Schedule> = [try Schedule.lead_time(job)]
 
-  // The earlier schedules from which one more truck might still be the best way to go on.
-  var starts = List<Schedule>()
-  for end in (best[0].next_week() + 1)..=job.room.size {
-    if job.next_opening(end) != end { continue }
-    var tried = replace(edit starts, [])
-    tried.append(best)
-    var reached = tried.map(start => start.extended(job, end))
+  // The schedules whose last truck might still be the best way to go on.
+  var open = List<Schedule>()
+  while best[0].next_week < job.room.size {
+    for schedule in best { open.push(schedule.with_truck(job)) }
+    cover_more(job, edit open)
+
+    // A topped-up truck is only a way to reach this week, and isn't loaded any further.
+    count = open.size
     if tops_up {
-      reached.append(tried.map(start => start.extended_free(job, end)))
+      for at in 0..count {
+        if open[at].made_free(job) is some(free) { open.push(free) }
+      }
     }
 
-    best = best_few(job, reached, may_keep)
+    best = best_few(job, open, may_keep)
     leader = try best.first()
-    for at, start in take tried {
-      some(schedule) = reached[at] else continue
-
-      // If no truck has been needed yet, it might as well come later, unless that risks a fine.
-      has_truck = schedule.last_truck != start.last_truck
-      if not has_truck and not may_avoid_fine(job, start.next_week(), end) { continue }
-      if may_catch_up(job, schedule, leader) { starts.push(start) }
-    }
+    open.truncate(count)
+    open.retain(schedule => is_worth_loading(job, schedule, leader))
   }
 
   best[0]
+}
+
+fn is_worth_loading(job: Job, schedule: Schedule, leader: Schedule) -> Bool {
+  // If no truck has been needed yet, it might as well come later, unless that risks a fine.
+  (schedule.has_delivery or may_avoid_fine(job, schedule.truck_week, schedule.next_week))
+    and may_catch_up(job, schedule, leader)
 }
 
 // Says whether something that comes in the week `start` could be held until the week `end`, and
@@ -60,9 +63,10 @@ fn may_avoid_fine(job: Job, start: Size, end: Size) -> Bool {
 }
 
 // Of the schedules that leave the same stock, only the cheapest is of any use.
-fn best_few(job: Job, reached: [Schedule?], may_keep: fn(Schedule) -> Bool) -> List<Schedule> {
+fn best_few(job: Job, reached: [Schedule], may_keep: fn(Schedule) -> Bool) -> List<Schedule> {
   var best = List<Schedule>()
-  for schedule in reached.filter_map(found => found).sorted_by(schedule => schedule.outlook(job)) {
+  for (_, at) in List.filled_by(reached.size, at => (reached[at].outlook, at)).sorted() {
+    schedule = reached[at]
     if best.size == schedules_per_week { break }
     if best.any(kept => kept.leaves_same_stock(schedule, job)) { continue }
     if may_keep(schedule) { best.push(schedule) }
@@ -77,5 +81,5 @@ fn best_few(job: Job, reached: [Schedule?], may_keep: fn(Schedule) -> Bool) -> L
 fn may_catch_up(job: Job, schedule: Schedule, leader: Schedule) -> Bool {
   var charges = if schedule.leaves_same_stock(leader, job) { 1 } else { 2 }
   if job.supplier.free_delivery_from is not none { charges += 1 }
-  schedule.outlook(job) < leader.outlook(job) + charges * job.supplier.delivery_charge
+  schedule.outlook < leader.outlook + charges * job.supplier.delivery_charge
 }

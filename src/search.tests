@@ -1,15 +1,15 @@
 import random
 import ./item { Item, Lot }
 import ./ledger { Ledger }
-import ./samples { Few, SampleItem, Several, job_of }
+import ./samples { Few, SampleItem, Several, extended, job_of }
 
 // Tries every choice of weeks.
 fn least_cost_from(job: Job, start: Schedule) -> i128? {
-  if start.next_week() == job.room.size { return start.cost }
+  if start.next_week == job.room.size { return start.cost }
   var totals = List<i128>()
-  for end in (start.next_week() + 1)..=job.room.size {
+  for end in (start.next_week + 1)..=job.room.size {
     if job.next_opening(end) != end { continue }
-    if start.extended(job, end) is some(next) and least_cost_from(job, next) is some(cost) {
+    if extended(start, job, end) is some(next) and least_cost_from(job, next) is some(cost) {
       totals.push(cost)
     }
   }
@@ -123,7 +123,7 @@ test "if there's room for the old plan, a schedule is found whatever weeks are c
     expect weekly.orders(index) == Ledger.reordered(item, job.supplier).orders
   }
 
-  job.room = weekly.cold_space
+  job.room = weekly.cold_space(job)
   expect Schedule.lead_time(job) is some(start) and start.can_finish_weekly(job)
   expect search(job, schedule => schedule.can_finish_weekly(job)) is not none
 }
@@ -212,10 +212,10 @@ fn slow_moving_job(seed: u64) -> Job {
 // Offers a truck every `gap` weeks, and in each of the `extra` weeks, unless they're closed.
 fn steady_schedule(job: Job, gap: Size, extra: [Size] = []) -> Schedule? {
   var schedule = try Schedule.lead_time(job)
-  for end in (schedule.next_week() + 1)..=job.room.size {
+  for end in (schedule.next_week + 1)..=job.room.size {
     if job.next_opening(end) != end { continue }
     if end % gap == 0 or extra.has(end) or end == job.room.size {
-      schedule = try schedule.extended(job, end)
+      schedule = try extended(schedule, job, end)
     }
   }
 
@@ -227,7 +227,7 @@ test "if the old plan only just fits in some week, the search still does as well
     var job = slow_moving_job(u64(seed))
     weekly = steady_schedule(job, 1) else panic("there's room for a schedule")
     full_week = 25 - seed % 16
-    job.room[full_week] = weekly.cold_space[full_week]
+    job.room[full_week] = weekly.cold_space(job)[full_week]
 
     found = cheapest_schedule(job)
     for gap in 1..=8 {

@@ -1,4 +1,5 @@
-// The lots of one item that are in the warehouse, in the order that they'll be used.
+// The lots of one item that are in the warehouse, in the order that they'll be used. Units with the
+// same date are one lot.
 import ./item { Lot }
 
 pub type Shelf { pub readonly lots: List<Lot> = [] }
@@ -27,8 +28,12 @@ pub fn Shelf.add(edit self, lot: Lot) {
   }
 
   if lot.units == 0 { return }
-  place = @lots.find_where(other => other.last_week > lot.last_week) else @lots.size
-  @lots.insert(place, lot)
+  place = (@lots.find_last_where(other => other.last_week <= lot.last_week) else -1) + 1
+  if place > 0 and @lots[place - 1].last_week == lot.last_week {
+    @lots[place - 1].units += lot.units
+  } else {
+    @lots.insert(place, lot)
+  }
 }
 
 // Throws away the lots that don't last through `week`, and returns how many units they held.
