@@ -19,6 +19,7 @@ pub type Comparison {
   claim rules.loses_no_demand(@site, @old_plan, @new_plan)
   claim rules.loses_no_safety_stock(@site, @old_plan, @new_plan)
   claim rules.adds_no_overflow(@site, @old_plan, @new_plan)
+  claim rules.buys_early_within_room(@site, @old_plan, @new_plan)
   claim rules.crowds_no_shelf(@site, @old_plan, @new_plan)
   claim rules.buys_early_within_limits(@site, @old_plan, @new_plan)
   claim rules.costs_no_more(@site, @old_plan, @new_plan)
@@ -59,6 +60,7 @@ fn Comparison.checked(site: Warehouse, old_plan: Plan, new_plan: Plan) -> Compar
       and rules.loses_no_demand(site, old_plan, new_plan)
       and rules.loses_no_safety_stock(site, old_plan, new_plan)
       and rules.adds_no_overflow(site, old_plan, new_plan)
+      and rules.buys_early_within_room(site, old_plan, new_plan)
       and rules.crowds_no_shelf(site, old_plan, new_plan)
       and rules.buys_early_within_limits(site, old_plan, new_plan)
       and rules.costs_no_more(site, old_plan, new_plan)

@@ -1,5 +1,5 @@
 import ./item { Item, Milliliters }
-import ./samples { SampleWarehouse, sample_weeks, warehouse_of }
+import ./samples { SampleWarehouse, cramped_warehouse, sample_weeks, warehouse_of }
 
 fn vaccine(supplier: Size) -> Item {
   Item { supplier, holding_per_case: 1, cold_space_per_case: 10, shelf_life: 9, demand: [1, 1] }
@@ -181,6 +181,45 @@ test "the new plan is in no way worse than the old" (sample: SampleWarehouse) {
       } else {
         expect ledger.weeks[week].used >= was.used
         expect ledger.weeks[week].closing >= min(was.closing, item.safety_stock)
+      }
+    }
+  }
+}
+
+// Says whether a case that has come by this week could come after it, and every week's needs be
+// met.
+fn can_put_off_a_case(supplier: Supplier, ledger: Ledger, needs: [Size], week: Size) -> Bool {
+  later = supplier.next_opening(week + 1, needs.size)
+  if later == needs.size { return false }
+  for arrival in 0..=week {
+    if ledger.orders[arrival] == 0 { continue }
+    var orders = copy ledger.orders
+    orders[arrival] -= 1
+    orders[later] += 1
+    if every at, flow in project(ledger.item, orders) { flow.on_hand() >= needs[at] } {
+      return true
+    }
+  }
+
+  false
+}
+
+test "an overfull cold room holds no case that could be put off" {
+  for seed in 0..3000 {
+    site = cramped_warehouse(seed)
+    old_plan = Plan.item_by_item(site)
+    new_plan = consolidate(site, old_plan)
+    for week in 0..site.weeks {
+      if new_plan.cold_space(week) <= site.cold_room { continue }
+      for at, item in site.items {
+        if item.cold_space_per_case == 0 { continue }
+        needs = old_plan.ledgers[at].needs()
+        expect not can_put_off_a_case(
+          site.suppliers[item.supplier],
+          new_plan.ledgers[at],
+          needs,
+          week,
+        )
       }
     }
   }

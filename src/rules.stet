@@ -150,6 +150,40 @@ pub spec fn buys_early_within_limits(site: Warehouse, old_plan: Plan, new_plan: 
   }
 }
 
+// One of the cases that have come by this week wouldn't be missed before a later truck could come.
+pub spec fn holds_early_case(supplier: Supplier, item: Item, orders: [Size], week: Int) -> Bool {
+  any arrival in 0..=week { can_wait(supplier, item, orders, arrival, week) }
+}
+
+// A truck after this week could bring one of the cases that come in the week `arrival`.
+pub spec fn can_wait(
+  supplier: Supplier,
+  item: Item,
+  orders: [Size],
+  arrival: Int,
+  week: Int,
+) -> Bool {
+  0 <= arrival < orders.size and orders[arrival] > 0 and any later in (week + 1)..orders.size {
+    may_arrive(supplier, later)
+      and not provides_less(item, orders, orders.with_item_at(arrival, orders[arrival] - 1), later)
+  }
+}
+
+// An overfull cold room holds no newly ordered case that a later truck could bring, of any item of
+// which some week brings more than it did in the old plan.
+pub spec fn buys_early_within_room(site: Warehouse, old_plan: Plan, new_plan: Plan) -> Bool {
+  is_plan_for(site, old_plan) and is_plan_for(site, new_plan) and every at, item in site.items {
+    orders = new_plan.ledgers[at].orders
+    item.cold_space_per_case == 0
+      or (every week, cases in orders { cases <= old_plan.ledgers[at].orders[week] })
+      or every week in 0..site.weeks {
+        if space_in_use(new_plan, week) > site.cold_room {
+          not holds_early_case(site.suppliers[item.supplier], item, orders, week)
+        }
+      }
+  }
+}
+
 // No week uses more than its demand, so one that uses as much as the old plan did meets all of it.
 pub proof fn no_new_shortage(site: Warehouse, old_plan: Plan, new_plan: Plan) {
   require is_short_only_out_of_reach(site, old_plan), loses_no_demand(site, old_plan, new_plan)

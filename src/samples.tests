@@ -1,8 +1,10 @@
 // Small warehouses for tests. In the generated items, cases, dates and safety stock often get in
 // each other's way.
+import random
 import time
 import ./item { Cents, Item, Lot, Milliliters }
 import ./ledger { Ledger }
+import ./plan { Plan }
 import ./schedule { Job, Schedule }
 import ./warehouse { LeadWeeks, Supplier, Warehouse }
 
@@ -103,4 +105,39 @@ pub data SampleWarehouse {
 pub fn SampleWarehouse.warehouse(self) -> Warehouse {
   suppliers = @suppliers.map(sample => sample.supplier())
   warehouse_of(suppliers, List.filled_by(4, at => @items[at].item(at % 2)), @cold_room * 5)
+}
+
+// Its stock soon expires, and the old plan's leftovers often overfill a shelf or the cold room.
+pub fn cramped_warehouse(seed: Int) -> Warehouse {
+  var rng = random.new(u64(seed))
+  weeks = 4 + rng.below(9)
+  suppliers = List.filled_by(2, _ => Supplier {
+    name: "sample",
+    delivery_charge: 10 + rng.below(200),
+    free_delivery_from: if rng.below(3) == 0 { rng.below(80) } else { none },
+    closed: List.filled_by(weeks, _ => rng.below(12) == 0),
+  })
+
+  items = List.filled_by(1 + rng.below(3), _ => Item {
+    supplier: rng.below(2),
+    case_size: 3 + rng.below(8),
+    case_price: rng.below(10),
+    holding_per_case: rng.below(3),
+    cold_space_per_case: rng.below(3),
+    shelf_life: 2 + rng.below(3),
+    safety_stock: if rng.below(3) == 0 { rng.below(12) } else { 0 },
+    on_order: List.filled_by(weeks, _ => if rng.below(10) == 0 { rng.below(5) } else { 0 }),
+    demand: List.filled_by(weeks, _ => rng.below(21)),
+  })
+
+  var site = warehouse_of(suppliers, items)
+  old_plan = Plan.item_by_item(site)
+  peak = List.filled_by(weeks, week => old_plan.cold_space(week)).max() else 0
+  site.cold_room = max(Int(peak) + 1 - rng.below(5), 0)
+  for at, edit item in site.items {
+    most = old_plan.ledgers[at].weeks.map(week => week.on_hand()).max() else 0
+    if rng.below(2) == 0 { item.max_cases = max(most.ceil_div(item.case_size) - 1, 1) }
+  }
+
+  site
 }

@@ -9,8 +9,8 @@ from datetime import timedelta
 from itertools import product
 
 from replay import (
-    FIRST_DAY, cents, charge_for, check, is_no_worse, is_overbought, is_padded, items_of, open_weeks,
-    replay,
+    FIRST_DAY, cents, charge_for, check, exact, is_no_worse, is_overbought, is_padded, items_of,
+    open_weeks, replay,
 )
 
 
@@ -100,19 +100,28 @@ def top_ups(site, plan):
                     yield item, moved
 
 
+def keeps_rules(site, plan, old):
+    openings = open_weeks(site)
+    overfull = [week for week, liters in enumerate(plan.liters) if liters > exact(site["cold_room_liters"])]
+
+    def is_too_much(item, orders):
+        return is_padded(item, orders) or is_overbought(item, orders, openings[item["supplier"]], overfull)
+
+    return (
+        is_no_worse(site, plan, old)
+        and plan.costs["Total"] <= old.costs["Total"]
+        and not any(is_too_much(item, plan.orders[item["name"]]) for item in items_of(site))
+    )
+
+
 def check_closely(site):
     """Adds the checks that are too slow for a large warehouse."""
     old, new, _ = check(site)
-    openings = open_weeks(site)
-
-    def is_too_much(item, orders):
-        return is_padded(item, orders) or is_overbought(item, orders, openings[item["supplier"]])
-
-    assert not any(is_too_much(item, new.orders[item["name"]]) for item in items_of(site))
+    assert keeps_rules(site, new, old)
     for item, orders in top_ups(site, new):
         other = replay(site, new.orders | {item["name"]: orders})
-        keeps_rules = is_no_worse(site, other, old) and not is_too_much(item, orders)
-        assert not (keeps_rules and other.costs["Total"] < new.costs["Total"]), (item["name"], orders)
+        is_cheaper = other.costs["Total"] < new.costs["Total"]
+        assert not (is_cheaper and keeps_rules(site, other, old)), (item["name"], orders)
 
 
 if __name__ == "__main__":

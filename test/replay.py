@@ -194,10 +194,12 @@ def is_padded(item, orders):
     return False
 
 
-def is_overbought(item, orders, openings):
-    """Says whether a week is over the limit with a case that isn't missed until a later opening."""
+def is_overbought(item, orders, openings, overfull_weeks):
+    """Says whether a week has no space for the item, and a case that a later opening could bring."""
     flows = list(follow(item, opening_lots(item), 0, orders))
     over = [week for week, flow in enumerate(flows) if cases_over(item, flow)]
+    if item["cold_liters_per_case"]:
+        over += overfull_weeks
     for week, cases in enumerate(orders):
         if not cases or not over:
             continue
