@@ -10,7 +10,8 @@ None.
 4. Orders come in whole cases. In both plans, no new order arrives sooner than its supplier can
    deliver, or while it's closed.
 5. Buying early never overfills the cold room. A week that the old plan overfills, as it may to
-   cover a closure, may stay so, by no more.
+   cover a closure, may stay so, by no more. It then holds no newly ordered cold case, from any
+   supplier, that a later truck could bring.
 6. The new plan never costs more than the old one.
 7. The saving never comes out of safety stock.
 8. In both plans, an item runs short only in a week that no delivery could reach in date. A shortage
@@ -29,6 +30,8 @@ None.
 - The new plan may spend its whole saving on trucks' weeks that leave items over their limits less
   often, supplier by supplier in the file's order. It doesn't pay just to make such a week less far
   over, and no single item takes an earlier truck just to expire sooner.
+- In rules 5 and 11, a later truck is one in any open week after the week that's over, whether or not
+  the plan has one then.
 - Scarce cold space is divided by a rule of thumb, so a larger room can give a dearer plan.
 - The old module's way of ordering is right. In each week when an order can arrive, an item gets the
   fewest cases that meet demand and safety stock until the next such week, or for as long as that

@@ -2,8 +2,9 @@
 // in the room that the others leave.
 import ./costs
 import ./draft { Draft }
+import ./item { Item }
 import ./ledger { Ledger }
-import ./padding { overbought_week, padded_week }
+import ./padding { early_weeks, overbought_week, padded_week }
 import ./plan { Plan }
 import ./projection { project }
 import ./schedule { Job, Rent, Schedule }
@@ -19,6 +20,19 @@ data Share {
   orders: Frozen<List<List<Size>>>,  // the new cases of each, by week
   cost: i128,
   cold_space: List<i128>,
+  is_early: List<Bool>,  // whether each week holds a cold case that a later truck could bring
+}
+
+// What the shares leave of the cold room in one week. If the old plan overfills it, they may too,
+// by no more, so long as none of them holds an early case.
+data Room {
+  space: i128,         // what may still be taken
+  overflow: i128 = 0,  // how much of that isn't really there
+  early_shares: Int = 0,
+}
+
+fn Room.keeps_rules(self) -> Bool {
+  @space >= if @early_shares > 0 { @overflow } else { 0 }
 }
 
 // Starts from the old plan, and changes a supplier's orders only to make them cheaper, or to
@@ -27,7 +41,12 @@ pub fn consolidate(site: Warehouse, old_plan: Plan) -> Plan {
   // The old module has no reason to pad an order, but if it does, that mustn't reach the calendar.
   var plan = Plan { ledgers: old_plan.ledgers.map(ledger => ledger.trimmed()) }
   old_shares = List.filled_by(site.suppliers.size, supplier => old_share(site, plan, supplier))
-  free = List.filled_by(site.weeks, week => max(site.cold_room - old_plan.cold_space(week), 0))
+  free = List.filled_by(site.weeks, week => Room {
+    space: max(site.cold_room - old_plan.cold_space(week), 0),
+    overflow: max(plan.cold_space(week) - site.cold_room, 0),
+    early_shares: old_shares.count(share => share.is_early[week]),
+  })
+
   var shares = divide_room(site, old_shares, free)
   clear_shelves(site, edit shares, old_shares, free)
   earn_free_delivery(site, edit shares, old_shares, free)
@@ -49,15 +68,37 @@ fn old_share(site: Warehouse, old_plan: Plan, supplier: Size) -> Share {
   needs = Frozen.of(part.ledgers.map(ledger => ledger.needs()))
   excess = Frozen.of(part.ledgers.map(ledger => ledger.cases_over()))
   orders = Frozen.of(part.ledgers.map(ledger => ledger.orders))
-  Share { supplier, positions, needs, excess, orders, cost: part.costs(site).total(), cold_space }
+  cost = part.costs(site).total()
+  items = part.ledgers.map(ledger => ledger.item)
+  is_early = early_cold_weeks(site.suppliers[supplier], items, orders, site.weeks)
+  Share { supplier, positions, needs, excess, orders, cost, cold_space, is_early }
+}
+
+fn early_cold_weeks(
+  supplier: Supplier,
+  items: [Item],
+  orders: [List<Size>],
+  weeks: Size,
+) -> List<Bool> {
+  var is_early = List.filled(weeks, false)
+  for index, item in items {
+    if item.cold_space_per_case == 0 { continue }
+    for week, has_early_case in early_weeks(supplier, item, orders[index]) {
+      if has_early_case { is_early[week] = true }
+    }
+  }
+
+  is_early
 }
 
 // `free` has the room that the old plan leaves in each week.
-fn divide_room(site: Warehouse, old_shares: [Share], free: [i128]) -> List<Share> {
-  // If there's room for what each supplier would choose by itself, there's nothing to divide.
-  var shares = old_shares.map(share => improved(site, share, free, Rent {})), left = copy free
-  for at, share in shares { trade_room(edit left, old_shares[at], share) }
-  if left.all(space => space >= 0) { return shares }
+fn divide_room(site: Warehouse, old_shares: [Share], free: [Room]) -> List<Share> {
+  // If there's room for what each supplier would choose by itself, there's nothing to divide. Which
+  // weeks are still overfull is only known once they've all chosen.
+  hoped_for = free.map(room => Room { space: room.space })
+  var shares = old_shares.map(share => improved(site, share, hoped_for, Rent {}))
+  var left = room_left(shares, old_shares, free)
+  if left.all(room => room.keeps_rules()) { return shares }
 
   // Otherwise whoever went first would take it all. So the suppliers that use it start again, with
   // a rent that falls in each round, and the room goes first to those that save most by the liter.
@@ -76,9 +117,9 @@ fn divide_room(site: Warehouse, old_shares: [Share], free: [i128]) -> List<Share
 }
 
 // A week's free room can't save more than a truck from each supplier, so the rent starts there.
-fn falling_rents(rivals: [Supplier], free: [i128]) -> List<Rent> {
+fn falling_rents(rivals: [Supplier], free: [Room]) -> List<Rent> {
   charges = rivals.sum(supplier => i128(supplier.delivery_charge))
-  usual_room = free.sum() / free.size + 1
+  usual_room = free.sum(room => room.space) / free.size + 1
   var rents =
     [1, 2, 4, 8, 16].map(part => Rent { cents: charges, per_milliliters: usual_room * part })
   rents.push(Rent {})
@@ -86,7 +127,7 @@ fn falling_rents(rivals: [Supplier], free: [i128]) -> List<Rent> {
 }
 
 // Returns what the shares leave of the `free` room.
-fn room_left(shares: [Share], old_shares: [Share], free: [i128]) -> List<i128> {
+fn room_left(shares: [Share], old_shares: [Share], free: [Room]) -> List<Room> {
   var left = copy free
   for at, share in shares { trade_room(edit left, old_shares[at], share) }
   left
@@ -94,7 +135,7 @@ fn room_left(shares: [Share], old_shares: [Share], free: [i128]) -> List<i128> {
 
 // An item may be over its limit only because of leftovers, which would have expired if its trucks
 // had come in other weeks. This looks for those weeks, and pays for them out of the plan's saving.
-fn clear_shelves(site: Warehouse, edit shares: [Share], old_shares: [Share], free: [i128]) {
+fn clear_shelves(site: Warehouse, edit shares: [Share], old_shares: [Share], free: [Room]) {
   var left = room_left(shares, old_shares, free)
   var saving = old_shares.sum(share => share.cost) - shares.sum(share => share.cost)
   for edit share in shares {
@@ -125,7 +166,7 @@ fn Share.allow_no_more_excess(edit self, job: Job) {
 }
 
 // Has the suppliers that offer free delivery try for it, in the room that's still left.
-fn earn_free_delivery(site: Warehouse, edit shares: [Share], old_shares: [Share], free: [i128]) {
+fn earn_free_delivery(site: Warehouse, edit shares: [Share], old_shares: [Share], free: [Room]) {
   var left = room_left(shares, old_shares, free)
   offers = positions_where(site.suppliers, supplier => supplier.free_delivery_from is not none)
   for at in offers {
@@ -138,7 +179,7 @@ fn earn_free_delivery(site: Warehouse, edit shares: [Share], old_shares: [Share]
 }
 
 // Makes every top-up that's left to the suppliers in `offers`.
-fn top_up_trucks(site: Warehouse, edit shares: [Share], offers: [Size], edit left: [i128]) {
+fn top_up_trucks(site: Warehouse, edit shares: [Share], offers: [Size], edit left: [Room]) {
   // Stock that comes sooner may expire sooner, and so leave room for another supplier's top-up.
   var has_freed_room = true
   while has_freed_room {
@@ -147,6 +188,7 @@ fn top_up_trucks(site: Warehouse, edit shares: [Share], offers: [Size], edit lef
       next = topped_up(site, shares[at], left)
       for week, space in next.cold_space {
         if space < shares[at].cold_space[week] { has_freed_room = true }
+        if shares[at].is_early[week] and not next.is_early[week] { has_freed_room = true }
       }
 
       trade_room(edit left, shares[at], next)
@@ -156,11 +198,15 @@ fn top_up_trucks(site: Warehouse, edit shares: [Share], offers: [Size], edit lef
 }
 
 // Other weeks may be best when trucks can be topped up. Returns a cheaper share, or else this one.
-fn rescheduled(site: Warehouse, share: Share, free: [i128]) -> Share {
+fn rescheduled(site: Warehouse, share: Share, free: [Room]) -> Share {
   job = job_for(site, share, free)
   schedule = search.schedule_with_top_ups(job) else return share
   if schedule.cost >= share.cost { return share }
   next = share.following(job, schedule)
+  for week, space in next.cold_space {
+    if next.is_early[week] and space > job.early_room(week) { return share }
+  }
+
   for index, item in job.items {
     if padded_week(item, next.orders[index]) is not none { return share }
     if overbought_week(job.supplier, item, next.orders[index]) is not none { return share }
@@ -169,34 +215,43 @@ fn rescheduled(site: Warehouse, share: Share, free: [i128]) -> Share {
   next
 }
 
-fn topped_up(site: Warehouse, share: Share, free: [i128]) -> Share {
+fn topped_up(site: Warehouse, share: Share, free: [Room]) -> Share {
   job = job_for(site, share, free)
   var draft = Draft.of(job, share.orders)
   draft.top_up(job)
-  Share { ..share, orders: Frozen.of(draft.orders), cost: draft.cost, cold_space: draft.cold_space }
+  share.with_orders(job, draft.orders, draft.cost, draft.cold_space)
 }
 
 // Gives back one share's room, and takes another's.
-fn trade_room(edit free: [i128], before: Share, after: Share) {
+fn trade_room(edit free: [Room], before: Share, after: Share) {
   for week in 0..free.size {
-    free[week] += before.cold_space[week] - after.cold_space[week]
+    free[week].space += before.cold_space[week] - after.cold_space[week]
+    free[week].early_shares += Int(after.is_early[week]) - Int(before.is_early[week])
   }
 }
 
 // The share may take the `free` room on top of its own.
-fn job_for(site: Warehouse, share: Share, free: [i128], rent: Rent = Rent {}) -> Job {
+fn job_for(site: Warehouse, share: Share, free: [Room], rent: Rent = Rent {}) -> Job {
+  var room = List<i128>(), overflow = List<i128>()
+  for week, left in free {
+    off_limits = if left.early_shares > Int(share.is_early[week]) { left.overflow } else { 0 }
+    room.push(share.cold_space[week] + left.space - off_limits)
+    overflow.push(left.overflow - off_limits)
+  }
+
   Job {
     supplier: site.suppliers[share.supplier],
     items: share.positions.map(position => site.items[position]),
     needs: share.needs,
     excess: share.excess,
-    room: List.filled_by(site.weeks, week => share.cold_space[week] + free[week]),
+    room,
+    overflow,
     rent,
   }
 }
 
 // Returns a cheaper share that fits, or else this one.
-fn improved(site: Warehouse, share: Share, free: [i128], rent: Rent) -> Share {
+fn improved(site: Warehouse, share: Share, free: [Room], rent: Rent) -> Share {
   job = job_for(site, share, free, rent)
   schedule = search.cheapest_schedule(job) else return share
   if schedule.cost >= share.cost { return share }
@@ -204,8 +259,19 @@ fn improved(site: Warehouse, share: Share, free: [i128], rent: Rent) -> Share {
 }
 
 fn Share.following(self, job: Job, schedule: Schedule) -> Share {
-  orders = Frozen.of(List.filled_by(@positions.size, index => schedule.orders(index)))
-  Share { ..self, orders, cost: schedule.cost, cold_space: schedule.cold_space(job) }
+  orders = List.filled_by(@positions.size, index => schedule.orders(index))
+  @with_orders(job, orders, schedule.cost, schedule.cold_space(job))
+}
+
+fn Share.with_orders(
+  self,
+  job: Job,
+  take orders: List<List<Size>>,
+  cost: i128,
+  take cold_space: List<i128>,
+) -> Share {
+  is_early = early_cold_weeks(job.supplier, job.items, orders, job.room.size)
+  Share { ..self, orders: Frozen.of(orders), cost, cold_space, is_early }
 }
 
 fn positions_where<T>(values: [T], matches: fn(T) -> Bool) -> List<Size> {

@@ -55,6 +55,14 @@ test "one week with a full cold room doesn't cost the other weeks their savings"
   expect consolidate(site, old_plan).trucks().size == 8
 }
 
+// The old plan has an opened case of each in week 2, which have expired by then in this one.
+test "a week that the old plan overfills may hold early cases, if it then fits" {
+  plates = Item { case_size: 10, cold_space_per_case: 1, shelf_life: 2, demand: [8, 7, 40, 8] }
+  tubes = Item { ..plates, supplier: 1, demand: [8, 7, 40, 0] }
+  expect orders_with([100, 100], [plates, tubes], 9) == [[2, 0, 5, 0], [2, 0, 4, 0]]
+  expect orders_with([100, 100], [plates, tubes], 8) == [[2, 0, 4, 1], [2, 0, 4, 0]]
+}
+
 fn offering(delivery_charge: u16, amount: u16) -> Supplier {
   Supplier { name: "", delivery_charge, free_delivery_from: amount }
 }
@@ -112,7 +120,7 @@ test "a top-up is made once another supplier's has left room for it" {
   site = warehouse_of([offering(50, 200), offering(50, 200)], [vials, plates], cold_room: 20)
   old_plan = Plan.item_by_item(site)
   var shares = List.filled_by(2, supplier => old_share(site, old_plan, supplier))
-  var left: List<i128> = [10, 10, 0, 10]
+  var left = [10, 10, 0, 10].map(space => Room { space })
   top_up_trucks(site, edit shares, [0, 1], edit left)
   expect shares[0].orders[0] == [0, 0, 2, 0] and shares[1].orders[0] == [2, 0, 0, 0]
 }

@@ -2,7 +2,7 @@
 // an item's next order, so that a charged truck becomes free.
 import ./costs
 import ./item { Item }
-import ./padding { overbought_week, padded_week }
+import ./padding { early_weeks, overbought_week, padded_week }
 import ./projection { Week, project }
 import ./schedule { Job }
 
@@ -178,7 +178,31 @@ fn Draft.obstacle(
 
   if saving <= 0 { return :saves_nothing }
   if padded_week(job.items[index], orders) is some(week) { return :padded(week) }
-  :crowded(try overbought_week(job.supplier, job.items[index], orders))
+  if overbought_week(job.supplier, job.items[index], orders) is some(week) { return :crowded(week) }
+  :overfull(try @overfull_too_early(job, index, orders, weeks))
+}
+
+// Returns a week that a change to one item would leave overfull, with a case that could come later.
+fn Draft.overfull_too_early(self, job: Job, index: Size, orders: [Size], weeks: [Week]) -> Size? {
+  if job.items[index].cold_space_per_case == 0 { return none }
+  early = early_weeks(job.supplier, job.items[index], orders)
+  for at, week in weeks {
+    if @space_with(job, index, at, week) <= job.early_room(at) { continue }
+    if early[at] { return at }
+
+    // If it was overfull already, the other items have no such case.
+    if @cold_space[at] <= job.early_room(at) and @has_other_early_case(job, index, at) { return at }
+  }
+
+  none
+}
+
+fn Draft.has_other_early_case(self, job: Job, index: Size, week: Size) -> Bool {
+  any other, item in job.items {
+    other != index
+      and item.cold_space_per_case > 0
+      and early_weeks(job.supplier, item, @orders[other])[week]
+  }
 }
 
 // Returns the cold space that the week `at` would take, if one item's part in it were `week`.

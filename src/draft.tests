@@ -79,6 +79,23 @@ test "a top-up isn't held in a week that's over, even if the old plan was as far
   expect draft.orders == [[2, 0, 2, 4]]
 }
 
+test "a top-up isn't held in an overfull cold room, even if the old plan took as much of it" {
+  plates = Item {
+    case_size: 10,
+    case_price: 1,
+    cold_space_per_case: 1,
+    shelf_life: 2,
+    demand: [8, 7, 20, 40],
+  }
+
+  var job = job_of([plates], 50, free_delivery_from: 3)
+  job.room[2] = 3
+  job.overflow[2] = each(0, 1)
+  var draft = Draft.of(job, [[2, 0, 2, 4]])
+  draft.top_up(job)
+  expect draft.orders[0][2] == if job.overflow[2] == 0 { 3 } else { 2 }
+}
+
 test "an order of a billion cases is topped up at once" {
   item = Item {
     ..gloves([1, 1_000_000_000]),

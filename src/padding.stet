@@ -14,9 +14,7 @@ pub fn padded_week(item: Item, orders: [Size]) -> Size? {
   weeks = project(item, orders)
   var stock = opening_shelf(item)
   for week, cases in orders {
-    if cases > 0 and not would_miss_a_case(item, orders, weeks, stock, week, orders.size) {
-      return week
-    }
+    if cases > 0 and week_missed(item, orders, weeks, stock, week) == orders.size { return week }
 
     _ = run_week(item, edit stock, week, cases)
   }
@@ -30,48 +28,44 @@ pub fn overbought_week(supplier: Supplier, item: Item, orders: [Size]) -> Size? 
   claim (result is none) == rules.is_over_only_by_need(supplier, item, orders)
 
   if item.max_cases is none { return none }
-  weeks = project(item, orders)
-  is_over = weeks.map(week => costs.cases_over(item, week) > 0)
-  prove every at, over in is_over {
-    over == (costs.excess_cases(item, units_on_hand(item, orders, at)) > 0)
-  }
-
-  var stock = opening_shelf(item)
-  for arrival, cases in orders {
-    invariant every past in 0..arrival {
-      if orders[past] > 0 {
-        fewer = orders.with_item_at(past, orders[past] - 1)
-        rules.is_missed_when_over(supplier, item, orders, fewer, past)
-      }
-    }
-
-    // The first week that's over is enough to try, since a later one leaves more time to miss a
-    // case.
-    if cases > 0 and is_over[arrival..].find(true) is some(gap) {
-      later = supplier.next_opening(arrival + gap + 1, orders.size)
-      if later < orders.size and not would_miss_a_case(item, orders, weeks, stock, arrival, later) {
-        return arrival + gap
-      }
-    }
-
-    _ = run_week(item, edit stock, arrival, cases)
+  early = early_weeks(supplier, item, orders)
+  for at, week in project(item, orders) {
+    if early[at] and costs.cases_over(item, week) > 0 { return at }
   }
 
   none
 }
 
-// `stock` is what's left as the week `start` begins. A missing case is nearly always felt before
-// the next order comes, so this is much quicker than projecting the whole plan again.
-fn would_miss_a_case(
-  item: Item,
-  orders: [Size],
-  weeks: [Week],
-  stock: Shelf,
-  start: Size,
-  end: Size,
-) -> Bool {
+// Says of each week whether it holds a newly ordered case that a later truck could bring.
+pub fn early_weeks(supplier: Supplier, item: Item, orders: [Size]) -> List<Bool> {
+  require orders.size == item.demand.size
+  claim result.size == orders.size
+  claim every week, is_early in result {
+    is_early == rules.holds_early_case(supplier, item, orders, week)
+  }
+
+  weeks = project(item, orders)
+  var stock = opening_shelf(item), early = List<Bool>()
+  var needed_by = 0  // the longest that any case so far could wait
+  for week, cases in orders {
+    if cases > 0 {
+      needed_by = max(needed_by, week_missed(item, orders, weeks, stock, week))
+    }
+
+    later = supplier.next_opening(week + 1, orders.size)
+    early.push(later < orders.size and later <= needed_by)
+    _ = run_week(item, edit stock, week, cases)
+  }
+
+  early
+}
+
+// Returns the first week that would miss one of the cases that come in the week `start`, or else
+// the end of the plan. `stock` is what's left as that week begins. A missing case is nearly always
+// felt before the next order comes, so this is much quicker than projecting the whole plan again.
+fn week_missed(item: Item, orders: [Size], weeks: [Week], stock: Shelf, start: Size) -> Size {
   proved require orders.size == item.demand.size and weeks.size == orders.size
-  proved require start < end <= orders.size and orders[start] > 0
+  proved require start < orders.size and orders[start] > 0
   proved require every at, week in weeks {
     week.used + week.closing == units_on_hand(item, orders, at)
   }
@@ -80,12 +74,14 @@ fn would_miss_a_case(
     in_date(stock.lots, later) == left_in_date(item, orders, start, later)
   }
 
-  claim result
-    == rules.provides_less(item, orders, orders.with_item_at(start, orders[start] - 1), end)
+  claim result <= orders.size and every end in 0..=orders.size {
+    (result < end)
+      == rules.provides_less(item, orders, orders.with_item_at(start, orders[start] - 1), end)
+  }
 
   spec fewer = orders.with_item_at(start, orders[start] - 1)
   var left = copy stock
-  for at in start..end {
+  for at in start..orders.size {
     invariant every later: Int {
       in_date(left.lots, later) == left_in_date(item, fewer, at, later)
     }
@@ -97,10 +93,8 @@ fn would_miss_a_case(
 
     cases = if at == start { orders[at] - 1 } else { orders[at] }
     on_hand = run_week(item, edit left, at, cases).on_hand()
-    if on_hand < weeks[at].on_hand() and on_hand < item.demand[at] + item.safety_stock {
-      return true
-    }
+    if on_hand < weeks[at].on_hand() and on_hand < item.demand[at] + item.safety_stock { return at }
   }
 
-  false
+  orders.size
 }

@@ -66,6 +66,7 @@ pub fn job_of(
     needs: ledgers.map(ledger => ledger.needs()),
     excess: ledgers.map(ledger => ledger.cases_over()),
     room: List.filled(items[0].demand.size, i128(room)),
+    overflow: List.filled(items[0].demand.size, i128(0)),
   }
 }
 

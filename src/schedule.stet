@@ -21,12 +21,16 @@ pub data Job {
   needs: List<List<Size>>,  // for each item and week, the units to have on hand (Ledger.needs)
   excess: List<List<Size>>,  // for each item and week, the cases by which it may be over its limit
   room: List<i128>,  // for each week, the milliliters of the cold room that these items may take
+  overflow: List<i128>,  // how much of that would overfill it, and so can't hold an early case
   rent: Rent = Rent {},
   fine: i128 = 0,  // a made-up price for each week in which an item is over its limit
 }
 
 // Returns the first week from `start` on when an order can arrive, or else the end of the plan.
 pub fn Job.next_opening(self, start: Size) -> Size { @supplier.next_opening(start, @room.size) }
+
+// Returns the most that these items may take in a week, if a later truck could bring any of it.
+pub fn Job.early_room(self, week: Size) -> i128 { @room[week] - @overflow[week] }
 
 // Says whether the item at `index` would be further over its limit than it may be in the week `at`.
 pub fn Job.is_crowded(self, index: Size, at: Size, week: Week) -> Bool {
@@ -190,8 +194,8 @@ fn Schedule.run_until(edit self, job: Job, end: Size) -> Bool {
       space += costs.cold_space(item, week)
     }
 
-    spare = job.room[at] - space
-    if spare < 0 { return false }
+    spare = job.early_room(at) - space
+    if spare < 0 and (space > job.room[at] or @is_cold_case_early(job, at)) { return false }
     @spare_space = min(@spare_space else spare, spare)
     @space_rented += space
 
@@ -203,6 +207,10 @@ fn Schedule.run_until(edit self, job: Job, end: Size) -> Bool {
   @next_week = end
   @update_outlook(job)
   true
+}
+
+fn Schedule.is_cold_case_early(self, job: Job, week: Size) -> Bool {
+  any index, item in job.items { item.cold_space_per_case > 0 and week < @needed_by[index] }
 }
 
 fn Schedule.update_outlook(edit self, job: Job) {
