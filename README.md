@@ -92,8 +92,8 @@ src/rules.stet states all but the first.
 - The new plan keeps the safety stock that the old one kept.
 - It overfills the cold room only in weeks when the old plan did, and by no more.
 - It has an item over its limit only in weeks when the old plan did, and by no more.
-- While an item is over its limit, it holds no newly ordered case that could have waited for a later
-  week. An item is exempt if no week brings more of it than in the old plan.
+- While an item is over its limit, or the cold room is overfull, that space holds no newly ordered case
+  that could have waited for a later week. An item is exempt if no week brings more of it than in the old plan.
 - The new plan's charges, holding and waste add up to no more than the old plan's.
 - None of its orders is padded: leaving out any one case would cost some week demand or safety stock.
   It may still buy early to earn free delivery, let some of that expire, and buy again.

@@ -2,7 +2,7 @@
 // claims say that every Comparison keeps the rules that the checks are meant to enforce.
 import ./consolidate { consolidate }
 import ./costs
-import ./padding { overbought_week, padded_week }
+import ./padding { early_weeks, overbought_week, padded_week }
 import ./plan { Plan }
 import ./rules
 import ./warehouse { Warehouse }
@@ -76,6 +76,7 @@ fn Comparison.checked(site: Warehouse, old_plan: Plan, new_plan: Plan) -> Compar
   if new_plan.costs(site).total() > old_plan.costs(site).total() { fail Breach.dearer }
   if not is_unpadded(new_plan) { fail Breach.padded }
   if not overbuys_nothing(site, old_plan, new_plan) { fail Breach.over_limit }
+  if not overfills_only_by_need(site, old_plan, new_plan) { fail Breach.cold_room }
 
   // The new plan's shortages need no check of their own.
   proof rules.no_new_shortage(site, old_plan, new_plan)
@@ -152,6 +153,21 @@ fn overbuys_nothing(site: Warehouse, old_plan: Plan, new_plan: Plan) -> Bool {
     orders = new_plan.ledgers[at].orders
     overbought_week(site.suppliers[item.supplier], item, orders) is none
       or every week, cases in orders { cases <= old_plan.ledgers[at].orders[week] }
+  }
+}
+
+fn overfills_only_by_need(site: Warehouse, old_plan: Plan, new_plan: Plan) -> Bool {
+  proved require rules.is_plan_for(site, old_plan) and rules.is_plan_for(site, new_plan)
+  claim result == rules.buys_early_within_room(site, old_plan, new_plan)
+
+  is_overfull = List.filled_by(site.weeks, week => new_plan.cold_space(week) > site.cold_room)
+  every at, item in site.items {
+    orders = new_plan.ledgers[at].orders
+    item.cold_space_per_case == 0
+      or (every week, cases in orders { cases <= old_plan.ledgers[at].orders[week] })
+      or every week, is_early in early_weeks(site.suppliers[item.supplier], item, orders) {
+        not (is_early and is_overfull[week])
+      }
   }
 }
 

@@ -129,6 +129,19 @@ test "an early case is refused in a week that's over, even if the old plan was a
   expect Comparison.make(site).new_plan.ledgers[0].orders == [2, 0, 2, 1]
 }
 
+test "an early case is refused in an overfull cold room, whichever supplier overfills it" {
+  plates = Item { case_size: 10, cold_space_per_case: 1, shelf_life: 2, demand: [8, 7, 50, 0] }
+  vials = Item { supplier: 1, cold_space_per_case: 1, shelf_life: 9, demand: [0, 1, 0, 1] }
+  supplier = Supplier { name: "A", delivery_charge: 20 }
+  site = warehouse_of([supplier, supplier], [plates, vials], cold_room: 5)
+  old_plan = Plan.item_by_item(site)
+  expect old_plan.cold_space(2) == 6
+
+  proposed = Plan { ledgers: [Ledger.of(plates, [2, 0, 5, 0]), Ledger.of(vials, [0, 2, 0, 0])] }
+  expect Comparison.checked(site, old_plan, proposed) fails :cold_room
+  expect Comparison.checked(Warehouse { ..site, cold_room: 6 }, old_plan, proposed) succeeds
+}
+
 test "a plan with its items in the wrong places is refused" {
   site = blood_bank()
   var proposed = Plan.item_by_item(site)

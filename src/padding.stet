@@ -48,16 +48,45 @@ pub fn early_weeks(supplier: Supplier, item: Item, orders: [Size]) -> List<Bool>
   var stock = opening_shelf(item), early = List<Bool>()
   var needed_by = 0  // the longest that any case so far could wait
   for week, cases in orders {
+    invariant early.size == week and every past, is_early in early {
+      is_early == rules.holds_early_case(supplier, item, orders, past)
+    }
+
+    invariant every end in 1..=orders.size {
+      (end <= needed_by) == has_unmissed_case(item, orders, week, end)
+    }
+
     if cases > 0 {
       needed_by = max(needed_by, week_missed(item, orders, weeks, stock, week))
     }
 
     later = supplier.next_opening(week + 1, orders.size)
+    prove every end in 1..=orders.size {
+      (end <= needed_by) == has_unmissed_case(item, orders, week + 1, end)
+    }
+
+    prove if later < orders.size and has_unmissed_case(item, orders, week + 1, later) {
+      rules.holds_early_case(supplier, item, orders, week)
+    }
+
+    prove if rules.holds_early_case(supplier, item, orders, week) {
+      later < orders.size and has_unmissed_case(item, orders, week + 1, later)
+    }
+
     early.push(later < orders.size and later <= needed_by)
     _ = run_week(item, edit stock, week, cases)
   }
 
   early
+}
+
+// Some case of the first `count` weeks' orders wouldn't be missed before the week `end`.
+spec fn has_unmissed_case(item: Item, orders: [Size], count: Int, end: Int) -> Bool {
+  any arrival, cases in orders {
+    arrival < count
+      and cases > 0
+      and not rules.provides_less(item, orders, orders.with_item_at(arrival, cases - 1), end)
+  }
 }
 
 // Returns the first week that would miss one of the cases that come in the week `start`, or else
