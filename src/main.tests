@@ -900,3 +900,89 @@ test "an overfull cold room holds no early case from any supplier" with scenario
 
   expect_report(warehouse, report)
 }
+
+test "a truck is moved to keep an item within its limit" with scenarios {
+  warehouse = `
+    {"first_day": "2027-01-11", "weeks": 6, "cold_room_liters": 0, "suppliers": [{"name": "Polar",
+    "delivery_charge": 100}], "items": [{"name": "Plates", "supplier": "Polar", "case_size": 5,
+    "case_price": 5, "holding_per_case_week": 1, "shelf_life_weeks": 3, "max_cases": 4,
+    "demand": [12, 1, 8, 5, 10, 20]}]}
+    `
+
+  report = """
+    Order calendar
+    Order on    Arrives     Supplier  Item    Cases  Early
+    2027-01-11  2027-01-11  Polar     Plates      3      0
+    2027-01-18  2027-01-18  Polar     Plates      3      3
+    2027-02-08  2027-02-08  Polar     Plates      2      0
+    2027-02-15  2027-02-15  Polar     Plates      4      0
+
+    Deliveries
+    Arrives     Supplier  Goods  Charge
+    2027-01-11  Polar     15.00  100.00
+    2027-01-18  Polar     15.00  100.00
+    2027-02-08  Polar     10.00  100.00
+    2027-02-15  Polar     20.00  100.00
+
+    Both plans
+                            Old plan  New plan   Change
+    Trucks                         5         4       -1
+    Delivery charges          500.00    400.00  -100.00
+    Holding                     6.00      8.00    +2.00
+    Waste                       0.00      4.00    +4.00
+    Total                     506.00    412.00   -94.00
+    Purchases                  60.00     60.00     0.00
+    Units wasted                   0         4       +4
+    Cold room peak, liters     0.000     0.000    0.000
+
+    Stock under the new plan, in units
+    Item    Opening  Received  Used  Wasted  Closing
+    Plates        0        60    56       4        0
+
+    """
+
+  expect_report(warehouse, report)
+}
+
+test "a truck is moved to keep a limit, when that's cheaper too" with scenarios {
+  warehouse = `
+    {"first_day": "2027-01-11", "weeks": 8, "cold_room_liters": 0, "suppliers": [{"name": "Polar",
+    "delivery_charge": 300}], "items": [{"name": "Plates", "supplier": "Polar", "case_size": 5,
+    "case_price": 80, "holding_per_case_week": 1, "shelf_life_weeks": 3, "max_cases": 34,
+    "safety_stock": 12, "cases_on_order": [0, 0, 0, 0, 13, 13, 13], "demand": [0, 0, 5, 5, 10, 20,
+    0, 0]}]}
+    `
+
+  report = """
+    Order calendar
+    Order on    Arrives     Supplier  Item    Cases  Early
+    2027-01-11  2027-01-11  Polar     Plates      3      0
+    2027-01-18  2027-01-18  Polar     Plates      4      4
+
+    Deliveries
+    Arrives     Supplier     Goods  Charge
+    2027-01-11  Polar       240.00  300.00
+    2027-01-18  Polar       320.00  300.00
+    2027-02-08  Polar     1,040.00  300.00
+    2027-02-15  Polar     1,040.00  300.00
+    2027-02-22  Polar     1,040.00  300.00
+
+    Both plans
+                            Old plan  New plan   Change
+    Trucks                         6         5       -1
+    Delivery charges        1,800.00  1,500.00  -300.00
+    Holding                   111.00    109.00    -2.00
+    Waste                     960.00    960.00     0.00
+    Total                   2,871.00  2,569.00  -302.00
+    Purchases                 560.00    560.00     0.00
+    Units wasted                  60        60        0
+    Cold room peak, liters     0.000     0.000    0.000
+
+    Stock under the new plan, in units
+    Item    Opening  Received  Used  Wasted  Closing
+    Plates        0       230    40      60      130
+
+    """
+
+  expect_report(warehouse, report)
+}
