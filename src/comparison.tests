@@ -2,7 +2,9 @@ import ./item { Item, Lot }
 import ./ledger { Ledger }
 import ./legacy { Legacy }
 import ./projection
-import ./samples { Few, SampleWarehouse, sample_weeks, warehouse_of }
+import ./samples {
+  Few, SampleWarehouse, cramped_warehouse, plain_orders, sample_weeks, warehouse_of,
+}
 import ./warehouse { Supplier }
 
 // The old plan for this orders [0, 2, 2, 2].
@@ -177,4 +179,62 @@ test "the search's plan passes the check whatever else the old module orders" (
   }
 
   expect Comparison.make(site).old_plan.ledgers.map(ledger => ledger.orders) == old_orders
+}
+
+fn limit_warnings(plan: Plan) -> Int {
+  plan.ledgers.sum(ledger => ledger.cases_over().count(cases => cases > 0))
+}
+
+// Returns every way to add, drop or move one of the weeks in `trucks`.
+fn changed_trucks(supplier: Supplier, trucks: [Size], weeks: Size) -> List<List<Size>> {
+  var changes = List<List<Size>>()
+  for kept in [copy trucks] + trucks.map(dropped => trucks.filter(week => week != dropped)) {
+    changes.push(kept)
+    for added in 0..weeks {
+      if supplier.can_deliver(added) and not kept.has(added) {
+        changes.push((kept + [added]).sorted())
+      }
+    }
+  }
+
+  changes
+}
+
+// Returns the new plan with one supplier's trucks in these weeks, if that keeps every rule.
+fn with_trucks(plans: Comparison, supplier: Size, trucks: [Size]) -> Plan? {
+  var plan = copy plans.new_plan
+  for at, item in plans.site.items {
+    if item.supplier != supplier { continue }
+    plan.ledgers[at] =
+      Ledger.of(item, try plain_orders(item, plans.old_plan.ledgers[at].needs(), trucks))
+  }
+
+  _ = Comparison.checked(plans.site, plans.old_plan, plan) catch _ { return none }
+  plan
+}
+
+test "no limit warning remains that changing one truck would avoid" {
+  set_time_limit(120s)
+  for seed in 0..2000 {
+    plans = Comparison.make(cramped_warehouse(seed))
+    warnings = limit_warnings(plans.new_plan)
+    if warnings == 0 { continue }
+    for at, supplier in plans.site.suppliers {
+      ledgers = plans.new_plan.ledgers.filter(ledger => ledger.item.supplier == at)
+      var ordered = List<Size>(), arriving = List<Size>()
+      for week in 0..plans.site.weeks {
+        if not supplier.can_deliver(week) { continue }
+        if ledgers.any(ledger => ledger.orders[week] > 0) { ordered.push(week) }
+        if ledgers.any(ledger => ledger.weeks[week].received > 0) { arriving.push(week) }
+      }
+
+      for trucks in [ordered, arriving].flat_map(
+        weeks => changed_trucks(supplier, weeks, plans.site.weeks)
+      ) {
+        if with_trucks(plans, at, trucks) is some(other) {
+          expect limit_warnings(other) >= warnings
+        }
+      }
+    }
+  }
 }

@@ -5,6 +5,7 @@ import time
 import ./item { Cents, Item, Lot, Milliliters }
 import ./ledger { Ledger }
 import ./plan { Plan }
+import ./projection { project }
 import ./schedule { Job, Schedule }
 import ./warehouse { LeadWeeks, Supplier, Warehouse }
 
@@ -78,6 +79,20 @@ pub fn extended(schedule: Schedule, job: Job, end: Size) -> Schedule? {
   }
 
   next
+}
+
+// Has each truck bring the fewest cases that last until the next, by adding one at a time.
+pub fn plain_orders(item: Item, needs: [Size], trucks: [Size]) -> List<Size>? {
+  var orders = List.filled(needs.size, Size(0))
+  for at, start in trucks {
+    end = trucks.get(at + 1) else needs.size
+    while any week in start..end { project(item, orders)[week].on_hand() < needs[week] } {
+      if orders[start] * item.case_size > needs.sum() { return none }
+      orders[start] += 1
+    }
+  }
+
+  orders
 }
 
 pub data SampleSupplier {

@@ -3,7 +3,7 @@ import ./item { Lot }
 import ./ledger { Ledger }
 import ./padding { overbought_week }
 import ./plan { Plan }
-import ./samples { Few, SampleItem, extended, job_of, sample_weeks, warehouse_of }
+import ./samples { Few, SampleItem, extended, job_of, plain_orders, sample_weeks, warehouse_of }
 
 // Each truck covers the weeks up to one of `ends`.
 fn with_trucks(job: Job, ends: [Size]) -> Schedule? {
@@ -100,20 +100,6 @@ fn mixed_job(edit rng: random.Rng) -> Job {
 
   closed = List.filled_by(9, _ => rng.below(8) == 0)
   job_of(items, 25, rng.below(2), 10 + rng.below(30), closed, rng.below(200))
-}
-
-// Adds a case at a time to each truck, and projects the whole plan again after each.
-fn plain_orders(item: Item, needs: [Size], trucks: [Size]) -> List<Size>? {
-  var orders = List.filled(needs.size, Size(0))
-  for at, start in trucks {
-    end = trucks.get(at + 1) else needs.size
-    while any week in start..end { project(item, orders)[week].on_hand() < needs[week] } {
-      if orders[start] * item.case_size > needs.sum() { return none }
-      orders[start] += 1
-    }
-  }
-
-  orders
 }
 
 fn plain_plan(job: Job, trucks: [Size]) -> Plan? {
