@@ -23,6 +23,9 @@ None.
     it over may stay so, by no more, and then holds no case that a later truck could bring.
 12. An item is warned of as over its limit in exactly the weeks when the new plan has it over.
 13. Every week that an item ends below its safety stock has a warning, of that or of a shortage.
+14. No limit warning remains that changing one truck would avoid. That is, adding, dropping or moving
+    any one of a supplier's trucks, with each bringing the fewest cases that last until the next, doesn't
+    give fewer such warnings while keeping every other rule.
 
 ## Other rules that a user would notice
 - Demand and safety stock come before an item's limit. If one week's needs, or a closure's, take more
@@ -32,6 +35,8 @@ None.
   over, and no single item takes an earlier truck just to expire sooner.
 - In rules 5 and 11, a later truck is one in any open week after the week that's over, whether or not
   the plan has one then.
+- Rule 14 holds whether or not a truck that only brings cases on order is counted as one of the trucks.
+  Of the changes that would do, a supplier gets the one that leaves fewest warnings, and then the cheapest.
 - Scarce cold space is divided by a rule of thumb, so a larger room can give a dearer plan.
 - The old module's way of ordering is right. In each week when an order can arrive, an item gets the
   fewest cases that meet demand and safety stock until the next such week, or for as long as that

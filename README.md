@@ -111,6 +111,9 @@ limit, or below safety stock, had to be.
   no cold space to spare.
 - That no top-up is left which would keep every rule and lower the total. Small warehouses are
   checked against every possible one.
+- That adding, dropping or moving any one of a supplier's trucks, with each bringing the fewest cases that
+  last until the next, wouldn't give fewer limit warnings while keeping every rule and costing no more
+  than the old plan. Small warehouses are checked against every such change.
 - The way from a checked plan to the printed report, its warnings and the exit codes. A model follows
   the printed calendar, and checks every figure, date and warning. test/replay.py,
   test/large_terms.py and test/large_limits.py do that at full size, and test/odd_sites.py for small,
@@ -124,5 +127,6 @@ truck free only together may be missed.
 
 As long as the old module orders the fewest cases, an item whose stock doesn't expire is over its limit
 only when demand and safety stock, or what's on hand and on order, leave no choice. A perishable item
-may be over just because of leftovers, which would have expired in time if they'd come sooner. The
-search looks for such orders but may miss them, so some of its warnings could be avoided.
+may be over just because of leftovers, which would have expired in time if they'd come sooner. No
+such warning is left if adding, dropping or moving one truck would give fewer, as described above. Other
+ways to avoid one may be missed, such as changing two trucks, or putting one item on an earlier truck.

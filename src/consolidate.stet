@@ -9,6 +9,7 @@ import ./plan { Plan }
 import ./projection { project }
 import ./schedule { Job, Rent, Schedule }
 import ./search
+import ./truck_change { with_one_change }
 import ./warehouse { Supplier, Warehouse }
 
 // A supplier's part of the plan so far.
@@ -50,6 +51,7 @@ pub fn consolidate(site: Warehouse, old_plan: Plan) -> Plan {
   var shares = divide_room(site, old_shares, free)
   clear_shelves(site, edit shares, old_shares, free)
   earn_free_delivery(site, edit shares, old_shares, free)
+  change_trucks(site, edit shares, old_shares, free)
 
   for share in shares {
     for index, position in share.positions {
@@ -168,23 +170,26 @@ fn Share.allow_no_more_excess(edit self, job: Job) {
 // Has the suppliers that offer free delivery try for it, in the room that's still left.
 fn earn_free_delivery(site: Warehouse, edit shares: [Share], old_shares: [Share], free: [Room]) {
   var left = room_left(shares, old_shares, free)
-  offers = positions_where(site.suppliers, supplier => supplier.free_delivery_from is not none)
-  for at in offers {
+  for at in offering_free_delivery(site) {
     next = rescheduled(site, shares[at], left)
     trade_room(edit left, shares[at], next)
     shares[at] = next
   }
 
-  top_up_trucks(site, edit shares, offers, edit left)
+  top_up_trucks(site, edit shares, edit left)
 }
 
-// Makes every top-up that's left to the suppliers in `offers`.
-fn top_up_trucks(site: Warehouse, edit shares: [Share], offers: [Size], edit left: [Room]) {
+fn offering_free_delivery(site: Warehouse) -> List<Size> {
+  positions_where(site.suppliers, supplier => supplier.free_delivery_from is not none)
+}
+
+// Makes every top-up that's left.
+fn top_up_trucks(site: Warehouse, edit shares: [Share], edit left: [Room]) {
   // Stock that comes sooner may expire sooner, and so leave room for another supplier's top-up.
   var has_freed_room = true
   while has_freed_room {
     has_freed_room = false
-    for at in offers {
+    for at in offering_free_delivery(site) {
       next = topped_up(site, shares[at], left)
       for week, space in next.cold_space {
         if space < shares[at].cold_space[week] { has_freed_room = true }
@@ -220,6 +225,68 @@ fn topped_up(site: Warehouse, share: Share, free: [Room]) -> Share {
   var draft = Draft.of(job, share.orders)
   draft.top_up(job)
   share.with_orders(job, draft.orders, draft.cost, draft.cold_space)
+}
+
+// Changes one truck at a time, until no such change would clear a week that's over a limit. This
+// comes last, since any other change to the trucks, the saving or the room could allow one more.
+fn change_trucks(site: Warehouse, edit shares: [Share], old_shares: [Share], free: [Room]) {
+  var left = room_left(shares, old_shares, free)
+  loop {
+    var has_changed = false
+    for at, old_share in old_shares {
+      loop {
+        saving = old_shares.sum(share => share.cost) - shares.sum(share => share.cost)
+        next = less_crowded(site, shares[at], old_share, left, saving) else break
+        trade_room(edit left, shares[at], next)
+        shares[at] = next
+        has_changed = true
+      }
+    }
+
+    if not has_changed { return }
+    top_up_trucks(site, edit shares, edit left)
+  }
+}
+
+// Returns the share with the one change of a truck that clears most weeks, for at most `saving`
+// more.
+fn less_crowded(
+  site: Warehouse,
+  share: Share,
+  old_share: Share,
+  free: [Room],
+  saving: i128,
+) -> Share? {
+  if share.weeks_over() == 0 { return none }
+  job = Job { ..job_for(site, share, free), excess: old_share.excess }
+  var now = copy share
+  now.allow_no_more_excess(job)
+
+  // Few items are over, as a rule, so it's much quicker to see first whether they could do better.
+  crowded = job.only(positions_where(now.excess, weeks => weeks.any(cases => cases > 0)))
+  var schedules = List<Schedule>()
+  for has_truck in share.truck_weeks(job) {
+    if with_one_change(crowded, has_truck, now.weeks_over()).is_empty() { continue }
+    schedules.append(with_one_change(job, has_truck, now.weeks_over()))
+  }
+
+  schedules.retain(schedule => schedule.cost <= share.cost + saving)
+  var next =
+    share.following(job, try schedules.min_by(schedule => (schedule.weeks_over, schedule.cost)))
+  next.allow_no_more_excess(job)
+  next
+}
+
+// Says which weeks have a truck. One that only brings cases on order may or may not be counted, so
+// this can give two answers.
+fn Share.truck_weeks(self, job: Job) -> List<List<Bool>> {
+  ordered = List.filled_by(job.room.size, week => @orders.any(cases => cases[week] > 0))
+  arriving = List.filled_by(job.room.size, week => {
+    ordered[week]
+      or (job.supplier.can_deliver(week) and job.items.any(item => item.cases_on_order(week) > 0))
+  })
+
+  if arriving == ordered { [ordered] } else { [ordered, arriving] }
 }
 
 // Gives back one share's room, and takes another's.

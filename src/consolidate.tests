@@ -121,7 +121,7 @@ test "a top-up is made once another supplier's has left room for it" {
   old_plan = Plan.item_by_item(site)
   var shares = List.filled_by(2, supplier => old_share(site, old_plan, supplier))
   var left = [10, 10, 0, 10].map(space => Room { space })
-  top_up_trucks(site, edit shares, [0, 1], edit left)
+  top_up_trucks(site, edit shares, edit left)
   expect shares[0].orders[0] == [0, 0, 2, 0] and shares[1].orders[0] == [2, 0, 0, 0]
 }
 

@@ -29,6 +29,18 @@ pub data Job {
 // Returns the first week from `start` on when an order can arrive, or else the end of the plan.
 pub fn Job.next_opening(self, start: Size) -> Size { @supplier.next_opening(start, @room.size) }
 
+// Returns the same job for just the items at these indexes.
+pub fn Job.only(self, indexes: [Size]) -> Job {
+  Job {
+    supplier: @supplier,
+    items: indexes.map(index => @items[index]),
+    needs: indexes.map(index => @needs[index]),
+    excess: indexes.map(index => @excess[index]),
+    room: @room,
+    overflow: @overflow,
+  }
+}
+
 // Returns the most that these items may take in a week, if a later truck could bring any of it.
 pub fn Job.early_room(self, week: Size) -> i128 { @room[week] - @overflow[week] }
 
@@ -307,6 +319,8 @@ pub fn Schedule.leaves_same_stock(self, other: Schedule, job: Job) -> Bool {
     @supplies[index].leaves_same_stock(other.supplies[index], item)
   }
 }
+
+pub fn Schedule.units_left(self) -> List<Size> { @supplies.map(supply => supply.shelf.units()) }
 
 // Returns the new cases that arrive in each week, for the job's item at `index`.
 pub fn Schedule.orders(self, index: Size) -> List<Size> {
