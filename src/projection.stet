@@ -43,7 +43,7 @@ pub fn run_week(item: Item, edit stock: Shelf, week: Size, cases: Size) -> Week 
   received = (cases + item.cases_on_order(week)) * item.case_size
   stock.add(Lot { last_week: week + item.shelf_life - 1, units: received })
   used = stock.issue(item.demand[week])
-  Week { wasted, received, used, closing: stock.units() }
+  Week { wasted, received, used, closing: stock.units }
 }
 
 // Opening stock plus receipts equals use, waste and closing stock.

@@ -297,7 +297,7 @@ pub fn Schedule.can_finish_weekly(self, job: Job) -> Bool {
 fn cases_needed(item: Item, needs: [Size], stock: Shelf, start: Size, end: Size) -> Size {
   // The search asks this most often of a single week, for which the shelf needn't be copied.
   if end == start + 1 {
-    in_date = stock.lots.sum(lot => if lot.last_week >= start { lot.units } else { 0 })
+    in_date = stock.units - stock.expired_by(start)
     shortfall = needs[start] - in_date - item.cases_on_order(start) * item.case_size
     return if shortfall > 0 { shortfall.ceil_div(item.case_size) } else { 0 }
   }
@@ -320,7 +320,7 @@ pub fn Schedule.leaves_same_stock(self, other: Schedule, job: Job) -> Bool {
   }
 }
 
-pub fn Schedule.units_left(self) -> List<Size> { @supplies.map(supply => supply.shelf.units()) }
+pub fn Schedule.units_left(self) -> List<Size> { @supplies.map(supply => supply.shelf.units) }
 
 // Returns the new cases that arrive in each week, for the job's item at `index`.
 pub fn Schedule.orders(self, index: Size) -> List<Size> {

@@ -2,7 +2,9 @@
 // same date are one lot.
 import ./item { Lot }
 
-pub type Shelf { pub readonly lots: List<Lot> = [] }
+pub type Shelf { pub readonly lots: List<Lot> = [], pub readonly units: Size = 0 }
+  claim @units == total(@lots)
+
   // The lot that expires first is at the front.
   claim every i in 0..@lots.size, j in i..@lots.size { @lots[i].last_week <= @lots[j].last_week }
 
@@ -15,10 +17,12 @@ pub spec fn in_date(lots: [Lot], week: Int) -> Int {
   lots.sum(lot => if lot.last_week >= week { lot.units } else { 0 })
 }
 
-pub fn Shelf.units(self) -> Size {
-  claim result == total(@lots)
+// Returns the units that don't last through `week`.
+pub fn Shelf.expired_by(self, week: Int) -> Size {
+  claim result == total(@lots) - in_date(@lots, week)
 
-  @lots.sum(lot => lot.units)
+  if @lots.is_empty() or @lots[0].last_week >= week { return 0 }
+  @lots.sum(lot => if lot.last_week < week { lot.units } else { 0 })
 }
 
 pub fn Shelf.add(edit self, lot: Lot) {
@@ -28,6 +32,7 @@ pub fn Shelf.add(edit self, lot: Lot) {
   }
 
   if lot.units == 0 { return }
+  @units += lot.units
   place = (@lots.find_last_where(other => other.last_week <= lot.last_week) else -1) + 1
   if place > 0 and @lots[place - 1].last_week == lot.last_week {
     @lots[place - 1].units += lot.units
@@ -42,9 +47,11 @@ pub fn Shelf.discard_expired(edit self, week: Int) -> Size {
   claim total(@lots) == in_date(old @lots, week)
   claim total(@lots) + result == total(old @lots)
 
-  before = @units()
+  if @lots.is_empty() or @lots[0].last_week >= week { return 0 }
+  expired = @expired_by(week)
   @lots.retain(lot => lot.last_week >= week)
-  before - @units()
+  @units -= expired
+  expired
 }
 
 // Takes up to `wanted` units, oldest first, and returns how many it took.
@@ -61,6 +68,7 @@ pub fn Shelf.issue(edit self, wanted: Size) -> Size {
   while missing > 0 and not @lots.is_empty() {
     taken = min(missing, @lots[0].units)
     missing -= taken
+    @units -= taken
     if taken == @lots[0].units { _ = @lots.remove(0) } else { @lots[0].units -= taken }
   }
 

@@ -90,7 +90,7 @@ pub fn Supply.waste_from(edit self, item: Item, next_week: Size) -> i128 {
 }
 
 pub fn Supply.leaves_same_stock(self, other: Supply, item: Item) -> Bool {
-  @shelf.units() == other.shelf.units()
+  @shelf.units == other.shelf.units
     and expiring_lots(item, @shelf) == expiring_lots(item, other.shelf)
 }
 
