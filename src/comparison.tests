@@ -3,7 +3,7 @@ import ./ledger { Ledger }
 import ./legacy { Legacy }
 import ./projection
 import ./samples {
-  Few, SampleWarehouse, cramped_warehouse, plain_orders, sample_weeks, warehouse_of,
+  Few, SampleWarehouse, changed_trucks, cramped_warehouse, plain_orders, sample_weeks, warehouse_of,
 }
 import ./warehouse { Supplier }
 
@@ -183,21 +183,6 @@ test "the search's plan passes the check whatever else the old module orders" (
 
 fn limit_warnings(plan: Plan) -> Int {
   plan.ledgers.sum(ledger => ledger.cases_over().count(cases => cases > 0))
-}
-
-// Returns every way to add, drop or move one of the weeks in `trucks`.
-fn changed_trucks(supplier: Supplier, trucks: [Size], weeks: Size) -> List<List<Size>> {
-  var changes = List<List<Size>>()
-  for kept in [copy trucks] + trucks.map(dropped => trucks.filter(week => week != dropped)) {
-    changes.push(kept)
-    for added in 0..weeks {
-      if supplier.can_deliver(added) and not kept.has(added) {
-        changes.push((kept + [added]).sorted())
-      }
-    }
-  }
-
-  changes
 }
 
 // Returns the new plan with one supplier's trucks in these weeks, if that keeps every rule.

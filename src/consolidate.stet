@@ -261,15 +261,9 @@ fn less_crowded(
   job = Job { ..job_for(site, share, free), excess: old_share.excess }
   var now = copy share
   now.allow_no_more_excess(job)
-
-  // Few items are over, as a rule, so it's much quicker to see first whether they could do better.
   crowded = job.only(positions_where(now.excess, weeks => weeks.any(cases => cases > 0)))
-  var schedules = List<Schedule>()
-  for has_truck in share.truck_weeks(job) {
-    if with_one_change(crowded, has_truck, now.weeks_over()).is_empty() { continue }
-    schedules.append(with_one_change(job, has_truck, now.weeks_over()))
-  }
-
+  var schedules = share.truck_weeks(job)
+    .flat_map(has_truck => with_one_change(job, crowded, has_truck, now.weeks_over()))
   schedules.retain(schedule => schedule.cost <= share.cost + saving)
   var next =
     share.following(job, try schedules.min_by(schedule => (schedule.weeks_over, schedule.cost)))

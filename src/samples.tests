@@ -95,6 +95,21 @@ pub fn plain_orders(item: Item, needs: [Size], trucks: [Size]) -> List<Size>? {
   orders
 }
 
+// Returns every way to add, drop or move one of the weeks in `trucks`.
+pub fn changed_trucks(supplier: Supplier, trucks: [Size], weeks: Size) -> List<List<Size>> {
+  var changes = List<List<Size>>()
+  for kept in [copy trucks] + trucks.map(dropped => trucks.filter(week => week != dropped)) {
+    changes.push(kept)
+    for added in 0..weeks {
+      if supplier.can_deliver(added) and not kept.has(added) {
+        changes.push((kept + [added]).sorted())
+      }
+    }
+  }
+
+  changes
+}
+
 pub data SampleSupplier {
   charge: Several,
   free_from: Several?,

@@ -50,24 +50,28 @@ pub fn Job.is_crowded(self, index: Size, at: Size, week: Week) -> Bool {
   over > 0 and over > @excess[index][at]
 }
 
+// The new cases of each of the job's items on one truck.
+type Delivery { week: Size, cases: List<Size>, earlier: Frozen<Delivery>? }
+
 // Covers the weeks before `next_week`. Its last truck can be loaded to cover more of them.
 pub type Schedule {
   pub readonly next_week: Size = 0,
-  pub readonly cost: i128 = 0,  // charges, holding and waste, in cents
+  pub readonly cost: i128 = 0,        // charges, holding and waste, in cents
   pub readonly weeks_over: Size = 0,  // for how long each item is over its limit, added up
-  pub readonly outlook: i128 = 0,  // the cost, with rent, fines and the waste that's bound to come
-  space_rented: i128 = 0,  // the cold space of all the weeks, added up
+  pub readonly outlook: i128 = 0,     // what `look_ahead` last found
+  space_rented: i128 = 0,             // the cold space of all the weeks, added up
+  earlier: Frozen<Delivery>? = none,  // the trucks before the last
 
   // The rest is about the last truck, and the weeks since.
-  pub readonly has_delivery: Bool = false,  // counting the cases already on order
   pub readonly truck_week: Size = 0,
-  goods: i128? = none,        // what's on it, or none if it needn't come
+  pub readonly has_delivery: Bool = false,  // counting the cases already on order
+
+  goods: i128? = none,  // what's on it, or none if it needn't come
   spare_space: i128? = none,  // the least that any week has left for more cases
-  supplies: List<Supply>,     // for each of the job's items
-  needed_by: List<Size>,      // the last week in which a truck could bring each item's last case
-  // how many of each could be used in date, if that's been worked out
-  most_cases: List<Size?> = [],
-  before: Frozen<Schedule>? = none,
+  supplies: List<Supply>,  // for each of the job's items
+  needed_by: List<Size>,  // the last week in which a truck could bring each one's last case
+  most_cases: List<Size?> = [],  // remembers `cases_usable`
+  before: Frozen<Schedule>? = none,  // how things stood as it came
 }
 
 // Covers the weeks before the supplier can deliver. Returns none if they overfill the room.
@@ -81,19 +85,26 @@ pub fn Schedule.lead_time(job: Job) -> Schedule? {
 }
 
 // Adds a truck in the next week, which is empty until it covers some weeks.
-pub fn Schedule.with_truck(self, job: Job) -> Schedule {
+pub fn Schedule.with_truck(take self, job: Job) -> Schedule {
+  var before = self
+  before.before = none  // Otherwise each schedule would keep the stock of all its earlier weeks.
+  week = before.next_week
   Schedule {
-    next_week: @next_week,
-    cost: @cost,
-    weeks_over: @weeks_over,
-    outlook: @outlook,
-    space_rented: @space_rented,
-    truck_week: @next_week,
-    supplies: List.filled_by(job.items.size, index => {
-      Supply(job.items[index], @supplies[index].shelf, @next_week)
+    next_week: week,
+    cost: before.cost,
+    weeks_over: before.weeks_over,
+    space_rented: before.space_rented,
+    earlier: Frozen.of(Delivery {
+      week: before.truck_week,
+      cases: before.supplies.map(supply => supply.cases),
+      earlier: before.earlier,
     }),
-    needed_by: List.filled(job.items.size, @next_week),
-    before: Frozen.of(self),
+    truck_week: week,
+    supplies: List.filled_by(job.items.size, index => {
+      Supply(job.items[index], before.supplies[index].shelf, week)
+    }),
+    needed_by: List.filled(job.items.size, week),
+    before: Frozen.of(before),
   }
 }
 
@@ -120,22 +131,8 @@ pub fn Schedule.cover_more(edit self, job: Job) -> Bool {
   @run_until(job, end)
 }
 
-// Has each of the schedules cover more, and drops those that can't, or that can't do better than
-// the one before them.
-pub fn cover_more(job: Job, edit schedules: List<Schedule>) {
-  var kept = 0
-  for at in 0..schedules.size {
-    if not schedules[at].cover_more(job) { continue }
-    if kept > 0 and schedules[kept - 1].shadows(schedules[at], job) { continue }
-    schedules.swap(kept, at)
-    kept += 1
-  }
-
-  schedules.truncate(kept)
-}
-
 // Says whether this schedule will stay at least as cheap as the other, however far both are loaded.
-fn Schedule.shadows(self, other: Schedule, job: Job) -> Bool {
+pub fn Schedule.shadows(self, other: Schedule, job: Job) -> Bool {
   @truck_week == other.truck_week
     and @outlook <= other.outlook
     and @spare_space == other.spare_space
@@ -175,18 +172,14 @@ fn Schedule.reload(edit self, job: Job, late: [(Size, Size)]) {
   var cases = @supplies.map(supply => supply.cases)
   for (index, more) in late { cases[index] += more }
 
-  var again = @before_truck().with_truck(job)
+  before = @before else panic("only a schedule with a truck is loaded")
+  var again = before.value.with_truck(job)
   again.needed_by = @needed_by
   for index, count in cases {
     if count > 0 { again.add_cases(job, index, count) }
   }
 
   self = again
-}
-
-fn Schedule.before_truck(self) -> read Schedule {
-  before = @before else panic("the schedule has a truck")
-  before.value
 }
 
 // Runs the weeks before `end` with the cases that are loaded. Returns false if they break a rule.
@@ -217,7 +210,6 @@ fn Schedule.run_until(edit self, job: Job, end: Size) -> Bool {
   }
 
   @next_week = end
-  @update_outlook(job)
   true
 }
 
@@ -225,7 +217,8 @@ fn Schedule.is_cold_case_early(self, job: Job, week: Size) -> Bool {
   any index, item in job.items { item.cold_space_per_case > 0 and week < @needed_by[index] }
 }
 
-fn Schedule.update_outlook(edit self, job: Job) {
+// Works out what it has cost so far, or is already bound to, along with its rent and fines.
+pub fn Schedule.look_ahead(edit self, job: Job) {
   rent = @space_rented * job.rent.cents / job.rent.per_milliliters
   @outlook = @cost + rent + job.fine * @weeks_over
   for index, item in job.items { @outlook += @supplies[index].waste_from(item, @next_week) }
@@ -254,7 +247,7 @@ pub fn Schedule.made_free(edit self, job: Job) -> Schedule? {
   if not @has_space(job, index, extra) { return none }
   var free = copy self
   free.add_cases(job, index, extra)
-  free.update_outlook(job)
+  free.look_ahead(job)
   free
 }
 
@@ -265,8 +258,8 @@ fn Schedule.cases_usable(edit self, job: Job, index: Size) -> Size {
 
   item = job.items[index]
   expiry = min(@truck_week + item.shelf_life, job.room.size)
-  stock = @before_truck().supplies[index].shelf
-  cases = cases_needed(item, job.needs[index], stock, @truck_week, expiry)
+  supply = @supplies[index]
+  cases = supply.cases + cases_needed(item, job.needs[index], supply.shelf, @next_week, expiry)
   @most_cases[index] = cases
   cases
 }
@@ -324,10 +317,13 @@ pub fn Schedule.units_left(self) -> List<Size> { @supplies.map(supply => supply.
 
 // Returns the new cases that arrive in each week, for the job's item at `index`.
 pub fn Schedule.orders(self, index: Size) -> List<Size> {
-  before = @before else return List.filled(@next_week, Size(0))
-  var orders = before.orders(index)
-  orders.push(@supplies[index].cases)
-  orders.grow_to(@next_week, 0)
+  var orders = List.filled(@next_week, Size(0)), earlier = @earlier
+  orders[@truck_week] = @supplies[index].cases
+  while earlier is some(delivery) {
+    if delivery.cases[index] > 0 { orders[delivery.week] = delivery.cases[index] }
+    earlier = delivery.earlier
+  }
+
   orders
 }
 

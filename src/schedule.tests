@@ -132,7 +132,8 @@ test "loading trucks week by week matches projecting each plan from the start" {
       continue
     }
 
-    schedule = found else panic("these trucks keep the rules")
+    var schedule = found else panic("these trucks keep the rules")
+    schedule.look_ahead(job)
     for index, ledger in plan.ledgers { expect schedule.orders(index) == ledger.orders }
     cost = plan.costs(warehouse_of([job.supplier], job.items)).total()
     rent = 3 * List.filled_by(9, week => plan.cold_space(week)).sum()

@@ -3,7 +3,7 @@
 // This is Wagner and Whitin's method: the cheapest way to cover the first n weeks is the cheapest
 // way to cover fewer, and then one more truck. That's exact when nothing expires. When stock does
 // expire, a dearer start may leave fresher stock, so a few runners-up are kept too.
-import ./schedule { Job, Schedule, cover_more }
+import ./schedule { Job, Schedule }
 
 const schedules_per_week = 4
 
@@ -26,7 +26,7 @@ fn search(job: Job, may_keep: fn(Schedule) -> Bool, tops_up: Bool = false) -> Sc
   // The schedules whose last truck might still be the best way to go on.
   var open = List<Schedule>()
   while best[0].next_week < job.room.size {
-    for schedule in best { open.push(schedule.with_truck(job)) }
+    for schedule in take best { open.push(schedule.with_truck(job)) }
     cover_more(job, edit open)
 
     // A topped-up truck is only a way to reach this week, and isn't loaded any further.
@@ -44,6 +44,20 @@ fn search(job: Job, may_keep: fn(Schedule) -> Bool, tops_up: Bool = false) -> Sc
   }
 
   best[0]
+}
+
+// Has each schedule cover more, and drops those that can't, or that can't beat the one before them.
+fn cover_more(job: Job, edit schedules: List<Schedule>) {
+  var kept = 0
+  for at in 0..schedules.size {
+    if not schedules[at].cover_more(job) { continue }
+    schedules[at].look_ahead(job)
+    if kept > 0 and schedules[kept - 1].shadows(schedules[at], job) { continue }
+    schedules.swap(kept, at)
+    kept += 1
+  }
+
+  schedules.truncate(kept)
 }
 
 fn is_worth_loading(job: Job, schedule: Schedule, leader: Schedule) -> Bool {

@@ -8,66 +8,97 @@ import ./schedule { Job, Schedule }
 // Which changes have been made so far. A move is one of each.
 data Changes { has_added: Bool = false, has_dropped: Bool = false }
 
-data Attempt { schedule: Schedule, changes: Changes = Changes {} }
+data Attempt {
+  schedule: Schedule,
+  changes: Changes = Changes {},
+  weeks_changed: Set<Size> = Set(),  // counting those of the attempts that have joined it
+}
 
-// Returns the schedules with fewer than `weeks_over` that one change to the weeks in `has_truck`
-// can give, leaving out some that are no better than another.
-pub fn with_one_change(job: Job, has_truck: [Bool], weeks_over: Size) -> List<Schedule> {
+// Returns schedules with fewer than `weeks_over`, each one change away from the weeks in
+// `has_truck`. Any that it leaves out is no better than one of them. `crowded` is the job for just
+// the items that are over now.
+pub fn with_one_change(
+  job: Job,
+  crowded: Job,
+  has_truck: [Bool],
+  weeks_over: Size,
+) -> List<Schedule> {
+  // Few items are over, as a rule, so it's much quicker to ask first which changes would help them.
+  helpful = attempts(crowded, has_truck, weeks_over, _ => true)
+  if helpful.is_empty() { return [] }
+
+  weeks = Set.of(helpful.flat_map(attempt => attempt.weeks_changed.keys()))
+  attempts(job, has_truck, weeks_over, week => weeks.has(week)).map(attempt => attempt.schedule)
+}
+
+fn attempts(
+  job: Job,
+  has_truck: [Bool],
+  weeks_over: Size,
+  may_change: fn(Size) -> Bool,
+) -> List<Attempt> {
   start = Schedule.lead_time(job) else return []
-  var attempts: List<Attempt> = [Attempt { schedule: start }]
-  for week in start.next_week..job.room.size {
-    if not job.supplier.can_deliver(week) { continue }
+  if start.next_week == job.room.size { return [] }
 
-    // A truck that isn't needed brings nothing, so there can always be one in the first open week.
-    is_first = week == start.next_week
-    is_planned = has_truck[week] or is_first
-    var next = with_trucks(job, attempts, is_planned)
-    for attempt in take attempts {
-      if is_first or (is_planned and attempt.changes.has_dropped) { continue }
-      changes = Changes {
-        ..attempt.changes,
-        has_dropped: attempt.changes.has_dropped or is_planned,
-      }
+  // A truck that isn't needed brings nothing, so there can always be one in the first open week.
+  var open: List<Attempt> = [Attempt { schedule: start.with_truck(job) }]
+  var week = start.next_week
+  loop {
+    open = covering_more(job, open, weeks_over)
+    week = job.next_opening(week + 1)
+    if week == job.room.size { return open }
 
-      next.push(Attempt { schedule: take attempt.schedule, changes })
+    changed = if may_change(week) {
+      open.filter_map(attempt => attempt.changed(week, has_truck[week]))
+    } else {
+      []
     }
 
-    attempts = []
-    for attempt in take next {
-      var longer = attempt
-      if longer.schedule.cover_more(job) and longer.schedule.weeks_over < weeks_over {
-        attempts.push(longer)
-      }
+    open = if has_truck[week] {
+      with_trucks(job, open) + changed
+    } else {
+      with_trucks(job, changed) + open
+    }
+  }
+}
+
+// Returns the attempt with this week's truck dropped, or one added, unless it has done that before.
+fn Attempt.changed(self, week: Size, has_truck: Bool) -> Attempt? {
+  is_used_up = if has_truck { @changes.has_dropped } else { @changes.has_added }
+  if is_used_up { return none }
+
+  var other = copy self
+  if has_truck { other.changes.has_dropped = true } else { other.changes.has_added = true }
+  other.weeks_changed.add(week)
+  other
+}
+
+fn covering_more(job: Job, take open: List<Attempt>, weeks_over: Size) -> List<Attempt> {
+  var kept = List<Attempt>()
+  for attempt in take open {
+    var longer = attempt
+    if longer.schedule.cover_more(job) and longer.schedule.weeks_over < weeks_over {
+      kept.push(longer)
     }
   }
 
-  attempts.map(attempt => attempt.schedule).filter(schedule => schedule.weeks_over < weeks_over)
+  kept
 }
 
-// Sends a truck next week in each attempt that may have one, unless another would do as well.
-fn with_trucks(job: Job, attempts: [Attempt], is_planned: Bool) -> List<Attempt> {
-  ranks = List.filled_by(attempts.size, at => {
-    (attempts[at].schedule.weeks_over, attempts[at].schedule.cost, at)
-  })
-
-  var sent = List<Attempt>(), lookalikes = Map<(Changes, List<Size>), List<Size>>()
-  for (_, cost, at) in ranks.sorted() {
-    Attempt { schedule, changes } = attempts[at]
-    if changes.has_added and not is_planned { continue }
-
-    edit rivals = lookalikes.get_or_insert((changes, schedule.units_left()), [])
-    is_matched = rivals.any(rival => {
-      attempts[rival].schedule.cost <= cost
-        and attempts[rival].schedule.leaves_same_stock(schedule, job)
-    })
-
-    if is_matched { continue }
-    rivals.push(at)
-    has_added = changes.has_added or not is_planned
-    sent.push(Attempt {
-      schedule: schedule.with_truck(job),
-      changes: Changes { ..changes, has_added },
-    })
+// Sends a truck next week in each attempt. Of those that would go on alike, only the cheapest does.
+fn with_trucks(job: Job, take open: List<Attempt>) -> List<Attempt> {
+  var sent = List<Attempt>(), lookalikes = Map<(Changes, Size, List<Size>), List<Size>>()
+  open.sort_by(attempt => attempt.schedule.cost)
+  for attempt in take open {
+    Attempt { schedule, changes, weeks_changed } = take attempt
+    edit rivals =
+      lookalikes.get_or_insert((changes, schedule.weeks_over, schedule.units_left()), [])
+    if rivals.first_where(at => sent[at].schedule.leaves_same_stock(schedule, job)) is some(at) {
+      sent[at].weeks_changed.add_all(weeks_changed)
+    } else {
+      rivals.push(sent.size)
+      sent.push(Attempt { schedule: schedule.with_truck(job), changes, weeks_changed })
+    }
   }
 
   sent

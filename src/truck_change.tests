@@ -1,0 +1,50 @@
+import random
+import ./costs { cases_over }
+import ./projection { project }
+import ./samples { changed_trucks, cramped_warehouse, extended, job_of }
+
+fn with_trucks_in(job: Job, trucks: [Size]) -> Schedule? {
+  var schedule = try Schedule.lead_time(job)
+  for end in trucks + [job.room.size] { schedule = try extended(schedule, job, end) }
+  schedule
+}
+
+// These trucks weren't chosen by the search, so a change helps far more often.
+test "the best change is found, whatever weeks the trucks start in" {
+  set_time_limit(120s)
+  var rng = random.new(0), improved = 0
+  for seed in 0..4000 {
+    site = cramped_warehouse(seed)
+    job = job_of(
+      site.items,
+      50,
+      rng.below(2),
+      closed: site.suppliers[0].closed,
+      free_delivery_from: 40,
+    )
+    has_truck =
+      List.filled_by(site.weeks, week => job.supplier.can_deliver(week) and rng.below(10) > 0)
+    var trucks = List<Size>(), crowded = List<Size>()
+    for week, is_planned in has_truck {
+      if is_planned { trucks.push(week) }
+    }
+
+    now = with_trucks_in(job, trucks) else continue
+    for index, item in job.items {
+      if project(item, now.orders(index)).any(week => cases_over(item, week) > 0) {
+        crowded.push(index)
+      }
+    }
+
+    best = changed_trucks(job.supplier, trucks, site.weeks)
+      .filter_map(weeks => with_trucks_in(job, weeks))
+      .filter(schedule => schedule.weeks_over < now.weeks_over)
+      .map(schedule => (schedule.weeks_over, schedule.cost))
+      .min()
+    found = with_one_change(job, job.only(crowded), has_truck, now.weeks_over)
+    expect found.map(schedule => (schedule.weeks_over, schedule.cost)).min() == best
+    if best is not none { improved += 1 }
+  }
+
+  expect improved > 100
+}
