@@ -181,31 +181,37 @@ test "the search's plan passes the check whatever else the old module orders" (
   expect Comparison.make(site).old_plan.ledgers.map(ledger => ledger.orders) == old_orders
 }
 
-fn limit_warnings(plan: Plan) -> Int {
-  plan.ledgers.sum(ledger => ledger.cases_over().count(cases => cases > 0))
+fn limit_warnings(item: Item, orders: [Size]) -> Int {
+  projection.project(item, orders).count(week => costs.cases_over(item, week) > 0)
 }
 
-// Returns the new plan with one supplier's trucks in these weeks, if that keeps every rule.
-fn with_trucks(plans: Comparison, supplier: Size, trucks: [Size]) -> Plan? {
-  var plan = copy plans.new_plan
+// Says whether one supplier's trucks in these weeks would keep every rule, with fewer warnings.
+fn avoids_a_warning(plans: Comparison, supplier: Size, trucks: [Size]) -> Bool {
+  var changed = List<(Size, List<Size>)>(), avoided = 0
   for at, item in plans.site.items {
     if item.supplier != supplier { continue }
-    plan.ledgers[at] =
-      Ledger.of(item, try plain_orders(item, plans.old_plan.ledgers[at].needs(), trucks))
+    orders = plain_orders(item, plans.old_plan.ledgers[at].needs(), trucks) else return false
+    avoided += limit_warnings(item, plans.new_plan.ledgers[at].orders)
+      - limit_warnings(item, orders)
+    changed.push((at, orders))
   }
 
-  _ = Comparison.checked(plans.site, plans.old_plan, plan) catch _ { return none }
-  plan
+  if avoided <= 0 { return false }
+  var plan = copy plans.new_plan
+  for (at, orders) in changed { plan.ledgers[at] = Ledger.of(plans.site.items[at], orders) }
+  _ = Comparison.checked(plans.site, plans.old_plan, plan) catch _ { return false }
+  true
 }
 
 test "no limit warning remains that changing one truck would avoid" {
   set_time_limit(120s)
   for seed in 0..2000 {
     plans = Comparison.make(cramped_warehouse(seed))
-    warnings = limit_warnings(plans.new_plan)
-    if warnings == 0 { continue }
     for at, supplier in plans.site.suppliers {
       ledgers = plans.new_plan.ledgers.filter(ledger => ledger.item.supplier == at)
+      if ledgers.all(ledger => limit_warnings(ledger.item, ledger.orders) == 0) { continue }
+
+      // A truck that only brings cases on order may be counted, or not.
       var ordered = List<Size>(), arriving = List<Size>()
       for week in 0..plans.site.weeks {
         if not supplier.can_deliver(week) { continue }
@@ -213,11 +219,9 @@ test "no limit warning remains that changing one truck would avoid" {
         if ledgers.any(ledger => ledger.weeks[week].received > 0) { arriving.push(week) }
       }
 
-      for trucks in [ordered, arriving].flat_map(
-        weeks => changed_trucks(supplier, weeks, plans.site.weeks)
-      ) {
-        if with_trucks(plans, at, trucks) is some(other) {
-          expect limit_warnings(other) >= warnings
+      for planned in [ordered, arriving] {
+        for trucks in changed_trucks(supplier, planned, plans.site.weeks) {
+          expect not avoids_a_warning(plans, at, trucks)
         }
       }
     }
