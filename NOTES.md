@@ -35,8 +35,8 @@ None.
   over, and no single item takes an earlier truck just to expire sooner.
 - In rules 5 and 11, a later truck is one in any open week after the week that's over, whether or not
   the plan has one then.
-- Rule 14 holds whether or not a truck that only brings cases on order is counted as one of the trucks.
-  Of the changes that would do, a supplier gets the one that leaves fewest warnings, and then the cheapest.
+- Rule 14 holds whether or not a truck that only brings cases on order is counted. Of the changes that
+  would do, a supplier gets the one that leaves fewest warnings, and then the cheapest.
 - Scarce cold space is divided by a rule of thumb, so a larger room can give a dearer plan.
 - The old module's way of ordering is right. In each week when an order can arrive, an item gets the
   fewest cases that meet demand and safety stock until the next such week, or for as long as that

@@ -28,9 +28,18 @@ is overfull.
     Total                    2,487.15   1,431.05  -1,056.10
     Purchases               21,245.50  21,245.50       0.00
 
-A year for 5,000 items from 60 suppliers takes about 8 seconds, or about 10 if they all close and
-offer free delivery. It takes about as long if every item has a limit. Twice the weeks can take six
-times as long if trucks are far apart, so ten years of 100 slow-moving items take about 30 seconds.
+A year for 5,000 items takes up to about 10 seconds, and ten years of 100 items up to about 30, unless
+they're like the slowest ones here. Those are the worst of some 300 large warehouses that were drawn to
+be hard. The old module takes about 4 seconds of each year's time.
+
+| Warehouse | A year of 5,000 items | Ten years of 100 |
+|-|-:|-:|
+| Ordinary, as in test/replay.py | 6 s | 2 s |
+| Free holding and trucks far apart, as in test/rare_trucks.py | 9 s | 6 s |
+| The slowest of those, with safety stock for about half a year | 14 s | 17 s |
+| The slowest of all, with a case of every item on order for every week | 15 s | 81 s |
+
+That last one, whose unused cases pile up for seven years, also takes 1.3 GB.
 
 The exit code is 0 for a plan, even with warnings, 1 if the old module failed or a check below did,
 2 for bad input, and 3 if output was lost, or 141 if a pipe was closed. It's 101 for a crash, as when
@@ -92,8 +101,9 @@ src/rules.stet states all but the first.
 - The new plan keeps the safety stock that the old one kept.
 - It overfills the cold room only in weeks when the old plan did, and by no more.
 - It has an item over its limit only in weeks when the old plan did, and by no more.
-- While an item is over its limit, or the cold room is overfull, that space holds no newly ordered case
-  that could have waited for a later week. An item is exempt if no week brings more of it than in the old plan.
+- An item that's over its limit holds no newly ordered case that could have waited for a later week, and
+  nor does an overfull cold room, from any supplier. An item is exempt from both if no week brings more
+  of it than in the old plan.
 - The new plan's charges, holding and waste add up to no more than the old plan's.
 - None of its orders is padded: leaving out any one case would cost some week demand or safety stock.
   It may still buy early to earn free delivery, let some of that expire, and buy again.
@@ -102,7 +112,8 @@ Several of these only compare the new plan with the old one. They don't show tha
 limit, or below safety stock, had to be.
 
 **Only tested:**
-- Parsing the JSON, with its field names, defaults, allowed ranges and decimal places.
+- Parsing the JSON, with its field names, defaults, allowed ranges and decimal places, and that it
+  refuses every `null`.
 - That a run stops if Python's projection differs from the proved one.
 - That the old module orders the fewest cases and keeps safety stock, through closures too. No run
   checks this, so a module that orders too much would make the saving look larger, and could leave
@@ -114,7 +125,8 @@ limit, or below safety stock, had to be.
 - That adding, dropping or moving any one of a supplier's trucks, with each bringing the fewest cases that
   last until the next, wouldn't give fewer limit warnings while keeping every rule and costing no more
   than the old plan. Small warehouses are checked against every such change.
-- The way from a checked plan to the printed report, its warnings and the exit codes. A model follows
+- That every week in which an item ends below its safety stock has a warning, of that or of a shortage.
+- The way from a checked plan to the printed report, and the exit codes. A separate model follows
   the printed calendar, and checks every figure, date and warning. test/replay.py,
   test/large_terms.py and test/large_limits.py do that at full size, and test/odd_sites.py for small,
   awkward warehouses.
@@ -127,6 +139,6 @@ truck free only together may be missed.
 
 As long as the old module orders the fewest cases, an item whose stock doesn't expire is over its limit
 only when demand and safety stock, or what's on hand and on order, leave no choice. A perishable item
-may be over just because of leftovers, which would have expired in time if they'd come sooner. No
-such warning is left if adding, dropping or moving one truck would give fewer, as described above. Other
-ways to avoid one may be missed, such as changing two trucks, or putting one item on an earlier truck.
+may be over just because of leftovers, which would have expired in time if they'd come sooner. The
+plan leaves no such warning that changing one truck, as above, would avoid. Other ways to avoid one may
+be missed, such as changing two trucks. No single item takes an earlier truck just to expire sooner.

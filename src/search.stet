@@ -17,7 +17,7 @@ pub fn cheapest_schedule(job: Job) -> Schedule? {
 }
 
 // Also tries topping up each truck. A later truck may make those cases needless, so the orders may
-// be padded, or hold them in a later week that's over the item's limit.
+// be padded, or hold them in a later week that has no space for them.
 pub fn schedule_with_top_ups(job: Job) -> Schedule? { search(job, _ => true, tops_up: true) }
 
 fn search(job: Job, may_keep: fn(Schedule) -> Bool, tops_up: Bool = false) -> Schedule? {
