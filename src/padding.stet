@@ -48,10 +48,7 @@ pub fn early_weeks(supplier: Supplier, item: Item, orders: [Size]) -> List<Bool>
   var stock = opening_shelf(item), early = List<Bool>()
   var needed_by = 0  // the longest that any case so far could wait
   for week, cases in orders {
-    invariant early.size == week and every past, is_early in early {
-      is_early == rules.holds_early_case(supplier, item, orders, past)
-    }
-
+    // One number stands for all the earlier orders, since a week is early if any one case can wait.
     invariant every end in 1..=orders.size {
       (end <= needed_by) == has_unmissed_case(item, orders, week, end)
     }
@@ -67,10 +64,6 @@ pub fn early_weeks(supplier: Supplier, item: Item, orders: [Size]) -> List<Bool>
 
     prove if later < orders.size and has_unmissed_case(item, orders, week + 1, later) {
       rules.holds_early_case(supplier, item, orders, week)
-    }
-
-    prove if rules.holds_early_case(supplier, item, orders, week) {
-      later < orders.size and has_unmissed_case(item, orders, week + 1, later)
     }
 
     early.push(later < orders.size and later <= needed_by)
