@@ -1,4 +1,4 @@
-import ./item { Item, Milliliters }
+import ./item { Item, Lot, Milliliters }
 import ./samples { SampleWarehouse, cramped_warehouse, sample_weeks, warehouse_of }
 
 fn vaccine(supplier: Size) -> Item {
@@ -158,6 +158,45 @@ test "two suppliers don't both spend the same saving" {
   ]
 
   expect orders_with([100, 100, 199], items, 0)[..2] == [[0, 1, 0, 0, 0], [0, 0, 1, 0, 0]]
+}
+
+test "a limit is kept by a change of truck that counts those with only cases on order" {
+  plates = Item {
+    case_size: 3,
+    case_price: 2,
+    max_cases: 8,
+    shelf_life: 2,
+    safety_stock: 6,
+    opening_stock: [Lot { last_week: 7, units: 7 }],
+    on_order: [0, 0, 0, 4],
+    demand: [10, 3, 5, 18, 10, 6],
+  }
+
+  supplier = Supplier {
+    name: "",
+    delivery_charge: 30,
+    closed: List.filled_by(6, week => week == 5),
+  }
+
+  expect new_orders(warehouse_of([supplier], [plates])) == [[3, 3, 0, 2, 6, 0]]
+}
+
+test "a limit is kept by a change of truck that leaves out those with only cases on order" {
+  plates = Item {
+    case_size: 10,
+    case_price: 9,
+    max_cases: 2,
+    shelf_life: 2,
+    safety_stock: 3,
+    opening_stock: [Lot { last_week: 4, units: 5 }],
+    on_order: [0, 0, 0, 1, 1],
+    demand: [11, 0, 1, 8, 13, 17],
+  }
+
+  // The other supplier's saving pays for the change.
+  gloves = Item { supplier: 1, shelf_life: 9, demand: [1, 1, 1, 1, 1, 1] }
+  site = warehouse_of([offering(113, 58), offering(113, 58)], [plates, gloves])
+  expect new_orders(site)[0] == [1, 1, 0, 0, 0, 2]
 }
 
 test "the old orders stay when nothing is saved, or a supplier has no items" {

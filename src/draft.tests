@@ -96,6 +96,34 @@ test "a top-up isn't held in an overfull cold room, even if the old plan took as
   expect draft.orders[0][2] == if job.overflow[2] == 0 { 3 } else { 2 }
 }
 
+// A case of plates in week 0 saves the long-dated ones for the closed week, so it isn't early
+// itself.
+test "a top-up doesn't overfill a cold room that holds another item's early case" {
+  plates = Item {
+    case_size: 10,
+    case_price: 1,
+    cold_space_per_case: 1,
+    shelf_life: 1,
+    opening_stock: [Lot { last_week: 9, units: 11 }],
+    demand: [10, 2, 5],
+  }
+
+  early = each(0, 1)
+  vials = Item {
+    case_price: 1,
+    cold_space_per_case: 1,
+    shelf_life: 9,
+    demand: [2 - early, 0, early],
+  }
+
+  var job = job_of([plates, vials], 50, closed: [false, true], free_delivery_from: 3)
+  job.room[0] = 5
+  job.overflow[0] = 1
+  var draft = Draft.of(job, [[0, 0, 1], [2, 0, 0]])
+  draft.top_up(job)
+  expect draft.orders[0] == if early == 0 { [1, 0, 0] } else { [0, 0, 1] }
+}
+
 test "an order of a billion cases is topped up at once" {
   item = Item {
     ..gloves([1, 1_000_000_000]),

@@ -65,6 +65,19 @@ test "an unknown date or shelf life is bad input" with scenarios {
   expect_refusal(warehouse.replace("FIELDS", fields), "\"items[0].{path}\": is null")
 }
 
+test "an unknown field is refused, by its name" with scenarios {
+  warehouse = `
+    {"first_day": "2027-01-11", "weeks": 2, "cold_room_liters": 0, "suppliers": [{"name": "Polar",
+    "delivery_charge": 180}], "items": [{"name": "Plates", "supplier": "Polar", "case_size": 100,
+    "case_price": 95, "holding_per_case_week": 1, "shelf_life": 3, "demand": [100, 100]}]}
+    `
+
+  expect_refusal(
+    warehouse,
+    `"items[0]": line 3: the name at column 47 isn't allowed here. Did you mean shelf_life_weeks?`,
+  )
+}
+
 test "a closure that ends before it starts is refused, even outside the plan" with scenarios {
   warehouse = `
     {"first_day": "2027-01-11", "weeks": 2, "cold_room_liters": 100,

@@ -166,3 +166,83 @@ test "a truck is topped up with an item that has space" with scenarios {
 
   expect_report(warehouse, report)
 }
+
+test "trucks are topped up after one is changed to keep a limit" with scenarios {
+  warehouse = `
+    {"first_day": "2027-01-11", "weeks": 6, "cold_room_liters": 0, "suppliers": [{"name": "Polar",
+    "delivery_charge": 30, "free_delivery_from": 15}], "items": [{"name": "Plates",
+    "supplier": "Polar", "case_size": 5, "case_price": 5, "holding_per_case_week": 0,
+    "shelf_life_weeks": 4, "max_cases": 4, "demand": [0, 5, 3, 3, 10, 20]}]}
+    `
+
+  report = """
+    Order calendar
+    Order on    Arrives     Supplier  Item    Cases  Early
+    2027-01-11  2027-01-11  Polar     Plates      3      3
+    2027-02-08  2027-02-08  Polar     Plates      3      1
+    2027-02-15  2027-02-15  Polar     Plates      3      0
+
+    Deliveries
+    Arrives     Supplier  Goods  Charge
+    2027-01-11  Polar     15.00    0.00
+    2027-02-08  Polar     15.00    0.00
+    2027-02-15  Polar     15.00    0.00
+
+    Both plans
+                            Old plan  New plan   Change
+    Trucks                         5         3       -2
+    Delivery charges          120.00      0.00  -120.00
+    Holding                     0.00      0.00     0.00
+    Waste                       0.00      4.00    +4.00
+    Total                     120.00      4.00  -116.00
+    Purchases                  45.00     45.00     0.00
+    Units wasted                   0         4       +4
+    Cold room peak, liters     0.000     0.000    0.000
+
+    Stock under the new plan, in units
+    Item    Opening  Received  Used  Wasted  Closing
+    Plates        0        45    41       4        0
+
+    """
+
+  expect_report(warehouse, report)
+}
+
+test "stock may be bought early, expire and be bought again, for a free truck" with scenarios {
+  warehouse = `
+    {"first_day": "2027-01-11", "weeks": 3, "cold_room_liters": 0, "suppliers": [{"name": "Polar",
+    "delivery_charge": 100, "free_delivery_from": 20}], "items": [{"name": "Plates",
+    "supplier": "Polar", "case_size": 5, "case_price": 5, "holding_per_case_week": 1,
+    "shelf_life_weeks": 2, "safety_stock": 10, "demand": [0, 8, 0]}]}
+    `
+
+  report = """
+    Order calendar
+    Order on    Arrives     Supplier  Item    Cases  Early
+    2027-01-11  2027-01-11  Polar     Plates      4      2
+    2027-01-25  2027-01-25  Polar     Plates      2      0
+
+    Deliveries
+    Arrives     Supplier  Goods  Charge
+    2027-01-11  Polar     20.00    0.00
+    2027-01-25  Polar     10.00  100.00
+
+    Both plans
+                            Old plan  New plan   Change
+    Trucks                         2         2        0
+    Delivery charges          200.00    100.00  -100.00
+    Holding                     7.00      9.00    +2.00
+    Waste                       2.00     12.00   +10.00
+    Total                     209.00    121.00   -88.00
+    Purchases                  20.00     30.00   +10.00
+    Units wasted                   2        12      +10
+    Cold room peak, liters     0.000     0.000    0.000
+
+    Stock under the new plan, in units
+    Item    Opening  Received  Used  Wasted  Closing
+    Plates        0        30     8      12       10
+
+    """
+
+  expect_report(warehouse, report)
+}

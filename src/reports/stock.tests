@@ -83,3 +83,77 @@ test "undated stock isn't used after the item's shelf life" with scenarios {
 
   expect_report(warehouse, report)
 }
+
+test "a lot is used only in the weeks that it lasts through" with scenarios {
+  warehouse = `
+    {"first_day": "2027-01-11", "weeks": 4, "cold_room_liters": 0,
+    "suppliers": [{"name": "Northline", "delivery_charge": 120, "lead_weeks": 2}],
+    "items": [{"name": "Saline", "supplier": "Northline", "case_size": 12, "case_price": 31.5,
+    "holding_per_case_week": 0.6, "shelf_life_weeks": 3, "stock": [{"units": 5}, {"units": 7,
+    "expires": "2027-01-16"}, {"units": 13, "expires": "2027-01-17"}],
+    "demand": [10, 10, 10, 10]}]}
+    `
+
+  report = """
+    Order calendar
+    Order on    Arrives     Supplier   Item    Cases  Early
+    2027-01-11  2027-01-25  Northline  Saline      2      1
+
+    Deliveries
+    Arrives     Supplier   Goods  Charge
+    2027-01-25  Northline  63.00  120.00
+
+    Both plans
+                            Old plan  New plan   Change
+    Trucks                         2         1       -1
+    Delivery charges          240.00    120.00  -120.00
+    Holding                     1.80      2.40    +0.60
+    Waste                      26.26     26.26     0.00
+    Total                     268.06    148.66  -119.40
+    Purchases                  63.00     63.00     0.00
+    Units wasted                  10        10        0
+    Cold room peak, liters     0.000     0.000    0.000
+
+    Stock under the new plan, in units
+    Item    Opening  Received  Used  Wasted  Closing
+    Saline       25        24    35      10        4
+
+    Warnings
+    Week of 2027-01-18: Saline is short by 5, before any order can arrive.
+
+    """
+
+  expect_report(warehouse, report)
+}
+
+test "with enough stock, nothing is ordered and no truck is listed" with scenarios {
+  warehouse = `
+    {"first_day": "2027-01-11", "weeks": 3, "cold_room_liters": 0,
+    "suppliers": [{"name": "Northline", "delivery_charge": 120}], "items": [{"name": "Gloves",
+    "supplier": "Northline", "case_size": 100, "case_price": 62, "holding_per_case_week": 0.8,
+    "stock": [{"units": 300}], "demand": [100, 50, 100]}]}
+    `
+
+  report = """
+    Order calendar
+    Nothing has to be ordered.
+
+    Both plans
+                            Old plan  New plan  Change
+    Trucks                         0         0       0
+    Delivery charges            0.00      0.00    0.00
+    Holding                     4.00      4.00    0.00
+    Waste                       0.00      0.00    0.00
+    Total                       4.00      4.00    0.00
+    Purchases                   0.00      0.00    0.00
+    Units wasted                   0         0       0
+    Cold room peak, liters     0.000     0.000   0.000
+
+    Stock under the new plan, in units
+    Item    Opening  Received  Used  Wasted  Closing
+    Gloves      300         0   250       0       50
+
+    """
+
+  expect_report(warehouse, report)
+}
