@@ -3,7 +3,8 @@ import ./ledger { Ledger }
 import ./legacy { Legacy }
 import ./projection
 import ./samples {
-  Few, SampleWarehouse, changed_trucks, cramped_warehouse, plain_orders, sample_weeks, warehouse_of,
+  Few, SampleWarehouse, changed_trucks, cramped_warehouse, plain_orders, plates_with_leftovers,
+  sample_weeks, warehouse_of,
 }
 import ./warehouse { Supplier }
 
@@ -119,9 +120,8 @@ test "an item may be over its limit only as far as it was in the old plan" {
   expect check_one_change(site, position, week, 4) fails :over_limit
 }
 
-// The old plan has 3 cases in week 2, one of them opened. Here that one has expired by then.
 test "an early case is refused in a week that's over, even if the old plan was as far over" {
-  plates = Item { case_size: 10, max_cases: 2, shelf_life: 2, demand: [8, 7, 20, 8] }
+  plates = plates_with_leftovers([20, 8], max_cases: 2)
   site = warehouse_of([Supplier { name: "A", delivery_charge: 20 }], [plates])
   old_plan = Plan.item_by_item(site)
   expect old_plan.ledgers[0].cases_over() == [0, 0, 1, 0]
@@ -132,7 +132,7 @@ test "an early case is refused in a week that's over, even if the old plan was a
 }
 
 test "an early case is refused in an overfull cold room, whichever supplier overfills it" {
-  plates = Item { case_size: 10, cold_space_per_case: 1, shelf_life: 2, demand: [8, 7, 50, 0] }
+  plates = plates_with_leftovers([50, 0], cold_space: 1)
   vials = Item { supplier: 1, cold_space_per_case: 1, shelf_life: 9, demand: [0, 1, 0, 1] }
   supplier = Supplier { name: "A", delivery_charge: 20 }
   site = warehouse_of([supplier, supplier], [plates, vials], cold_room: 5)

@@ -1,34 +1,31 @@
-import ./item { Item, Lot, Milliliters }
-import ./samples { SampleWarehouse, cramped_warehouse, sample_weeks, warehouse_of }
+import ./item { Item, Lot }
+import ./samples {
+  SampleWarehouse, charging, cramped_warehouse, new_orders, offering, plates_with_leftovers,
+  sample_weeks, warehouse_of,
+}
 
 fn vaccine(supplier: Size) -> Item {
   Item { supplier, holding_per_case: 1, cold_space_per_case: 10, shelf_life: 9, demand: [1, 1] }
 }
 
-fn orders_with(charges: [u16], items: [Item], cold_room: Milliliters) -> List<List<Size>> {
-  suppliers = charges.map(delivery_charge => Supplier { name: "", delivery_charge })
-  site = warehouse_of(suppliers, items, cold_room)
-  consolidate(site, Plan.item_by_item(site)).ledgers.map(ledger => ledger.orders)
-}
-
 test "with enough room, every supplier saves a truck" {
-  expect orders_with([100, 900], [vaccine(0), vaccine(1)], 40) == [[2, 0], [2, 0]]
+  expect new_orders(charging([100, 900]), [vaccine(0), vaccine(1)], 40) == [[2, 0], [2, 0]]
 }
 
 test "scarce room goes to the supplier that saves most with it, wherever it's listed" {
-  expect orders_with([100, 900], [vaccine(0), vaccine(1)], 30) == [[1, 1], [2, 0]]
-  expect orders_with([900, 100], [vaccine(0), vaccine(1)], 30) == [[2, 0], [1, 1]]
+  expect new_orders(charging([100, 900]), [vaccine(0), vaccine(1)], 30) == [[1, 1], [2, 0]]
+  expect new_orders(charging([900, 100]), [vaccine(0), vaccine(1)], 30) == [[2, 0], [1, 1]]
 }
 
 test "two small savings get the room before one larger one that needs it all" {
   bulky = Item { ..vaccine(0), cold_space_per_case: 20 }
-  expect orders_with([600, 500, 500], [bulky, vaccine(1), vaccine(2)], 60)
+  expect new_orders(charging([600, 500, 500]), [bulky, vaccine(1), vaccine(2)], 60)
     == [[1, 1], [2, 0], [2, 0]]
 }
 
 test "an overfull cold room doesn't stop other goods from sharing trucks" {
   gloves = Item { ..vaccine(1), cold_space_per_case: 0 }
-  expect orders_with([100, 100], [vaccine(0), gloves], 5) == [[1, 1], [2, 0]]
+  expect new_orders(charging([100, 100]), [vaccine(0), gloves], 5) == [[1, 1], [2, 0]]
 }
 
 // Reagent that's bought early has to be replaced, and then is still there when the vaccine comes.
@@ -55,63 +52,46 @@ test "one week with a full cold room doesn't cost the other weeks their savings"
   expect consolidate(site, old_plan).trucks().size == 8
 }
 
-// The old plan has an opened case of each in week 2, which have expired by then in this one.
 test "a week that the old plan overfills may hold early cases, if it then fits" {
-  plates = Item { case_size: 10, cold_space_per_case: 1, shelf_life: 2, demand: [8, 7, 40, 8] }
-  tubes = Item { ..plates, supplier: 1, demand: [8, 7, 40, 0] }
-  expect orders_with([100, 100], [plates, tubes], 9) == [[2, 0, 5, 0], [2, 0, 4, 0]]
-  expect orders_with([100, 100], [plates, tubes], 8) == [[2, 0, 4, 1], [2, 0, 4, 0]]
-}
-
-fn offering(delivery_charge: u16, amount: u16) -> Supplier {
-  Supplier { name: "", delivery_charge, free_delivery_from: amount }
-}
-
-fn new_orders(site: Warehouse) -> List<List<Size>> {
-  consolidate(site, Plan.item_by_item(site)).ledgers.map(ledger => ledger.orders)
+  plates = plates_with_leftovers([40, 8], cold_space: 1)
+  tubes = Item { ..plates_with_leftovers([40, 0], cold_space: 1), supplier: 1 }
+  expect new_orders(charging([100, 100]), [plates, tubes], 9) == [[2, 0, 5, 0], [2, 0, 4, 0]]
+  expect new_orders(charging([100, 100]), [plates, tubes], 8) == [[2, 0, 4, 1], [2, 0, 4, 0]]
 }
 
 test "a truck is topped up even if the next then has to be topped up too" {
   gloves = Item { case_price: 150, holding_per_case: 2, shelf_life: 9, demand: [3, 4, 7] }
-  expect new_orders(warehouse_of([offering(120, 600)], [gloves])) == [[4, 4, 6]]
+  expect new_orders([offering(120, 600)], [gloves]) == [[4, 4, 6]]
 }
 
 test "weeks that earn free delivery may waste more, if the total is lower" {
   plates = Item { case_size: 5, case_price: 5, shelf_life: 2, safety_stock: 10, demand: [0, 8, 0] }
-  expect orders_with([100], [plates], 0) == [[2, 2, 0]]
-  expect new_orders(warehouse_of([offering(100, 20)], [plates])) == [[4, 0, 2]]
+  expect new_orders(charging([100]), [plates]) == [[2, 2, 0]]
+  expect new_orders([offering(100, 20)], [plates]) == [[4, 0, 2]]
 }
 
 // A third case in week 0 would be used in week 1, but the truck that covers the closure has plenty.
 test "a truck isn't topped up with a case that the next one makes needless" {
   plates = Item { case_price: 1, shelf_life: 2, safety_stock: 2, demand: [0, 1, 0] }
   supplier = Supplier { ..offering(50, 3), closed: [false, false, true] }
-  expect new_orders(warehouse_of([supplier], [plates])) == [[2, 2, 0]]
+  expect new_orders([supplier], [plates]) == [[2, 2, 0]]
 }
 
-// Week 2 is over in the old plan, which has a case left open then. In this one, it has expired.
 test "a top-up doesn't take the place of leftovers in a week that the old plan has over" {
   plates = Item {
-    case_size: 10,
+    ..plates_with_leftovers([20, 20, 0], max_cases: 2),
     case_price: 1,
     holding_per_case: 1,
-    max_cases: 2,
-    shelf_life: 2,
-    demand: [8, 7, 20, 20, 0],
   }
 
   gloves = Item { case_price: 2, shelf_life: 1, demand: [2, 0, 1, 2, 0] }
-  expect new_orders(warehouse_of([offering(50, 5)], [plates, gloves]))[0] == [2, 0, 2, 2, 0]
+  expect new_orders([offering(50, 5)], [plates, gloves])[0] == [2, 0, 2, 2, 0]
 }
 
 test "two suppliers don't both top up into the same cold space" {
   vials = Item { ..vaccine(0), case_price: 100, demand: [4, 6] }
-  site = warehouse_of(
-    [offering(50, 500), offering(50, 500)],
-    [vials, Item { ..vials, supplier: 1 }],
-    cold_room: 90,
-  )
-  expect new_orders(site) == [[5, 5], [4, 6]]
+  suppliers = [offering(50, 500), offering(50, 500)]
+  expect new_orders(suppliers, [vials, Item { ..vials, supplier: 1 }], 90) == [[5, 5], [4, 6]]
 }
 
 test "a top-up is made once another supplier's has left room for it" {
@@ -137,14 +117,14 @@ fn crowded_plates() -> Item {
 }
 
 test "an order comes sooner if its leftovers would put the item over its limit" {
-  expect orders_with([100], [crowded_plates()], 0) == [[0, 1, 0, 0, 0]]
+  expect new_orders(charging([100]), [crowded_plates()]) == [[0, 1, 0, 0, 0]]
 }
 
 test "the limit is kept with an extra truck, if the plan still costs no more than the old one" {
   masks = Item { shelf_life: 9, on_order: [0, 0, 1], demand: [0, 0, 1, 0, 0] }
   gloves = Item { supplier: 1, shelf_life: 9, demand: [1, 1, 0, 0, 0] }
-  expect orders_with([100, 100], [crowded_plates(), masks, gloves], 0)[0] == [0, 1, 0, 0, 0]
-  expect orders_with([100, 99], [crowded_plates(), masks, gloves], 0)[0] == [0, 0, 1, 0, 0]
+  expect new_orders(charging([100, 100]), [crowded_plates(), masks, gloves])[0] == [0, 1, 0, 0, 0]
+  expect new_orders(charging([100, 99]), [crowded_plates(), masks, gloves])[0] == [0, 0, 1, 0, 0]
 }
 
 test "two suppliers don't both spend the same saving" {
@@ -157,7 +137,7 @@ test "two suppliers don't both spend the same saving" {
     Item { supplier: 2, shelf_life: 9, demand: [1, 1, 0, 0, 0] },
   ]
 
-  expect orders_with([100, 100, 199], items, 0)[..2] == [[0, 1, 0, 0, 0], [0, 0, 1, 0, 0]]
+  expect new_orders(charging([100, 100, 199]), items)[..2] == [[0, 1, 0, 0, 0], [0, 0, 1, 0, 0]]
 }
 
 test "a limit is kept by a change of truck that counts those with only cases on order" {
@@ -178,7 +158,7 @@ test "a limit is kept by a change of truck that counts those with only cases on 
     closed: List.filled_by(6, week => week == 5),
   }
 
-  expect new_orders(warehouse_of([supplier], [plates])) == [[3, 3, 0, 2, 6, 0]]
+  expect new_orders([supplier], [plates]) == [[3, 3, 0, 2, 6, 0]]
 }
 
 test "a limit is kept by a change of truck that leaves out those with only cases on order" {
@@ -195,12 +175,12 @@ test "a limit is kept by a change of truck that leaves out those with only cases
 
   // The other supplier's saving pays for the change.
   gloves = Item { supplier: 1, shelf_life: 9, demand: [1, 1, 1, 1, 1, 1] }
-  site = warehouse_of([offering(113, 58), offering(113, 58)], [plates, gloves])
-  expect new_orders(site)[0] == [1, 1, 0, 0, 0, 2]
+  suppliers = [offering(113, 58), offering(113, 58)]
+  expect new_orders(suppliers, [plates, gloves])[0] == [1, 1, 0, 0, 0, 2]
 }
 
 test "the old orders stay when nothing is saved, or a supplier has no items" {
-  expect orders_with([1, 100], [vaccine(0)], 40) == [[1, 1]]
+  expect new_orders(charging([1, 100]), [vaccine(0)], 40) == [[1, 1]]
 }
 
 test "the new plan is in no way worse than the old" (sample: SampleWarehouse) {

@@ -2,7 +2,7 @@ import random
 import ./item { Lot, MaxCases }
 import ./ledger { Ledger }
 import ./plan { Plan }
-import ./samples { SampleItem, SampleSupplier, job_of, warehouse_of }
+import ./samples { SampleItem, SampleSupplier, job_of, plates_with_leftovers, warehouse_of }
 
 fn old_draft(job: Job) -> Draft {
   Draft.of(job, job.items.map(item => Ledger.reordered(item, job.supplier).orders))
@@ -63,16 +63,8 @@ test "a top-up keeps to the item's limit, in the week that it comes and while it
   expect topped_up(job_of([on_order], 50, free_delivery_from: 500)) == [[4, 0, 9]]
 }
 
-// The old plan has 3 cases in week 2, one of them opened. Here that one has expired by then.
 test "a top-up isn't held in a week that's over, even if the old plan was as far over" {
-  plates = Item {
-    case_size: 10,
-    case_price: 1,
-    max_cases: 2,
-    shelf_life: 2,
-    demand: [8, 7, 20, 40],
-  }
-
+  plates = Item { ..plates_with_leftovers([20, 40], max_cases: 2), case_price: 1 }
   job = job_of([plates], 50, free_delivery_from: 3)
   var draft = Draft.of(job, [[2, 0, 2, 4]])
   draft.top_up(job)
@@ -80,14 +72,7 @@ test "a top-up isn't held in a week that's over, even if the old plan was as far
 }
 
 test "a top-up isn't held in an overfull cold room, even if the old plan took as much of it" {
-  plates = Item {
-    case_size: 10,
-    case_price: 1,
-    cold_space_per_case: 1,
-    shelf_life: 2,
-    demand: [8, 7, 20, 40],
-  }
-
+  plates = Item { ..plates_with_leftovers([20, 40], cold_space: 1), case_price: 1 }
   var job = job_of([plates], 50, free_delivery_from: 3)
   job.room[2] = 3
   job.overflow[2] = each(0, 1)

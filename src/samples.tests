@@ -2,7 +2,8 @@
 // each other's way.
 import random
 import time
-import ./item { Cents, Item, Lot, Milliliters }
+import ./consolidate { consolidate }
+import ./item { CaseMilliliters, Cents, Item, Lot, MaxCases, Milliliters, Units }
 import ./ledger { Ledger }
 import ./plan { Plan }
 import ./projection { project }
@@ -50,6 +51,41 @@ pub fn warehouse_of(suppliers: [Supplier], items: [Item], cold_room: Milliliters
   Warehouse { first_day, weeks: items[0].demand.size, cold_room, suppliers, items }
 }
 
+pub fn charging(charges: [Cents]) -> List<Supplier> {
+  charges.map(delivery_charge => Supplier { name: "", delivery_charge })
+}
+
+pub fn offering(delivery_charge: Cents, amount: Cents) -> Supplier {
+  Supplier { name: "", delivery_charge, free_delivery_from: amount }
+}
+
+// Returns each item's orders in the new plan.
+pub fn new_orders(
+  suppliers: [Supplier],
+  items: [Item],
+  cold_room: Milliliters = 0,
+) -> List<List<Size>> {
+  site = warehouse_of(suppliers, items, cold_room)
+  consolidate(site, Plan.item_by_item(site)).ledgers.map(ledger => ledger.orders)
+}
+
+// The old plan opens a case in week 1, and its leftovers take space in week 2. If both of the first
+// two cases come in week 0, the leftovers have expired by then, and an early case could take their
+// place.
+pub fn plates_with_leftovers(
+  later_demand: [Units],
+  max_cases: MaxCases? = none,
+  cold_space: CaseMilliliters = 0,
+) -> Item {
+  Item {
+    case_size: 10,
+    cold_space_per_case: cold_space,
+    max_cases,
+    shelf_life: 2,
+    demand: [8, 7] + later_demand,
+  }
+}
+
 // One supplier's items, with the same room in every week.
 pub fn job_of(
   items: [Item],
@@ -79,6 +115,13 @@ pub fn extended(schedule: Schedule, job: Job, end: Size) -> Schedule? {
   }
 
   next
+}
+
+// Sends a truck in the first open week, and each truck covers the weeks before the next of `ends`.
+pub fn with_trucks(job: Job, ends: [Size]) -> Schedule? {
+  var schedule = try Schedule.lead_time(job)
+  for end in ends { schedule = try extended(schedule, job, end) }
+  schedule
 }
 
 // Has each truck bring the fewest cases that last until the next, by adding one at a time.

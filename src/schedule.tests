@@ -3,14 +3,7 @@ import ./item { Lot }
 import ./ledger { Ledger }
 import ./padding { overbought_week }
 import ./plan { Plan }
-import ./samples { Few, SampleItem, extended, job_of, plain_orders, sample_weeks, warehouse_of }
-
-// Each truck covers the weeks up to one of `ends`.
-fn with_trucks(job: Job, ends: [Size]) -> Schedule? {
-  var schedule = try Schedule.lead_time(job)
-  for end in ends { schedule = try extended(schedule, job, end) }
-  schedule
-}
+import ./samples { Few, SampleItem, job_of, plain_orders, sample_weeks, warehouse_of, with_trucks }
 
 fn plates() -> Item {
   Item {

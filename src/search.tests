@@ -1,7 +1,7 @@
 import random
 import ./item { Item, Lot }
 import ./ledger { Ledger }
-import ./samples { Few, SampleItem, Several, extended, job_of }
+import ./samples { Few, SampleItem, Several, extended, job_of, plates_with_leftovers, with_trucks }
 
 // Tries every choice of weeks.
 fn least_cost_from(job: Job, start: Schedule) -> i128? {
@@ -66,9 +66,8 @@ test "a week whose needs don't fit is no further over, and doesn't cost the othe
   expect orders_for(job_of([saline], 100, closed: [false, false, false, true])) == [[2, 0, 6, 0, 1]]
 }
 
-// The old plan has 3 cases in week 2, one of them opened. Here that one has expired by then.
 test "an early case doesn't take the place of leftovers in a week that may be over" {
-  plates = Item { case_size: 10, max_cases: 2, shelf_life: 2, demand: [8, 7, 20, 8] }
+  plates = plates_with_leftovers([20, 8], max_cases: 2)
   expect orders_for(job_of([plates], 20)) == [[2, 0, 2, 1]]
 }
 
@@ -118,7 +117,7 @@ test "if there's room for the old plan, a schedule is found whatever weeks are c
   closed: List<Bool>,
 ) {
   var job = job_of(List.filled_by(3, at => samples[at].item()), 100, closed: closed)
-  weekly = steady_schedule(job, 1) else panic("the old plan meets its own needs")
+  weekly = with_trucks(job, steady_ends(job, 1)) else panic("the old plan meets its own needs")
   for index, item in job.items {
     expect weekly.orders(index) == Ledger.reordered(item, job.supplier).orders
   }
@@ -209,29 +208,28 @@ fn slow_moving_job(seed: u64) -> Job {
   job_of(items, 100, rng.below(2))
 }
 
-// Offers a truck every `gap` weeks, and in each of the `extra` weeks, unless they're closed.
-fn steady_schedule(job: Job, gap: Size, extra: [Size] = []) -> Schedule? {
-  var schedule = try Schedule.lead_time(job)
-  for end in (schedule.next_week + 1)..=job.room.size {
+// Returns the `ends` for a truck every `gap` weeks, and in the `extra` weeks, unless they're
+// closed.
+fn steady_ends(job: Job, gap: Size, extra: [Size] = []) -> List<Size> {
+  var ends = List<Size>()
+  for end in (job.next_opening(0) + 1)..=job.room.size {
     if job.next_opening(end) != end { continue }
-    if end % gap == 0 or extra.has(end) or end == job.room.size {
-      schedule = try extended(schedule, job, end)
-    }
+    if end % gap == 0 or extra.has(end) or end == job.room.size { ends.push(end) }
   }
 
-  schedule
+  ends
 }
 
 test "if the old plan only just fits in some week, the search still does as well as steady trucks" {
   for seed in 0..400 {
     var job = slow_moving_job(u64(seed))
-    weekly = steady_schedule(job, 1) else panic("there's room for a schedule")
+    weekly = with_trucks(job, steady_ends(job, 1)) else panic("there's room for a schedule")
     full_week = 25 - seed % 16
     job.room[full_week] = weekly.cold_space(job)[full_week]
 
     found = cheapest_schedule(job)
     for gap in 1..=8 {
-      steady = steady_schedule(job, gap, [full_week, full_week + 1]) else continue
+      steady = with_trucks(job, steady_ends(job, gap, [full_week, full_week + 1])) else continue
       expect found is some(schedule) and schedule.cost <= steady.cost
     }
   }

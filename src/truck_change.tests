@@ -1,13 +1,7 @@
 import random
 import ./costs { cases_over }
 import ./projection { project }
-import ./samples { changed_trucks, cramped_warehouse, extended, job_of }
-
-fn with_trucks_in(job: Job, trucks: [Size]) -> Schedule? {
-  var schedule = try Schedule.lead_time(job)
-  for end in trucks + [job.room.size] { schedule = try extended(schedule, job, end) }
-  schedule
-}
+import ./samples { changed_trucks, cramped_warehouse, job_of }
 
 // These trucks weren't chosen by the search, so a change helps far more often.
 test "the best change is found, whatever weeks the trucks start in" {
@@ -29,7 +23,7 @@ test "the best change is found, whatever weeks the trucks start in" {
       if is_planned { trucks.push(week) }
     }
 
-    now = with_trucks_in(job, trucks) else continue
+    now = samples.with_trucks(job, trucks + [site.weeks]) else continue
     for index, item in job.items {
       if project(item, now.orders(index)).any(week => cases_over(item, week) > 0) {
         crowded.push(index)
@@ -37,7 +31,7 @@ test "the best change is found, whatever weeks the trucks start in" {
     }
 
     best = changed_trucks(job.supplier, trucks, site.weeks)
-      .filter_map(weeks => with_trucks_in(job, weeks))
+      .filter_map(weeks => samples.with_trucks(job, weeks + [site.weeks]))
       .filter(schedule => schedule.weeks_over < now.weeks_over)
       .map(schedule => (schedule.weeks_over, schedule.cost))
       .min()
