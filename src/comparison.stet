@@ -20,7 +20,7 @@ pub type Comparison {
   claim rules.loses_no_safety_stock(@site, @old_plan, @new_plan)
   claim rules.adds_no_overflow(@site, @old_plan, @new_plan)
   claim rules.buys_early_within_room(@site, @old_plan, @new_plan)
-  claim rules.crowds_no_shelf(@site, @old_plan, @new_plan)
+  claim rules.is_no_further_over_limits(@site, @old_plan, @new_plan)
   claim rules.buys_early_within_limits(@site, @old_plan, @new_plan)
   claim rules.costs_no_more(@site, @old_plan, @new_plan)
   claim rules.pads_no_order(@new_plan)
@@ -61,7 +61,7 @@ fn Comparison.checked(site: Warehouse, old_plan: Plan, new_plan: Plan) -> Compar
       and rules.loses_no_safety_stock(site, old_plan, new_plan)
       and rules.adds_no_overflow(site, old_plan, new_plan)
       and rules.buys_early_within_room(site, old_plan, new_plan)
-      and rules.crowds_no_shelf(site, old_plan, new_plan)
+      and rules.is_no_further_over_limits(site, old_plan, new_plan)
       and rules.buys_early_within_limits(site, old_plan, new_plan)
       and rules.costs_no_more(site, old_plan, new_plan)
       and rules.pads_no_order(new_plan))
@@ -72,7 +72,7 @@ fn Comparison.checked(site: Warehouse, old_plan: Plan, new_plan: Plan) -> Compar
   if not keeps_safety_stock(site, old_plan, new_plan) { fail Breach.safety_stock }
   if not can_be_delivered(site, new_plan) { fail Breach.no_delivery }
   if not fits_cold_room(site, old_plan, new_plan) { fail Breach.cold_room }
-  if not fits_shelves(site, old_plan, new_plan) { fail Breach.over_limit }
+  if not fits_limits(site, old_plan, new_plan) { fail Breach.over_limit }
   if new_plan.costs(site).total() > old_plan.costs(site).total() { fail Breach.dearer }
   if not is_unpadded(new_plan) { fail Breach.padded }
   if not overbuys_nothing(site, old_plan, new_plan) { fail Breach.over_limit }
@@ -132,9 +132,9 @@ fn fits_cold_room(site: Warehouse, old_plan: Plan, new_plan: Plan) -> Bool {
   }
 }
 
-fn fits_shelves(site: Warehouse, old_plan: Plan, new_plan: Plan) -> Bool {
+fn fits_limits(site: Warehouse, old_plan: Plan, new_plan: Plan) -> Bool {
   proved require rules.is_plan_for(site, old_plan) and rules.is_plan_for(site, new_plan)
-  claim result == rules.crowds_no_shelf(site, old_plan, new_plan)
+  claim result == rules.is_no_further_over_limits(site, old_plan, new_plan)
 
   every at, before in old_plan.ledgers {
     every week, was in before.weeks {

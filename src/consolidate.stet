@@ -15,10 +15,10 @@ import ./warehouse { Supplier, Warehouse }
 // A supplier's part of the plan so far.
 data Share {
   supplier: Size,
-  positions: List<Size>,             // where its items are in the warehouse's list
-  needs: Frozen<List<List<Size>>>,   // what the old plan provides of each, by week
-  excess: Frozen<List<List<Size>>>,  // how far each may be over its limit, by week
-  orders: Frozen<List<List<Size>>>,  // the new cases of each, by week
+  positions: List<Size>,                   // where its items are in the warehouse's list
+  needs: Frozen<List<List<Size>>>,         // what the old plan provides of each, by week
+  allowed_over: Frozen<List<List<Size>>>,  // how far each may be over its limit, by week
+  orders: Frozen<List<List<Size>>>,        // the new cases of each, by week
   cost: i128,
   cold_space: List<i128>,
   is_early: List<Bool>,  // whether each week holds a cold case that a later truck could bring
@@ -49,7 +49,7 @@ pub fn consolidate(site: Warehouse, old_plan: Plan) -> Plan {
   })
 
   var shares = divide_room(site, old_shares, free)
-  clear_shelves(site, edit shares, old_shares, free)
+  reschedule_for_limits(site, edit shares, old_shares, free)
   earn_free_delivery(site, edit shares, old_shares, free)
   change_trucks(site, edit shares, old_shares, free)
 
@@ -68,12 +68,12 @@ fn old_share(site: Warehouse, old_plan: Plan, supplier: Size) -> Share {
   part = Plan { ledgers: positions.map(position => old_plan.ledgers[position]) }
   cold_space = List.filled_by(site.weeks, week => part.cold_space(week))
   needs = Frozen.of(part.ledgers.map(ledger => ledger.needs()))
-  excess = Frozen.of(part.ledgers.map(ledger => ledger.cases_over()))
+  allowed_over = Frozen.of(part.ledgers.map(ledger => ledger.cases_over()))
   orders = Frozen.of(part.ledgers.map(ledger => ledger.orders))
   cost = part.costs(site).total()
   items = part.ledgers.map(ledger => ledger.item)
   is_early = early_cold_weeks(site.suppliers[supplier], items, orders, site.weeks)
-  Share { supplier, positions, needs, excess, orders, cost, cold_space, is_early }
+  Share { supplier, positions, needs, allowed_over, orders, cost, cold_space, is_early }
 }
 
 fn early_cold_weeks(
@@ -137,7 +137,7 @@ fn room_left(shares: [Share], old_shares: [Share], free: [Room]) -> List<Room> {
 
 // An item may be over its limit only because of leftovers, which would have expired if its trucks
 // had come in other weeks. This looks for those weeks, and pays for them out of the plan's saving.
-fn clear_shelves(site: Warehouse, edit shares: [Share], old_shares: [Share], free: [Room]) {
+fn reschedule_for_limits(site: Warehouse, edit shares: [Share], old_shares: [Share], free: [Room]) {
   var left = room_left(shares, old_shares, free)
   var saving = old_shares.sum(share => share.cost) - shares.sum(share => share.cost)
   for edit share in shares {
@@ -146,7 +146,7 @@ fn clear_shelves(site: Warehouse, edit shares: [Share], old_shares: [Share], fre
     // The search may still be as far over as the old plan, so that it has a way to the end.
     budget = share.cost + saving
     job = Job { ..job_for(site, share, left), fine: budget + 1 }
-    share.allow_no_more_excess(job)
+    share.allow_no_further_over(job)
     schedule = search.cheapest_schedule(job) else continue
     if schedule.weeks_over >= share.weeks_over() or schedule.cost > budget { continue }
 
@@ -154,15 +154,15 @@ fn clear_shelves(site: Warehouse, edit shares: [Share], old_shares: [Share], fre
     trade_room(edit left, share, next)
     saving = budget - next.cost
     share = next
-    share.allow_no_more_excess(job)
+    share.allow_no_further_over(job)
   }
 }
 
-fn Share.weeks_over(self) -> Size { @excess.sum(weeks => weeks.count(cases => cases > 0)) }
+fn Share.weeks_over(self) -> Size { @allowed_over.sum(weeks => weeks.count(cases => cases > 0)) }
 
 // From now on, each item may be only as far over its limit as these orders leave it.
-fn Share.allow_no_more_excess(edit self, job: Job) {
-  @excess = Frozen.of(List.filled_by(job.items.size, index => {
+fn Share.allow_no_further_over(edit self, job: Job) {
+  @allowed_over = Frozen.of(List.filled_by(job.items.size, index => {
     project(job.items[index], @orders[index]).map(week => costs.cases_over(job.items[index], week))
   }))
 }
@@ -236,7 +236,7 @@ fn change_trucks(site: Warehouse, edit shares: [Share], old_shares: [Share], fre
     for at, old_share in old_shares {
       loop {
         saving = old_shares.sum(share => share.cost) - shares.sum(share => share.cost)
-        next = less_crowded(site, shares[at], old_share, left, saving) else break
+        next = with_truck_changed(site, shares[at], old_share, left, saving) else break
         trade_room(edit left, shares[at], next)
         shares[at] = next
         has_changed = true
@@ -250,7 +250,7 @@ fn change_trucks(site: Warehouse, edit shares: [Share], old_shares: [Share], fre
 
 // Returns the share with the one change of a truck that clears most weeks, for at most `saving`
 // more.
-fn less_crowded(
+fn with_truck_changed(
   site: Warehouse,
   share: Share,
   old_share: Share,
@@ -258,16 +258,16 @@ fn less_crowded(
   saving: i128,
 ) -> Share? {
   if share.weeks_over() == 0 { return none }
-  job = Job { ..job_for(site, share, free), excess: old_share.excess }
+  job = Job { ..job_for(site, share, free), allowed_over: old_share.allowed_over }
   var now = copy share
-  now.allow_no_more_excess(job)
-  crowded = job.only(positions_where(now.excess, weeks => weeks.any(cases => cases > 0)))
+  now.allow_no_further_over(job)
+  over_now = job.only(positions_where(now.allowed_over, weeks => weeks.any(cases => cases > 0)))
   var schedules = share.truck_weeks(job)
-    .flat_map(has_truck => with_one_change(job, crowded, has_truck, now.weeks_over()))
+    .flat_map(has_truck => with_one_change(job, over_now, has_truck, now.weeks_over()))
   schedules.retain(schedule => schedule.cost <= share.cost + saving)
   var next =
     share.following(job, try schedules.min_by(schedule => (schedule.weeks_over, schedule.cost)))
-  next.allow_no_more_excess(job)
+  next.allow_no_further_over(job)
   next
 }
 
@@ -304,7 +304,7 @@ fn job_for(site: Warehouse, share: Share, free: [Room], rent: Rent = Rent {}) ->
     supplier: site.suppliers[share.supplier],
     items: share.positions.map(position => site.items[position]),
     needs: share.needs,
-    excess: share.excess,
+    allowed_over: share.allowed_over,
     room,
     overflow,
     rent,

@@ -106,7 +106,7 @@ test "a top-up is made once another supplier's has left room for it" {
 }
 
 // The old plan buys a case in week 2, which is still open when the one on order comes.
-fn crowded_plates() -> Item {
+fn plates_over_limit() -> Item {
   Item {
     case_size: 10,
     max_cases: 1,
@@ -117,21 +117,22 @@ fn crowded_plates() -> Item {
 }
 
 test "an order comes sooner if its leftovers would put the item over its limit" {
-  expect new_orders(charging([100]), [crowded_plates()]) == [[0, 1, 0, 0, 0]]
+  expect new_orders(charging([100]), [plates_over_limit()]) == [[0, 1, 0, 0, 0]]
 }
 
 test "the limit is kept with an extra truck, if the plan still costs no more than the old one" {
   masks = Item { shelf_life: 9, on_order: [0, 0, 1], demand: [0, 0, 1, 0, 0] }
   gloves = Item { supplier: 1, shelf_life: 9, demand: [1, 1, 0, 0, 0] }
-  expect new_orders(charging([100, 100]), [crowded_plates(), masks, gloves])[0] == [0, 1, 0, 0, 0]
-  expect new_orders(charging([100, 99]), [crowded_plates(), masks, gloves])[0] == [0, 0, 1, 0, 0]
+  expect new_orders(charging([100, 100]), [plates_over_limit(), masks, gloves])[0]
+    == [0, 1, 0, 0, 0]
+  expect new_orders(charging([100, 99]), [plates_over_limit(), masks, gloves])[0] == [0, 0, 1, 0, 0]
 }
 
 test "two suppliers don't both spend the same saving" {
   masks = Item { shelf_life: 9, on_order: [0, 0, 1], demand: [0, 0, 1, 0, 0] }
   items = [
-    crowded_plates(),
-    Item { ..crowded_plates(), supplier: 1 },
+    plates_over_limit(),
+    Item { ..plates_over_limit(), supplier: 1 },
     masks,
     Item { ..masks, supplier: 1 },
     Item { supplier: 2, shelf_life: 9, demand: [1, 1, 0, 0, 0] },

@@ -29,7 +29,7 @@ pub spec fn space_taken(item: Item, week: Week) -> Int {
 }
 
 // How far an item is over its limit with these units on hand, or 0 if it's within it.
-pub spec fn excess_cases(item: Item, units: Int) -> Int {
+pub spec fn over_limit_by(item: Item, units: Int) -> Int {
   claim (result > 0) == (item.max_cases is some(limit) and units > limit * item.case_size)
 
   if item.max_cases is some(limit) { max(cases_for(item, units) - limit, 0) } else { 0 }
@@ -67,7 +67,7 @@ pub fn cold_space(item: Item, week: Week) -> i128 {
 
 // An item's own space is measured as the cold room is.
 pub fn cases_over(item: Item, week: Week) -> Size {
-  claim result == excess_cases(item, week.used + week.closing)
+  claim result == over_limit_by(item, week.used + week.closing)
 
   limit = item.max_cases else return 0
   max(week.on_hand().ceil_div(item.case_size) - limit, 0)

@@ -21,7 +21,7 @@ pub type Draft {
 data Move { index: Size, from: Size, to: Size, cases: Size }
 
 // Why a move can't be made, with the first week that shows it.
-type Obstacle = short(Size) | overfull(Size) | crowded(Size) | saves_nothing | padded(Size)
+type Obstacle = short(Size) | overfull(Size) | over_limit(Size) | saves_nothing | padded(Size)
 
 // What a move would do to its item, and to the draft's cost.
 data Trial {
@@ -173,12 +173,15 @@ fn Draft.obstacle(
   for at, week in weeks {
     if week.on_hand() < job.needs[index][at] { return :short(at) }
     if @space_with(job, index, at, week) > job.room[at] { return :overfull(at) }
-    if job.is_crowded(index, at, week) { return :crowded(at) }
+    if job.is_too_far_over(index, at, week) { return :over_limit(at) }
   }
 
   if saving <= 0 { return :saves_nothing }
   if padded_week(job.items[index], orders) is some(week) { return :padded(week) }
-  if overbought_week(job.supplier, job.items[index], orders) is some(week) { return :crowded(week) }
+  if overbought_week(job.supplier, job.items[index], orders) is some(week) {
+    return :over_limit(week)
+  }
+
   :overfull(try @overfull_too_early(job, index, orders, weeks))
 }
 

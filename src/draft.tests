@@ -148,7 +148,7 @@ fn keeps_rules(job: Job, draft: Draft) -> Bool {
     if padded_week(item, draft.orders[index]) is not none { return false }
     if overbought_week(job.supplier, item, draft.orders[index]) is not none { return false }
     for at, week in draft.weeks[index] {
-      if costs.cases_over(item, week) > job.excess[index][at] { return false }
+      if costs.cases_over(item, week) > job.allowed_over[index][at] { return false }
       if week.on_hand() < job.needs[index][at] or draft.cold_space[at] > job.room[at] {
         return false
       }

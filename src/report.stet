@@ -164,9 +164,9 @@ fn warnings(site: Warehouse, plan: Plan) -> Text {
       lines.add("{when}: {name} is over its limit by {cases.with_noun("case", "cases")}.\n")
     }
 
-    excess = plan.cold_space(week) - site.cold_room
-    if excess > 0 {
-      lines.add("{when}: the cold room is over by {decimal(excess, 3)} liters.\n")
+    overflow = plan.cold_space(week) - site.cold_room
+    if overflow > 0 {
+      lines.add("{when}: the cold room is over by {decimal(overflow, 3)} liters.\n")
     }
   }
 

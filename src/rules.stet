@@ -1,6 +1,6 @@
 // The rules that a printed plan keeps, for claims to use. comparison.stet has the code that checks
 // them. Keep the two apart, or one slip would change both.
-import ./costs { excess_cases }
+import ./costs { over_limit_by }
 import ./item { Item }
 import ./plan { Plan, all_charges, all_holding, all_waste, space_in_use }
 import ./projection { units_on_hand }
@@ -79,13 +79,13 @@ pub spec fn adds_no_overflow(site: Warehouse, old_plan: Plan, new_plan: Plan) ->
 }
 
 // An item is over its limit only in a week when it was in the old plan, and by no more.
-pub spec fn crowds_no_shelf(site: Warehouse, old_plan: Plan, new_plan: Plan) -> Bool {
+pub spec fn is_no_further_over_limits(site: Warehouse, old_plan: Plan, new_plan: Plan) -> Bool {
   is_plan_for(site, old_plan)
     and is_plan_for(site, new_plan)
     and every at, item in site.items, week in 0..site.weeks {
       now = new_plan.ledgers[at].weeks[week]
       was = old_plan.ledgers[at].weeks[week]
-      excess_cases(item, now.used + now.closing) <= excess_cases(item, was.used + was.closing)
+      over_limit_by(item, now.used + now.closing) <= over_limit_by(item, was.used + was.closing)
     }
 }
 
@@ -126,7 +126,7 @@ pub spec fn is_missed_when_over(
   arrival: Int,
 ) -> Bool {
   every week in arrival..orders.size, later in (week + 1)..orders.size {
-    if excess_cases(item, units_on_hand(item, orders, week)) > 0 and may_arrive(supplier, later) {
+    if over_limit_by(item, units_on_hand(item, orders, week)) > 0 and may_arrive(supplier, later) {
       provides_less(item, orders, fewer, later)
     }
   }

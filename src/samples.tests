@@ -101,7 +101,7 @@ pub fn job_of(
     supplier,
     items,
     needs: ledgers.map(ledger => ledger.needs()),
-    excess: ledgers.map(ledger => ledger.cases_over()),
+    allowed_over: ledgers.map(ledger => ledger.cases_over()),
     room: List.filled(items[0].demand.size, i128(room)),
     overflow: List.filled(items[0].demand.size, i128(0)),
   }
@@ -181,7 +181,7 @@ pub fn SampleWarehouse.warehouse(self) -> Warehouse {
   warehouse_of(suppliers, List.filled_by(4, at => @items[at].item(at % 2)), @cold_room * 5)
 }
 
-// Its stock soon expires, and the old plan's leftovers often overfill a shelf or the cold room.
+// Its stock soon expires, and the old plan's leftovers often exceed a limit or the cold room.
 pub fn cramped_warehouse(seed: Int) -> Warehouse {
   var rng = random.new(u64(seed))
   weeks = 4 + rng.below(9)

@@ -19,7 +19,8 @@ pub data Job {
   supplier: Supplier,
   items: List<Item>,
   needs: List<List<Size>>,  // for each item and week, the units to have on hand (Ledger.needs)
-  excess: List<List<Size>>,  // for each item and week, the cases by which it may be over its limit
+  // for each item and week, the cases by which it may be over its limit
+  allowed_over: List<List<Size>>,
   room: List<i128>,  // for each week, the milliliters of the cold room that these items may take
   overflow: List<i128>,  // how much of that would overfill it, and so can't hold an early case
   rent: Rent = Rent {},
@@ -35,7 +36,7 @@ pub fn Job.only(self, indexes: [Size]) -> Job {
     supplier: @supplier,
     items: indexes.map(index => @items[index]),
     needs: indexes.map(index => @needs[index]),
-    excess: indexes.map(index => @excess[index]),
+    allowed_over: indexes.map(index => @allowed_over[index]),
     room: @room,
     overflow: @overflow,
   }
@@ -45,22 +46,22 @@ pub fn Job.only(self, indexes: [Size]) -> Job {
 pub fn Job.early_room(self, week: Size) -> i128 { @room[week] - @overflow[week] }
 
 // Says whether the item at `index` would be further over its limit than it may be in the week `at`.
-pub fn Job.is_crowded(self, index: Size, at: Size, week: Week) -> Bool {
+pub fn Job.is_too_far_over(self, index: Size, at: Size, week: Week) -> Bool {
   over = costs.cases_over(@items[index], week)
-  over > 0 and over > @excess[index][at]
+  over > 0 and over > @allowed_over[index][at]
 }
 
 // The new cases of each of the job's items on one truck.
-type Delivery { week: Size, cases: List<Size>, earlier: Frozen<Delivery>? }
+type PastTruck { week: Size, cases: List<Size>, earlier: Frozen<PastTruck>? }
 
 // Covers the weeks before `next_week`. Its last truck can be loaded to cover more of them.
 pub type Schedule {
   pub readonly next_week: Size = 0,
-  pub readonly cost: i128 = 0,        // charges, holding and waste, in cents
-  pub readonly weeks_over: Size = 0,  // for how long each item is over its limit, added up
-  pub readonly outlook: i128 = 0,     // what `look_ahead` last found
-  space_rented: i128 = 0,             // the cold space of all the weeks, added up
-  earlier: Frozen<Delivery>? = none,  // the trucks before the last
+  pub readonly cost: i128 = 0,         // charges, holding and waste, in cents
+  pub readonly weeks_over: Size = 0,   // for how long each item is over its limit, added up
+  pub readonly outlook: i128 = 0,      // what `look_ahead` last found
+  space_rented: i128 = 0,              // the cold space of all the weeks, added up
+  earlier: Frozen<PastTruck>? = none,  // the trucks before the last
 
   // The rest is about the last truck, and the weeks since.
   pub readonly truck_week: Size = 0,
@@ -94,7 +95,7 @@ pub fn Schedule.with_truck(take self, job: Job) -> Schedule {
     cost: before.cost,
     weeks_over: before.weeks_over,
     space_rented: before.space_rented,
-    earlier: Frozen.of(Delivery {
+    earlier: Frozen.of(PastTruck {
       week: before.truck_week,
       cases: before.supplies.map(supply => supply.cases),
       earlier: before.earlier,
@@ -109,8 +110,8 @@ pub fn Schedule.with_truck(take self, job: Job) -> Schedule {
 }
 
 // Loads the last truck to last until the next week in which another could come. Returns false if
-// that would expire too soon, or wouldn't fit in the cold room or on a shelf. The schedule is then
-// of no more use.
+// that would expire too soon, or wouldn't fit in the cold room or within a limit. The schedule is
+// then of no more use.
 pub fn Schedule.cover_more(edit self, job: Job) -> Bool {
   end = job.next_opening(@next_week + 1)
   var late = List<(Size, Size)>()
@@ -190,7 +191,7 @@ fn Schedule.run_until(edit self, job: Job, end: Size) -> Bool {
       week = @supplies[index].run_week(item, at)
       if week.on_hand() < job.needs[index][at] { return false }
       if @supplies[index].spare_cases < 0 and costs.cases_over(item, week) > 0 {
-        if job.is_crowded(index, at, week) or at < @needed_by[index] { return false }
+        if job.is_too_far_over(index, at, week) or at < @needed_by[index] { return false }
         @weeks_over += 1
       }
 
@@ -276,7 +277,10 @@ pub fn Schedule.can_finish_weekly(self, job: Job) -> Bool {
       if item.cold_space_per_case == 0 and item.max_cases is none and not ever_closes { continue }
       cases = cases_needed(item, job.needs[index], shelves[index], at, end)
       week = run_week(item, edit shelves[index], at, cases)
-      if week.on_hand() < job.needs[index][at] or job.is_crowded(index, at, week) { return false }
+      if week.on_hand() < job.needs[index][at] or job.is_too_far_over(index, at, week) {
+        return false
+      }
+
       space += costs.cold_space(item, week)
     }
 
@@ -319,9 +323,9 @@ pub fn Schedule.units_left(self) -> List<Size> { @supplies.map(supply => supply.
 pub fn Schedule.orders(self, index: Size) -> List<Size> {
   var orders = List.filled(@next_week, Size(0)), earlier = @earlier
   orders[@truck_week] = @supplies[index].cases
-  while earlier is some(delivery) {
-    if delivery.cases[index] > 0 { orders[delivery.week] = delivery.cases[index] }
-    earlier = delivery.earlier
+  while earlier is some(truck) {
+    if truck.cases[index] > 0 { orders[truck.week] = truck.cases[index] }
+    earlier = truck.earlier
   }
 
   orders

@@ -99,7 +99,7 @@ fn plain_plan(job: Job, trucks: [Size]) -> Plan? {
   var plan = Plan { ledgers: [] }
   for index, item in job.items {
     ledger = Ledger.of(item, try plain_orders(item, job.needs[index], trucks))
-    if any at, week in ledger.weeks { job.is_crowded(index, at, week) } { return none }
+    if any at, week in ledger.weeks { job.is_too_far_over(index, at, week) } { return none }
     if overbought_week(job.supplier, item, ledger.orders) is not none { return none }
     plan.ledgers.push(ledger)
   }

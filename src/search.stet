@@ -7,8 +7,8 @@ import ./schedule { Job, Schedule }
 
 const schedules_per_week = 4
 
-// Always finds a schedule if a truck in every open week would fit in the cold room and on the
-// shelves.
+// Always finds a schedule if a truck in every open week would fit in the cold room and within the
+// limits.
 pub fn cheapest_schedule(job: Job) -> Schedule? {
   // Stock that's bought early expires early, and replacing it can take extra room many weeks later.
   // If that stops every schedule that was kept, start again and keep only those with a way to the
@@ -27,7 +27,7 @@ fn search(job: Job, may_keep: fn(Schedule) -> Bool, tops_up: Bool = false) -> Sc
   var open = List<Schedule>()
   while best[0].next_week < job.room.size {
     for schedule in take best { open.push(schedule.with_truck(job)) }
-    cover_more(job, edit open)
+    advance_schedules(job, edit open)
 
     // A topped-up truck is only a way to reach this week, and isn't loaded any further.
     count = open.size
@@ -47,7 +47,7 @@ fn search(job: Job, may_keep: fn(Schedule) -> Bool, tops_up: Bool = false) -> Sc
 }
 
 // Has each schedule cover more, and drops those that can't, or that can't beat the one before them.
-fn cover_more(job: Job, edit schedules: List<Schedule>) {
+fn advance_schedules(job: Job, edit schedules: List<Schedule>) {
   var kept = 0
   for at in 0..schedules.size {
     if not schedules[at].cover_more(job) { continue }
@@ -71,8 +71,8 @@ fn is_worth_loading(job: Job, schedule: Schedule, leader: Schedule) -> Bool {
 fn may_avoid_fine(job: Job, start: Size, end: Size) -> Bool {
   job.fine > 0 and any index, item in job.items {
     expiry = start + item.shelf_life
-    excess = job.excess[index]
-    end < expiry < job.room.size and excess[end - 1] == 0 and excess[expiry] > 0
+    allowed_over = job.allowed_over[index]
+    end < expiry < job.room.size and allowed_over[end - 1] == 0 and allowed_over[expiry] > 0
   }
 }
 

@@ -15,16 +15,16 @@ data Attempt {
 }
 
 // Returns schedules with fewer than `weeks_over`, each one change away from the weeks in
-// `has_truck`. Any that it leaves out is no better than one of them. `crowded` is the job for just
+// `has_truck`. Any that it leaves out is no better than one of them. `over_now` is the job for just
 // the items that are over now.
 pub fn with_one_change(
   job: Job,
-  crowded: Job,
+  over_now: Job,
   has_truck: [Bool],
   weeks_over: Size,
 ) -> List<Schedule> {
   // Few items are over, as a rule, so it's much quicker to ask first which changes would help them.
-  helpful = attempts(crowded, has_truck, weeks_over, _ => true)
+  helpful = attempts(over_now, has_truck, weeks_over, _ => true)
   if helpful.is_empty() { return [] }
 
   weeks = Set.of(helpful.flat_map(attempt => attempt.weeks_changed.keys()))
@@ -44,7 +44,7 @@ fn attempts(
   var open: List<Attempt> = [Attempt { schedule: start.with_truck(job) }]
   var week = start.next_week
   loop {
-    open = covering_more(job, open, weeks_over)
+    open = still_helpful(job, open, weeks_over)
     week = job.next_opening(week + 1)
     if week == job.room.size { return open }
 
@@ -55,9 +55,9 @@ fn attempts(
     }
 
     open = if has_truck[week] {
-      with_trucks(job, open) + changed
+      with_next_trucks(job, open) + changed
     } else {
-      with_trucks(job, changed) + open
+      with_next_trucks(job, changed) + open
     }
   }
 }
@@ -73,7 +73,8 @@ fn Attempt.changed(self, week: Size, has_truck: Bool) -> Attempt? {
   other
 }
 
-fn covering_more(job: Job, take open: List<Attempt>, weeks_over: Size) -> List<Attempt> {
+// Has each attempt cover more, and returns those that can, with fewer than `weeks_over` so far.
+fn still_helpful(job: Job, take open: List<Attempt>, weeks_over: Size) -> List<Attempt> {
   var kept = List<Attempt>()
   for attempt in take open {
     var longer = attempt
@@ -86,7 +87,7 @@ fn covering_more(job: Job, take open: List<Attempt>, weeks_over: Size) -> List<A
 }
 
 // Sends a truck next week in each attempt. Of those that would go on alike, only the cheapest does.
-fn with_trucks(job: Job, take open: List<Attempt>) -> List<Attempt> {
+fn with_next_trucks(job: Job, take open: List<Attempt>) -> List<Attempt> {
   var sent = List<Attempt>(), lookalikes = Map<(Changes, Size, List<Size>), List<Size>>()
   open.sort_by(attempt => attempt.schedule.cost)
   for attempt in take open {

@@ -1,7 +1,7 @@
 import random
 import ./costs { cases_over }
 import ./projection { project }
-import ./samples { changed_trucks, cramped_warehouse, job_of }
+import ./samples { changed_trucks, cramped_warehouse, job_of, with_trucks }
 
 // These trucks weren't chosen by the search, so a change helps far more often.
 test "the best change is found, whatever weeks the trucks start in" {
@@ -18,24 +18,24 @@ test "the best change is found, whatever weeks the trucks start in" {
     )
     has_truck =
       List.filled_by(site.weeks, week => job.supplier.can_deliver(week) and rng.below(10) > 0)
-    var trucks = List<Size>(), crowded = List<Size>()
+    var trucks = List<Size>(), over_now = List<Size>()
     for week, is_planned in has_truck {
       if is_planned { trucks.push(week) }
     }
 
-    now = samples.with_trucks(job, trucks + [site.weeks]) else continue
+    now = with_trucks(job, trucks + [site.weeks]) else continue
     for index, item in job.items {
       if project(item, now.orders(index)).any(week => cases_over(item, week) > 0) {
-        crowded.push(index)
+        over_now.push(index)
       }
     }
 
     best = changed_trucks(job.supplier, trucks, site.weeks)
-      .filter_map(weeks => samples.with_trucks(job, weeks + [site.weeks]))
+      .filter_map(weeks => with_trucks(job, weeks + [site.weeks]))
       .filter(schedule => schedule.weeks_over < now.weeks_over)
       .map(schedule => (schedule.weeks_over, schedule.cost))
       .min()
-    found = with_one_change(job, job.only(crowded), has_truck, now.weeks_over)
+    found = with_one_change(job, job.only(over_now), has_truck, now.weeks_over)
     expect found.map(schedule => (schedule.weeks_over, schedule.cost)).min() == best
     if best is not none { improved += 1 }
   }
