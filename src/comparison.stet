@@ -2,7 +2,8 @@
 // claims say that every Comparison keeps the rules that the checks are meant to enforce.
 import ./consolidate { consolidate }
 import ./costs
-import ./padding { early_weeks, overbought_week, padded_week }
+import ./early_cases { early_weeks, overbought_week }
+import ./padding { padded_week }
 import ./plan { Plan }
 import ./rules
 import ./warehouse { Warehouse }

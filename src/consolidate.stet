@@ -2,9 +2,10 @@
 // in the room that the others leave.
 import ./costs
 import ./draft { Draft }
+import ./early_cases { early_weeks, overbought_week }
 import ./item { Item }
 import ./ledger { Ledger }
-import ./padding { early_weeks, overbought_week, padded_week }
+import ./padding { padded_week }
 import ./plan { Plan }
 import ./projection { project }
 import ./schedule { Job, Rent, Schedule }

@@ -1,8 +1,9 @@
 // One supplier's orders for the whole plan, which can be topped up: cases are brought forward from
 // an item's next order, so that a charged truck becomes free.
 import ./costs
+import ./early_cases { early_weeks, overbought_week }
 import ./item { Item }
-import ./padding { early_weeks, overbought_week, padded_week }
+import ./padding { padded_week }
 import ./projection { Week, project }
 import ./schedule { Job }
 

@@ -1,7 +1,7 @@
 import random
+import ./early_cases { overbought_week }
 import ./item { Lot }
 import ./ledger { Ledger }
-import ./padding { overbought_week }
 import ./plan { Plan }
 import ./samples { Few, SampleItem, job_of, plain_orders, sample_weeks, warehouse_of, with_trucks }
 
