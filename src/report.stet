@@ -136,32 +136,19 @@ fn stock_balance(plan: Plan) -> Text {
   "Stock under the new plan, in units\n" + format_table(rows, text_columns: 1)
 }
 
-// Lists the trouble that the new plan couldn't avoid, and is empty if there's none.
+// What an item may be warned of, in the order that a week's warnings have.
+type Trouble = short | below_safety_stock | over_limit
+
+// Lists each week's trouble with the items and the cold room, and is empty if there's none.
 fn warnings(site: Warehouse, plan: Plan) -> Text {
   var lines = ""
   for week in 0..site.weeks {
     when = "Week of {site.start_of(week)}"
-    for ledger in plan.ledgers {
-      unmet = ledger.item.demand[week] - ledger.weeks[week].used
-      if unmet == 0 { continue }
-      name = printf.replace_control_chars(ledger.item.name)
-      cause = shortage_cause(site.suppliers[ledger.item.supplier], week)
-      lines.add("{when}: {name} is short by {unmet.with_commas()}, {cause}.\n")
-    }
-
-    for ledger in plan.ledgers {
-      lacking = ledger.item.safety_stock - ledger.weeks[week].closing
-      is_short = ledger.weeks[week].used < ledger.item.demand[week]
-      if lacking <= 0 or is_short { continue }
-      name = printf.replace_control_chars(ledger.item.name)
-      lines.add("{when}: {name} is below its safety stock by {lacking.with_commas()}.\n")
-    }
-
-    for ledger in plan.ledgers {
-      cases = costs.cases_over(ledger.item, ledger.weeks[week])
-      if cases == 0 { continue }
-      name = printf.replace_control_chars(ledger.item.name)
-      lines.add("{when}: {name} is over its limit by {cases.with_noun("case", "cases")}.\n")
+    for trouble in Trouble.all {
+      for ledger in plan.ledgers {
+        state = trouble.describe(site, ledger, week) else continue
+        lines.add("{when}: {printf.replace_control_chars(ledger.item.name)} is {state}.\n")
+      }
     }
 
     overflow = plan.cold_space(week) - site.cold_room
@@ -171,6 +158,28 @@ fn warnings(site: Warehouse, plan: Plan) -> Text {
   }
 
   if lines.is_empty() { "" } else { "Warnings\n" + lines }
+}
+
+// Returns none if the item doesn't have this trouble in this week.
+fn Trouble.describe(self, site: Warehouse, ledger: Ledger, week: Size) -> Text? {
+  item = ledger.item
+  unmet = item.demand[week] - ledger.weeks[week].used
+  match self {
+    :short => {
+      if unmet == 0 { return none }
+      "short by {unmet.with_commas()}, {shortage_cause(site.suppliers[item.supplier], week)}"
+    }
+    :below_safety_stock => {
+      lacking = item.safety_stock - ledger.weeks[week].closing
+      if lacking <= 0 or unmet > 0 { return none }
+      "below its safety stock by {lacking.with_commas()}"
+    }
+    :over_limit => {
+      cases = costs.cases_over(item, ledger.weeks[week])
+      if cases == 0 { return none }
+      "over its limit by {cases.with_noun("case", "cases")}"
+    }
+  }
 }
 
 // A Comparison has no shortage in a week when an order could arrive, so there's no other cause.
