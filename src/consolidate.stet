@@ -4,11 +4,12 @@ import ./costs
 import ./draft { Draft }
 import ./early_cases { early_weeks, overbought_week }
 import ./item { Item }
+import ./job { Job, Rent }
 import ./ledger { Ledger }
 import ./padding { padded_week }
 import ./plan { Plan }
 import ./projection { project }
-import ./schedule { Job, Rent, Schedule }
+import ./schedule { Schedule }
 import ./search
 import ./truck_change { with_one_change }
 import ./warehouse { Supplier, Warehouse }
@@ -275,8 +276,8 @@ fn with_truck_changed(
 // Says which weeks have a truck. One that only brings cases on order may or may not be counted, so
 // this can give two answers.
 fn Share.truck_weeks(self, job: Job) -> List<List<Bool>> {
-  ordered = List.filled_by(job.room.size, week => @orders.any(cases => cases[week] > 0))
-  arriving = List.filled_by(job.room.size, week => {
+  ordered = List.filled_by(job.weeks, week => @orders.any(cases => cases[week] > 0))
+  arriving = List.filled_by(job.weeks, week => {
     ordered[week]
       or (job.supplier.can_deliver(week) and job.items.any(item => item.cases_on_order(week) > 0))
   })
@@ -303,6 +304,7 @@ fn job_for(site: Warehouse, share: Share, free: [Room], rent: Rent = Rent {}) ->
 
   Job {
     supplier: site.suppliers[share.supplier],
+    weeks: site.weeks,
     items: share.positions.map(position => site.items[position]),
     needs: share.needs,
     allowed_over: share.allowed_over,
@@ -332,7 +334,7 @@ fn Share.with_orders(
   cost: i128,
   take cold_space: List<i128>,
 ) -> Share {
-  is_early = early_cold_weeks(job.supplier, job.items, orders, job.room.size)
+  is_early = early_cold_weeks(job.supplier, job.items, orders, job.weeks)
   Share { ..self, orders: Frozen.of(orders), cost, cold_space, is_early }
 }
 

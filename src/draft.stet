@@ -3,9 +3,9 @@
 import ./costs
 import ./early_cases { early_weeks, overbought_week }
 import ./item { Item }
+import ./job { Job }
 import ./padding { padded_week }
 import ./projection { Week, project }
-import ./schedule { Job }
 
 // What arrives in one week, counting the cases already on order.
 data Load { cases: Int = 0, goods: i128 = 0 }
@@ -36,8 +36,8 @@ data Trial {
 
 pub fn Draft.of(job: Job, take orders: List<List<Size>>) -> Draft {
   weeks = List.filled_by(job.items.size, index => project(job.items[index], orders[index]))
-  var cost: i128 = 0, cold_space = List.filled(job.room.size, i128(0))
-  var loads = List.filled(job.room.size, Load {})
+  var cost: i128 = 0, cold_space = List.filled(job.weeks, i128(0))
+  var loads = List.filled(job.weeks, Load {})
   for index, item in job.items {
     cost += stock_cost(item, weeks[index])
     for at, cases in orders[index] {
@@ -68,7 +68,7 @@ pub fn Draft.top_up(edit self, job: Job) {
   // One top-up can open the way for another, even in an earlier week.
   loop {
     cost_before = @cost
-    for week in 0..job.room.size {
+    for week in 0..job.weeks {
       if @best_top_up(job, week) is some(trial) { @apply(job, trial) }
     }
 

@@ -122,7 +122,7 @@ test "an order of a billion cases is topped up at once" {
 
 // Tries every number of cases, and works out each result from the start.
 fn has_top_up(job: Job, draft: Draft) -> Bool {
-  for to in 0..job.room.size {
+  for to in 0..job.weeks {
     if draft.loads[to].charge(job) == 0 or not job.supplier.can_deliver(to) { continue }
     for index, item in job.items {
       gap = draft.orders[index][to + 1..].find_where(cases => cases > 0) else continue
@@ -169,7 +169,7 @@ fn check_top_ups(take job: Job, spare_room: Int) {
   }
 
   expect draft.cost == orders.costs(warehouse_of([tight.supplier], tight.items)).total()
-  expect draft.cold_space == List.filled_by(tight.room.size, week => orders.cold_space(week))
+  expect draft.cold_space == List.filled_by(tight.weeks, week => orders.cold_space(week))
 }
 
 test "topping up keeps every rule, and leaves no top-up that pays" (

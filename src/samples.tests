@@ -4,10 +4,11 @@ import random
 import time
 import ./consolidate { consolidate }
 import ./item { CaseMilliliters, Cents, Item, Lot, MaxCases, Milliliters, Units }
+import ./job { Job }
 import ./ledger { Ledger }
 import ./plan { Plan }
 import ./projection { project }
-import ./schedule { Job, Schedule }
+import ./schedule { Schedule }
 import ./warehouse { LeadWeeks, Supplier, Warehouse }
 
 pub const sample_weeks = 7
@@ -97,13 +98,15 @@ pub fn job_of(
 ) -> Job {
   supplier = Supplier { name: "sample", delivery_charge, free_delivery_from, lead_weeks, closed }
   ledgers = items.map(item => Ledger.reordered(item, supplier))
+  weeks = items[0].demand.size
   Job {
     supplier,
+    weeks,
     items,
     needs: ledgers.map(ledger => ledger.needs()),
     allowed_over: ledgers.map(ledger => ledger.cases_over()),
-    room: List.filled(items[0].demand.size, i128(room)),
-    overflow: List.filled(items[0].demand.size, i128(0)),
+    room: List.filled(weeks, i128(room)),
+    overflow: List.filled(weeks, i128(0)),
   }
 }
 

@@ -5,51 +5,10 @@
 // free delivery can make up for.
 import ./costs
 import ./item { Item }
-import ./projection { Week, opening_shelf, project, run_week }
+import ./job { Job }
+import ./projection { opening_shelf, project, run_week }
 import ./shelf { Shelf }
 import ./supply { Supply }
-import ./warehouse { Supplier }
-
-// A made-up weekly price for cold space, which steers the search and is never part of a plan's
-// cost.
-pub data Rent { cents: i128 = 0, per_milliliters: i128 = 1 } where per_milliliters > 0
-
-// What there is to schedule.
-pub data Job {
-  supplier: Supplier,
-  items: List<Item>,
-  needs: List<List<Size>>,  // for each item and week, the units to have on hand (Ledger.needs)
-  // for each item and week, the cases by which it may be over its limit
-  allowed_over: List<List<Size>>,
-  room: List<i128>,  // for each week, the milliliters of the cold room that these items may take
-  overflow: List<i128>,  // how much of that would overfill it, and so can't hold an early case
-  rent: Rent = Rent {},
-  fine: i128 = 0,  // a made-up price for each week in which an item is over its limit
-}
-
-// Returns the first week from `start` on when an order can arrive, or else the end of the plan.
-pub fn Job.next_opening(self, start: Size) -> Size { @supplier.next_opening(start, @room.size) }
-
-// Returns the same job for just the items at these indexes.
-pub fn Job.only(self, indexes: [Size]) -> Job {
-  Job {
-    supplier: @supplier,
-    items: indexes.map(index => @items[index]),
-    needs: indexes.map(index => @needs[index]),
-    allowed_over: indexes.map(index => @allowed_over[index]),
-    room: @room,
-    overflow: @overflow,
-  }
-}
-
-// Returns the most that these items may take in a week, if a later truck could bring any of it.
-pub fn Job.early_room(self, week: Size) -> i128 { @room[week] - @overflow[week] }
-
-// Says whether the item at `index` would be further over its limit than it may be in the week `at`.
-pub fn Job.is_too_far_over(self, index: Size, at: Size, week: Week) -> Bool {
-  over = costs.cases_over(@items[index], week)
-  over > 0 and over > @allowed_over[index][at]
-}
 
 // The new cases of each of the job's items on one truck.
 type PastTruck { week: Size, cases: List<Size>, earlier: Frozen<PastTruck>? }
@@ -258,7 +217,7 @@ fn Schedule.cases_usable(edit self, job: Job, index: Size) -> Size {
   if @most_cases[index] is some(known) { return known }
 
   item = job.items[index]
-  expiry = min(@truck_week + item.shelf_life, job.room.size)
+  expiry = min(@truck_week + item.shelf_life, job.weeks)
   supply = @supplies[index]
   cases = supply.cases + cases_needed(item, job.needs[index], supply.shelf, @next_week, expiry)
   @most_cases[index] = cases
@@ -270,7 +229,7 @@ fn Schedule.cases_usable(edit self, job: Job, index: Size) -> Size {
 pub fn Schedule.can_finish_weekly(self, job: Job) -> Bool {
   ever_closes = job.supplier.closed.has(true)
   var shelves = @supplies.map(supply => supply.shelf)
-  for at in @next_week..job.room.size {
+  for at in @next_week..job.weeks {
     end = if job.supplier.can_deliver(at) { job.next_opening(at + 1) } else { at }
     var space: i128 = 0
     for index, item in job.items {
@@ -333,7 +292,7 @@ pub fn Schedule.orders(self, index: Size) -> List<Size> {
 
 // Returns the milliliters of the cold room that a finished schedule takes in each week.
 pub fn Schedule.cold_space(self, job: Job) -> List<i128> {
-  var space = List.filled(job.room.size, i128(0))
+  var space = List.filled(job.weeks, i128(0))
   for index, item in job.items {
     if item.cold_space_per_case == 0 { continue }
     for at, week in project(item, @orders(index)) { space[at] += costs.cold_space(item, week) }

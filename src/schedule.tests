@@ -1,6 +1,7 @@
 import random
 import ./early_cases { overbought_week }
 import ./item { Lot }
+import ./job { Rent }
 import ./ledger { Ledger }
 import ./plan { Plan }
 import ./samples { Few, SampleItem, job_of, plain_orders, sample_weeks, warehouse_of, with_trucks }

@@ -3,7 +3,8 @@
 // This is Wagner and Whitin's method: the cheapest way to cover the first n weeks is the cheapest
 // way to cover fewer, and then one more truck. That's exact when nothing expires. When stock does
 // expire, a dearer start may leave fresher stock, so a few runners-up are kept too.
-import ./schedule { Job, Schedule }
+import ./job { Job }
+import ./schedule { Schedule }
 
 const schedules_per_week = 4
 
@@ -25,7 +26,7 @@ fn search(job: Job, may_keep: fn(Schedule) -> Bool, tops_up: Bool = false) -> Sc
 
   // The schedules whose last truck might still be the best way to go on.
   var open = List<Schedule>()
-  while best[0].next_week < job.room.size {
+  while best[0].next_week < job.weeks {
     for schedule in take best { open.push(schedule.with_truck(job)) }
     advance_schedules(job, edit open)
 
@@ -72,7 +73,7 @@ fn may_avoid_fine(job: Job, start: Size, end: Size) -> Bool {
   job.fine > 0 and any index, item in job.items {
     expiry = start + item.shelf_life
     allowed_over = job.allowed_over[index]
-    end < expiry < job.room.size and allowed_over[end - 1] == 0 and allowed_over[expiry] > 0
+    end < expiry < job.weeks and allowed_over[end - 1] == 0 and allowed_over[expiry] > 0
   }
 }
 

@@ -5,9 +5,9 @@ import ./samples { Few, SampleItem, Several, extended, job_of, plates_with_lefto
 
 // Tries every choice of weeks.
 fn least_cost_from(job: Job, start: Schedule) -> i128? {
-  if start.next_week == job.room.size { return start.cost }
+  if start.next_week == job.weeks { return start.cost }
   var totals = List<i128>()
-  for end in (start.next_week + 1)..=job.room.size {
+  for end in (start.next_week + 1)..=job.weeks {
     if job.next_opening(end) != end { continue }
     if extended(start, job, end) is some(next) and least_cost_from(job, next) is some(cost) {
       totals.push(cost)
@@ -212,9 +212,9 @@ fn slow_moving_job(seed: u64) -> Job {
 // closed.
 fn steady_ends(job: Job, gap: Size, extra: [Size] = []) -> List<Size> {
   var ends = List<Size>()
-  for end in (job.next_opening(0) + 1)..=job.room.size {
+  for end in (job.next_opening(0) + 1)..=job.weeks {
     if job.next_opening(end) != end { continue }
-    if end % gap == 0 or extra.has(end) or end == job.room.size { ends.push(end) }
+    if end % gap == 0 or extra.has(end) or end == job.weeks { ends.push(end) }
   }
 
   ends

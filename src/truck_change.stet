@@ -3,7 +3,8 @@
 //
 // There are too many to follow one by one. So they're all built together, a week at a time, and
 // those that come to leave the same stock go on as one.
-import ./schedule { Job, Schedule }
+import ./job { Job }
+import ./schedule { Schedule }
 
 // Which changes have been made so far. A move is one of each.
 data Changes { has_added: Bool = false, has_dropped: Bool = false }
@@ -38,7 +39,7 @@ fn attempts(
   may_change: fn(Size) -> Bool,
 ) -> List<Attempt> {
   start = Schedule.lead_time(job) else return []
-  if start.next_week == job.room.size { return [] }
+  if start.next_week == job.weeks { return [] }
 
   // A truck that isn't needed brings nothing, so there can always be one in the first open week.
   var open: List<Attempt> = [Attempt { schedule: start.with_truck(job) }]
@@ -46,7 +47,7 @@ fn attempts(
   loop {
     open = still_helpful(job, open, weeks_over)
     week = job.next_opening(week + 1)
-    if week == job.room.size { return open }
+    if week == job.weeks { return open }
 
     changed = if may_change(week) {
       open.filter_map(attempt => attempt.changed(week, has_truck[week]))
