@@ -1,9 +1,9 @@
 // Makes the new plan. Suppliers have only the cold room in common, so each is scheduled by itself,
 // in the room that the others leave.
+import ./cold_room { ColdRoom, ColdUse }
 import ./costs
 import ./draft { Draft }
-import ./early_cases { early_weeks, overbought_week }
-import ./item { Item }
+import ./early_cases { overbought_week }
 import ./job { Job, Rent }
 import ./ledger { Ledger }
 import ./padding { padded_week }
@@ -22,20 +22,7 @@ data Share {
   allowed_over: Frozen<List<List<Size>>>,  // how far each may be over its limit, by week
   orders: Frozen<List<List<Size>>>,        // the new cases of each, by week
   cost: i128,
-  cold_space: List<i128>,
-  is_early: List<Bool>,  // whether each week holds a cold case that a later truck could bring
-}
-
-// What the shares leave of the cold room in one week. If the old plan overfills it, they may too,
-// by no more, so long as none of them holds an early case.
-data Room {
-  space: i128,         // what may still be taken
-  overflow: i128 = 0,  // how much of that isn't really there
-  early_shares: Int = 0,
-}
-
-fn Room.keeps_rules(self) -> Bool {
-  @space >= if @early_shares > 0 { @overflow } else { 0 }
+  cold: ColdUse,
 }
 
 // Starts from the old plan, and changes a supplier's orders only to make them cheaper, or to
@@ -44,12 +31,7 @@ pub fn consolidate(site: Warehouse, old_plan: Plan) -> Plan {
   // The old module has no reason to pad an order, but if it does, that mustn't reach the calendar.
   var plan = Plan { ledgers: old_plan.ledgers.map(ledger => ledger.trimmed()) }
   old_shares = List.filled_by(site.suppliers.size, supplier => old_share(site, plan, supplier))
-  free = List.filled_by(site.weeks, week => Room {
-    space: max(site.cold_room - old_plan.cold_space(week), 0),
-    overflow: max(plan.cold_space(week) - site.cold_room, 0),
-    early_shares: old_shares.count(share => share.is_early[week]),
-  })
-
+  free = ColdRoom.of(site, old_plan, old_shares.map(share => share.cold))
   var shares = divide_room(site, old_shares, free)
   reschedule_for_limits(site, edit shares, old_shares, free)
   earn_free_delivery(site, edit shares, old_shares, free)
@@ -68,51 +50,33 @@ pub fn consolidate(site: Warehouse, old_plan: Plan) -> Plan {
 fn old_share(site: Warehouse, old_plan: Plan, supplier: Size) -> Share {
   positions = positions_where(site.items, item => item.supplier == supplier)
   part = Plan { ledgers: positions.map(position => old_plan.ledgers[position]) }
-  cold_space = List.filled_by(site.weeks, week => part.cold_space(week))
   needs = Frozen.of(part.ledgers.map(ledger => ledger.needs()))
   allowed_over = Frozen.of(part.ledgers.map(ledger => ledger.cases_over()))
   orders = Frozen.of(part.ledgers.map(ledger => ledger.orders))
   cost = part.costs(site).total()
   items = part.ledgers.map(ledger => ledger.item)
-  is_early = early_cold_weeks(site.suppliers[supplier], items, orders, site.weeks)
-  Share { supplier, positions, needs, allowed_over, orders, cost, cold_space, is_early }
-}
-
-fn early_cold_weeks(
-  supplier: Supplier,
-  items: [Item],
-  orders: [List<Size>],
-  weeks: Size,
-) -> List<Bool> {
-  var is_early = List.filled(weeks, false)
-  for index, item in items {
-    if item.cold_space_per_case == 0 { continue }
-    for week, has_early_case in early_weeks(supplier, item, orders[index]) {
-      if has_early_case { is_early[week] = true }
-    }
-  }
-
-  is_early
+  cold = ColdUse.of(site.suppliers[supplier], items, orders, site.weeks)
+  Share { supplier, positions, needs, allowed_over, orders, cost, cold }
 }
 
 // `free` has the room that the old plan leaves in each week.
-fn divide_room(site: Warehouse, old_shares: [Share], free: [Room]) -> List<Share> {
+fn divide_room(site: Warehouse, old_shares: [Share], free: ColdRoom) -> List<Share> {
   // If there's room for what each supplier would choose by itself, there's nothing to divide. Which
   // weeks are still overfull is only known once they've all chosen.
-  hoped_for = free.map(room => Room { space: room.space })
+  hoped_for = free.ignoring_early_cases()
   var shares = old_shares.map(share => improved(site, share, hoped_for, Rent {}))
   var left = room_left(shares, old_shares, free)
-  if left.all(room => room.keeps_rules()) { return shares }
+  if left.keeps_rule() { return shares }
 
   // Otherwise whoever went first would take it all. So the suppliers that use it start again, with
   // a rent that falls in each round, and the room goes first to those that save most by the liter.
-  rivals = positions_where(shares, share => share.cold_space.any(space => space > 0))
+  rivals = positions_where(shares, share => share.cold.space.any(space => space > 0))
   for at in rivals { shares[at] = old_shares[at] }
   left = copy free
   for rent in falling_rents(rivals.map(at => site.suppliers[at]), free) {
     for at in rivals {
       next = improved(site, shares[at], left, rent)
-      trade_room(edit left, shares[at], next)
+      left.trade(shares[at].cold, next.cold)
       shares[at] = next
     }
   }
@@ -121,9 +85,9 @@ fn divide_room(site: Warehouse, old_shares: [Share], free: [Room]) -> List<Share
 }
 
 // A week's free room can't save more than a truck from each supplier, so the rent starts there.
-fn falling_rents(rivals: [Supplier], free: [Room]) -> List<Rent> {
+fn falling_rents(rivals: [Supplier], free: ColdRoom) -> List<Rent> {
   charges = rivals.sum(supplier => i128(supplier.delivery_charge))
-  usual_room = free.sum(room => room.space) / free.size + 1
+  usual_room = free.average_spare() + 1
   var rents =
     [1, 2, 4, 8, 16].map(part => Rent { cents: charges, per_milliliters: usual_room * part })
   rents.push(Rent {})
@@ -131,15 +95,20 @@ fn falling_rents(rivals: [Supplier], free: [Room]) -> List<Rent> {
 }
 
 // Returns what the shares leave of the `free` room.
-fn room_left(shares: [Share], old_shares: [Share], free: [Room]) -> List<Room> {
+fn room_left(shares: [Share], old_shares: [Share], free: ColdRoom) -> ColdRoom {
   var left = copy free
-  for at, share in shares { trade_room(edit left, old_shares[at], share) }
+  for at, share in shares { left.trade(old_shares[at].cold, share.cold) }
   left
 }
 
 // An item may be over its limit only because of leftovers, which would have expired if its trucks
 // had come in other weeks. This looks for those weeks, and pays for them out of the plan's saving.
-fn reschedule_for_limits(site: Warehouse, edit shares: [Share], old_shares: [Share], free: [Room]) {
+fn reschedule_for_limits(
+  site: Warehouse,
+  edit shares: [Share],
+  old_shares: [Share],
+  free: ColdRoom,
+) {
   var left = room_left(shares, old_shares, free)
   var saving = old_shares.sum(share => share.cost) - shares.sum(share => share.cost)
   for edit share in shares {
@@ -153,7 +122,7 @@ fn reschedule_for_limits(site: Warehouse, edit shares: [Share], old_shares: [Sha
     if schedule.weeks_over >= share.weeks_over() or schedule.cost > budget { continue }
 
     next = share.following(job, schedule)
-    trade_room(edit left, share, next)
+    left.trade(share.cold, next.cold)
     saving = budget - next.cost
     share = next
     share.allow_no_further_over(job)
@@ -170,11 +139,11 @@ fn Share.allow_no_further_over(edit self, job: Job) {
 }
 
 // Has the suppliers that offer free delivery try for it, in the room that's still left.
-fn earn_free_delivery(site: Warehouse, edit shares: [Share], old_shares: [Share], free: [Room]) {
+fn earn_free_delivery(site: Warehouse, edit shares: [Share], old_shares: [Share], free: ColdRoom) {
   var left = room_left(shares, old_shares, free)
   for at in offering_free_delivery(site) {
     next = rescheduled(site, shares[at], left)
-    trade_room(edit left, shares[at], next)
+    left.trade(shares[at].cold, next.cold)
     shares[at] = next
   }
 
@@ -186,32 +155,28 @@ fn offering_free_delivery(site: Warehouse) -> List<Size> {
 }
 
 // Makes every top-up that's left.
-fn top_up_trucks(site: Warehouse, edit shares: [Share], edit left: [Room]) {
+fn top_up_trucks(site: Warehouse, edit shares: [Share], edit left: ColdRoom) {
   // Stock that comes sooner may expire sooner, and so leave room for another supplier's top-up.
   var has_freed_room = true
   while has_freed_room {
     has_freed_room = false
     for at in offering_free_delivery(site) {
       next = topped_up(site, shares[at], left)
-      for week, space in next.cold_space {
-        if space < shares[at].cold_space[week] { has_freed_room = true }
-        if shares[at].is_early[week] and not next.is_early[week] { has_freed_room = true }
-      }
-
-      trade_room(edit left, shares[at], next)
+      if shares[at].cold.gives_way(next.cold) { has_freed_room = true }
+      left.trade(shares[at].cold, next.cold)
       shares[at] = next
     }
   }
 }
 
 // Other weeks may be best when trucks can be topped up. Returns a cheaper share, or else this one.
-fn rescheduled(site: Warehouse, share: Share, free: [Room]) -> Share {
+fn rescheduled(site: Warehouse, share: Share, free: ColdRoom) -> Share {
   job = job_for(site, share, free)
   schedule = search.schedule_with_top_ups(job) else return share
   if schedule.cost >= share.cost { return share }
   next = share.following(job, schedule)
-  for week, space in next.cold_space {
-    if next.is_early[week] and space > job.early_room(week) { return share }
+  for week, space in next.cold.space {
+    if next.cold.is_early[week] and space > job.room[week].most_if_early { return share }
   }
 
   for index, item in job.items {
@@ -222,16 +187,16 @@ fn rescheduled(site: Warehouse, share: Share, free: [Room]) -> Share {
   next
 }
 
-fn topped_up(site: Warehouse, share: Share, free: [Room]) -> Share {
+fn topped_up(site: Warehouse, share: Share, free: ColdRoom) -> Share {
   job = job_for(site, share, free)
   var draft = Draft.of(job, share.orders)
   draft.top_up(job)
-  share.with_orders(job, draft.orders, draft.cost, draft.cold_space)
+  share.with_orders(job, draft.orders, draft.cost)
 }
 
 // Changes one truck at a time, until no such change would clear a week that's over a limit. This
 // comes last, since any other change to the trucks, the saving or the room could allow one more.
-fn change_trucks(site: Warehouse, edit shares: [Share], old_shares: [Share], free: [Room]) {
+fn change_trucks(site: Warehouse, edit shares: [Share], old_shares: [Share], free: ColdRoom) {
   var left = room_left(shares, old_shares, free)
   loop {
     var has_changed = false
@@ -239,7 +204,7 @@ fn change_trucks(site: Warehouse, edit shares: [Share], old_shares: [Share], fre
       loop {
         saving = old_shares.sum(share => share.cost) - shares.sum(share => share.cost)
         next = with_truck_changed(site, shares[at], old_share, left, saving) else break
-        trade_room(edit left, shares[at], next)
+        left.trade(shares[at].cold, next.cold)
         shares[at] = next
         has_changed = true
       }
@@ -256,7 +221,7 @@ fn with_truck_changed(
   site: Warehouse,
   share: Share,
   old_share: Share,
-  free: [Room],
+  free: ColdRoom,
   saving: i128,
 ) -> Share? {
   if share.weeks_over() == 0 { return none }
@@ -285,37 +250,21 @@ fn Share.truck_weeks(self, job: Job) -> List<List<Bool>> {
   if arriving == ordered { [ordered] } else { [ordered, arriving] }
 }
 
-// Gives back one share's room, and takes another's.
-fn trade_room(edit free: [Room], before: Share, after: Share) {
-  for week in 0..free.size {
-    free[week].space += before.cold_space[week] - after.cold_space[week]
-    free[week].early_shares += Int(after.is_early[week]) - Int(before.is_early[week])
-  }
-}
-
 // The share may take the `free` room on top of its own.
-fn job_for(site: Warehouse, share: Share, free: [Room], rent: Rent = Rent {}) -> Job {
-  var room = List<i128>(), overflow = List<i128>()
-  for week, left in free {
-    off_limits = if left.early_shares > Int(share.is_early[week]) { left.overflow } else { 0 }
-    room.push(share.cold_space[week] + left.space - off_limits)
-    overflow.push(left.overflow - off_limits)
-  }
-
+fn job_for(site: Warehouse, share: Share, free: ColdRoom, rent: Rent = Rent {}) -> Job {
   Job {
     supplier: site.suppliers[share.supplier],
     weeks: site.weeks,
     items: share.positions.map(position => site.items[position]),
     needs: share.needs,
     allowed_over: share.allowed_over,
-    room,
-    overflow,
+    room: free.left_for(share.cold),
     rent,
   }
 }
 
 // Returns a cheaper share that fits, or else this one.
-fn improved(site: Warehouse, share: Share, free: [Room], rent: Rent) -> Share {
+fn improved(site: Warehouse, share: Share, free: ColdRoom, rent: Rent) -> Share {
   job = job_for(site, share, free, rent)
   schedule = search.cheapest_schedule(job) else return share
   if schedule.cost >= share.cost { return share }
@@ -324,18 +273,12 @@ fn improved(site: Warehouse, share: Share, free: [Room], rent: Rent) -> Share {
 
 fn Share.following(self, job: Job, schedule: Schedule) -> Share {
   orders = List.filled_by(@positions.size, index => schedule.orders(index))
-  @with_orders(job, orders, schedule.cost, schedule.cold_space(job))
+  @with_orders(job, orders, schedule.cost)
 }
 
-fn Share.with_orders(
-  self,
-  job: Job,
-  take orders: List<List<Size>>,
-  cost: i128,
-  take cold_space: List<i128>,
-) -> Share {
-  is_early = early_cold_weeks(job.supplier, job.items, orders, job.weeks)
-  Share { ..self, orders: Frozen.of(orders), cost, cold_space, is_early }
+fn Share.with_orders(self, job: Job, take orders: List<List<Size>>, cost: i128) -> Share {
+  cold = ColdUse.of(job.supplier, job.items, orders, job.weeks)
+  Share { ..self, orders: Frozen.of(orders), cost, cold }
 }
 
 fn positions_where<T>(values: [T], matches: fn(T) -> Bool) -> List<Size> {

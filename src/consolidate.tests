@@ -100,7 +100,7 @@ test "a top-up is made once another supplier's has left room for it" {
   site = warehouse_of([offering(50, 200), offering(50, 200)], [vials, plates], cold_room: 20)
   old_plan = Plan.item_by_item(site)
   var shares = List.filled_by(2, supplier => old_share(site, old_plan, supplier))
-  var left = [10, 10, 0, 10].map(space => Room { space })
+  var left = ColdRoom.of(site, old_plan, shares.map(share => share.cold))
   top_up_trucks(site, edit shares, edit left)
   expect shares[0].orders[0] == [0, 0, 2, 0] and shares[1].orders[0] == [2, 0, 0, 0]
 }

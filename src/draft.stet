@@ -1,5 +1,6 @@
 // One supplier's orders for the whole plan, which can be topped up: cases are brought forward from
 // an item's next order, so that a charged truck becomes free.
+import ./cold_room { weekly_space }
 import ./costs
 import ./early_cases { early_weeks, overbought_week }
 import ./item { Item }
@@ -36,18 +37,17 @@ data Trial {
 
 pub fn Draft.of(job: Job, take orders: List<List<Size>>) -> Draft {
   weeks = List.filled_by(job.items.size, index => project(job.items[index], orders[index]))
-  var cost: i128 = 0, cold_space = List.filled(job.weeks, i128(0))
-  var loads = List.filled(job.weeks, Load {})
+  var cost: i128 = 0, loads = List.filled(job.weeks, Load {})
   for index, item in job.items {
     cost += stock_cost(item, weeks[index])
     for at, cases in orders[index] {
-      cold_space[at] += costs.cold_space(item, weeks[index][at])
       loads[at].cases += cases + item.cases_on_order(at)
       loads[at].goods += costs.goods(item, at, cases)
     }
   }
 
   cost += loads.sum(load => load.charge(job))
+  cold_space = weekly_space(job.items, orders, job.weeks)
   Draft { orders, cost, cold_space, weeks, loads }
 }
 
@@ -173,7 +173,7 @@ fn Draft.obstacle(
 ) -> Obstacle? {
   for at, week in weeks {
     if week.on_hand() < job.needs[index][at] { return :short(at) }
-    if @space_with(job, index, at, week) > job.room[at] { return :overfull(at) }
+    if @space_with(job, index, at, week) > job.room[at].most { return :overfull(at) }
     if job.is_too_far_over(index, at, week) { return :over_limit(at) }
   }
 
@@ -191,11 +191,13 @@ fn Draft.overfull_too_early(self, job: Job, index: Size, orders: [Size], weeks: 
   if job.items[index].cold_space_per_case == 0 { return none }
   early = early_weeks(job.supplier, job.items[index], orders)
   for at, week in weeks {
-    if @space_with(job, index, at, week) <= job.early_room(at) { continue }
+    if @space_with(job, index, at, week) <= job.room[at].most_if_early { continue }
     if early[at] { return at }
 
     // If it was overfull already, the other items have no such case.
-    if @cold_space[at] <= job.early_room(at) and @has_other_early_case(job, index, at) { return at }
+    if @cold_space[at] <= job.room[at].most_if_early and @has_other_early_case(job, index, at) {
+      return at
+    }
   }
 
   none

@@ -1,4 +1,5 @@
 import random
+import ./cold_room { Allowance }
 import ./item { Lot, MaxCases }
 import ./ledger { Ledger }
 import ./plan { Plan }
@@ -50,7 +51,7 @@ test "a top-up has to last, and to fit in the cold room" {
   expect topped_up(job_of([fresh], 500, free_delivery_from: 500)) == [[4, 9]]
 
   var job = job_of([gloves([4, 9])], 50, free_delivery_from: 500)
-  job.room[0] = 4
+  job.room[0] = Allowance.flat(4)
   expect topped_up(job) == [[4, 9]]
 }
 
@@ -74,11 +75,10 @@ test "a top-up isn't held in a week that's over, even if the old plan was as far
 test "a top-up isn't held in an overfull cold room, even if the old plan took as much of it" {
   plates = Item { ..plates_with_leftovers([20, 40], cold_space: 1), case_price: 1 }
   var job = job_of([plates], 50, free_delivery_from: 3)
-  job.room[2] = 3
-  job.overflow[2] = each(0, 1)
+  job.room[2] = Allowance { most: 3, most_if_early: each(3, 2) }
   var draft = Draft.of(job, [[2, 0, 2, 4]])
   draft.top_up(job)
-  expect draft.orders[0][2] == if job.overflow[2] == 0 { 3 } else { 2 }
+  expect draft.orders[0][2] == if job.room[2].most_if_early == 3 { 3 } else { 2 }
 }
 
 // A case of plates in week 0 saves the long-dated ones for the closed week, so it isn't early
@@ -102,8 +102,7 @@ test "a top-up doesn't overfill a cold room that holds another item's early case
   }
 
   var job = job_of([plates, vials], 50, closed: [false, true], free_delivery_from: 3)
-  job.room[0] = 5
-  job.overflow[0] = 1
+  job.room[0] = Allowance { most: 5, most_if_early: 4 }
   var draft = Draft.of(job, [[0, 0, 1], [2, 0, 0]])
   draft.top_up(job)
   expect draft.orders[0] == if early == 0 { [1, 0, 0] } else { [0, 0, 1] }
@@ -149,7 +148,7 @@ fn keeps_rules(job: Job, draft: Draft) -> Bool {
     if overbought_week(job.supplier, item, draft.orders[index]) is not none { return false }
     for at, week in draft.weeks[index] {
       if costs.cases_over(item, week) > job.allowed_over[index][at] { return false }
-      if week.on_hand() < job.needs[index][at] or draft.cold_space[at] > job.room[at] {
+      if week.on_hand() < job.needs[index][at] or draft.cold_space[at] > job.room[at].most {
         return false
       }
     }
@@ -160,7 +159,7 @@ fn keeps_rules(job: Job, draft: Draft) -> Bool {
 
 fn check_top_ups(take job: Job, spare_room: Int) {
   var draft = old_draft(job), tight = job
-  tight.room = draft.cold_space.map(space => space + spare_room)
+  tight.room = draft.cold_space.map(space => Allowance.flat(space + spare_room))
   draft.top_up(tight)
   expect keeps_rules(tight, draft) and not has_top_up(tight, draft)
 

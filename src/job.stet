@@ -1,4 +1,5 @@
 // What the search is asked to do for one supplier, and the bounds that its orders have to keep.
+import ./cold_room { Allowance }
 import ./costs
 import ./item { Item }
 import ./projection { Week }
@@ -14,8 +15,7 @@ pub data Job {
   items: List<Item>,
   needs: List<List<Size>>,  // for each item and week, the units to have on hand (Ledger.needs)
   allowed_over: List<List<Size>>,  // for each item and week, the cases that may be over its limit
-  room: List<i128>,  // for each week, the milliliters of the cold room that these items may take
-  overflow: List<i128>,  // how much of that would overfill it, and so can't hold an early case
+  room: List<Allowance>,  // for each week, what these items may take of the cold room
   rent: Rent = Rent {},
   fine: i128 = 0,  // a made-up price for each week in which an item is over its limit
 }
@@ -32,9 +32,6 @@ pub fn Job.only(self, indexes: [Size]) -> Job {
     allowed_over: indexes.map(index => @allowed_over[index]),
   }
 }
-
-// Returns the most that these items may take in a week, if a later truck could bring any of it.
-pub fn Job.early_room(self, week: Size) -> i128 { @room[week] - @overflow[week] }
 
 // Says whether the item at `index` would be further over its limit than it may be in the week `at`.
 pub fn Job.is_too_far_over(self, index: Size, at: Size, week: Week) -> Bool {

@@ -2,6 +2,7 @@
 // each other's way.
 import random
 import time
+import ./cold_room { Allowance, weekly_space }
 import ./consolidate { consolidate }
 import ./item { CaseMilliliters, Cents, Item, Lot, MaxCases, Milliliters, Units }
 import ./job { Job }
@@ -105,8 +106,7 @@ pub fn job_of(
     items,
     needs: ledgers.map(ledger => ledger.needs()),
     allowed_over: ledgers.map(ledger => ledger.cases_over()),
-    room: List.filled(weeks, i128(room)),
-    overflow: List.filled(weeks, i128(0)),
+    room: List.filled(weeks, Allowance.flat(room)),
   }
 }
 
@@ -125,6 +125,14 @@ pub fn with_trucks(job: Job, ends: [Size]) -> Schedule? {
   var schedule = try Schedule.lead_time(job)
   for end in ends { schedule = try extended(schedule, job, end) }
   schedule
+}
+
+pub fn all_orders(schedule: Schedule, job: Job) -> List<List<Size>> {
+  List.filled_by(job.items.size, index => schedule.orders(index))
+}
+
+pub fn cold_space_of(schedule: Schedule, job: Job) -> List<i128> {
+  weekly_space(job.items, all_orders(schedule, job), job.weeks)
 }
 
 // Has each truck bring the fewest cases that last until the next, by adding one at a time.

@@ -6,7 +6,7 @@
 import ./costs
 import ./item { Item }
 import ./job { Job }
-import ./projection { opening_shelf, project, run_week }
+import ./projection { opening_shelf, run_week }
 import ./shelf { Shelf }
 import ./supply { Supply }
 
@@ -159,8 +159,8 @@ fn Schedule.run_until(edit self, job: Job, end: Size) -> Bool {
       space += costs.cold_space(item, week)
     }
 
-    spare = job.early_room(at) - space
-    if spare < 0 and (space > job.room[at] or @is_cold_case_early(job, at)) { return false }
+    if not job.room[at].fits(space, () => @is_cold_case_early(job, at)) { return false }
+    spare = job.room[at].most_if_early - space
     @spare_space = min(@spare_space else spare, spare)
     @space_rented += space
 
@@ -243,7 +243,7 @@ pub fn Schedule.can_finish_weekly(self, job: Job) -> Bool {
       space += costs.cold_space(item, week)
     }
 
-    if space > job.room[at] { return false }
+    if space > job.room[at].most { return false }
   }
 
   true
@@ -288,15 +288,4 @@ pub fn Schedule.orders(self, index: Size) -> List<Size> {
   }
 
   orders
-}
-
-// Returns the milliliters of the cold room that a finished schedule takes in each week.
-pub fn Schedule.cold_space(self, job: Job) -> List<i128> {
-  var space = List.filled(job.weeks, i128(0))
-  for index, item in job.items {
-    if item.cold_space_per_case == 0 { continue }
-    for at, week in project(item, @orders(index)) { space[at] += costs.cold_space(item, week) }
-  }
-
-  space
 }

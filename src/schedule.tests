@@ -4,7 +4,9 @@ import ./item { Lot }
 import ./job { Rent }
 import ./ledger { Ledger }
 import ./plan { Plan }
-import ./samples { Few, SampleItem, job_of, plain_orders, sample_weeks, warehouse_of, with_trucks }
+import ./samples {
+  Few, SampleItem, cold_space_of, job_of, plain_orders, sample_weeks, warehouse_of, with_trucks,
+}
 
 fn plates() -> Item {
   Item {
@@ -20,7 +22,8 @@ test "a truck brings the fewest cases that last until the next" {
   job = job_of([plates()], 100)
   schedule = with_trucks(job, [3, 4]) else panic("the plates last three weeks")
   expect schedule.orders(0) == [3, 0, 0, 1]
-  expect schedule.cost == 2 * 100 + (3 + 2 + 1 + 1) and schedule.cold_space(job) == [15, 15, 10, 5]
+  expect schedule.cost == 2 * 100 + (3 + 2 + 1 + 1)
+    and cold_space_of(schedule, job) == [15, 15, 10, 5]
 }
 
 test "a truck can't cover more than the shelf life" {
@@ -74,7 +77,8 @@ test "a schedule's cost and space are those of Python's projection" (
   schedule = with_trucks(job, [first_end + 1, 5, sample_weeks]) else return
   orders = Plan { ledgers: List.filled_by(2, at => Ledger.of(job.items[at], schedule.orders(at))) }
   expect schedule.cost == orders.costs(warehouse_of([job.supplier], job.items)).total()
-  expect schedule.cold_space(job) == List.filled_by(sample_weeks, week => orders.cold_space(week))
+  expect cold_space_of(schedule, job)
+    == List.filled_by(sample_weeks, week => orders.cold_space(week))
 }
 
 // Stock on hand or on order often outlasts a truck's load, and is used once that runs out.
@@ -105,7 +109,7 @@ fn plain_plan(job: Job, trucks: [Size]) -> Plan? {
     plan.ledgers.push(ledger)
   }
 
-  if every week, room in job.room { plan.cold_space(week) <= room } { plan } else { none }
+  if every week, room in job.room { plan.cold_space(week) <= room.most } { plan } else { none }
 }
 
 test "loading trucks week by week matches projecting each plan from the start" {

@@ -1,7 +1,11 @@
 import random
+import ./cold_room { Allowance }
 import ./item { Item, Lot }
 import ./ledger { Ledger }
-import ./samples { Few, SampleItem, Several, extended, job_of, plates_with_leftovers, with_trucks }
+import ./samples {
+  Few, SampleItem, Several, all_orders, cold_space_of, extended, job_of, plates_with_leftovers,
+  with_trucks,
+}
 
 // Tries every choice of weeks.
 fn least_cost_from(job: Job, start: Schedule) -> i128? {
@@ -21,7 +25,7 @@ fn least_cost(job: Job) -> i128? { least_cost_from(job, try Schedule.lead_time(j
 
 fn orders_for(job: Job) -> List<List<Size>> {
   schedule = cheapest_schedule(job) else panic("there's room for a schedule")
-  List.filled_by(job.items.size, index => schedule.orders(index))
+  all_orders(schedule, job)
 }
 
 test "a purchase is pulled forward to share a truck, only if that's cheaper than holding it" {
@@ -122,7 +126,7 @@ test "if there's room for the old plan, a schedule is found whatever weeks are c
     expect weekly.orders(index) == Ledger.reordered(item, job.supplier).orders
   }
 
-  job.room = weekly.cold_space(job)
+  job.room = cold_space_of(weekly, job).map(space => Allowance.flat(space))
   expect Schedule.lead_time(job) is some(start) and start.can_finish_weekly(job)
   expect search(job, schedule => schedule.can_finish_weekly(job)) is not none
 }
@@ -225,7 +229,7 @@ test "if the old plan only just fits in some week, the search still does as well
     var job = slow_moving_job(u64(seed))
     weekly = with_trucks(job, steady_ends(job, 1)) else panic("there's room for a schedule")
     full_week = 25 - seed % 16
-    job.room[full_week] = weekly.cold_space(job)[full_week]
+    job.room[full_week] = Allowance.flat(cold_space_of(weekly, job)[full_week])
 
     found = cheapest_schedule(job)
     for gap in 1..=8 {
