@@ -3,10 +3,8 @@
 import ./cold_room { ColdRoom, ColdUse }
 import ./costs
 import ./draft { Draft }
-import ./early_cases { overbought_week }
 import ./job { Job, Rent }
 import ./ledger { Ledger }
-import ./padding { padded_week }
 import ./plan { Plan }
 import ./projection { project }
 import ./schedule { Schedule }
@@ -175,13 +173,15 @@ fn rescheduled(site: Warehouse, share: Share, free: ColdRoom) -> Share {
   schedule = search.schedule_with_top_ups(job) else return share
   if schedule.cost >= share.cost { return share }
   next = share.following(job, schedule)
-  for week, space in next.cold.space {
-    if next.cold.is_early[week] and space > job.room[week].most_if_early { return share }
-  }
+  for index, orders in next.orders {
+    fault = job.fault_in_buying_early(
+      index,
+      orders,
+      week => next.cold.space[week],
+      _ => false,  // Each of the other items has its own turn.
+    )
 
-  for index, item in job.items {
-    if padded_week(item, next.orders[index]) is not none { return share }
-    if overbought_week(job.supplier, item, next.orders[index]) is not none { return share }
+    if fault is not none { return share }
   }
 
   next

@@ -2,10 +2,9 @@
 // an item's next order, so that a charged truck becomes free.
 import ./cold_room { weekly_space }
 import ./costs
-import ./early_cases { early_weeks, overbought_week }
+import ./early_cases { early_weeks }
 import ./item { Item }
-import ./job { Job }
-import ./padding { padded_week }
+import ./job { Fault, Job }
 import ./projection { Week, project }
 
 // What arrives in one week, counting the cases already on order.
@@ -22,8 +21,8 @@ pub type Draft {
 // Brings cases of the job's item at `index` forward, from one week's order to another's.
 data Move { index: Size, from: Size, to: Size, cases: Size }
 
-// Why a move can't be made, with the first week that shows it.
-type Obstacle = short(Size) | overfull(Size) | over_limit(Size) | saves_nothing | padded(Size)
+// Why a move isn't made.
+type Obstacle = fault(Fault) | saves_nothing
 
 // What a move would do to its item, and to the draft's cost.
 data Trial {
@@ -172,38 +171,26 @@ fn Draft.obstacle(
   saving: i128,
 ) -> Obstacle? {
   for at, week in weeks {
-    if week.on_hand() < job.needs[index][at] { return :short(at) }
-    if @space_with(job, index, at, week) > job.room[at].most { return :overfull(at) }
-    if job.is_too_far_over(index, at, week) { return :over_limit(at) }
+    if week.on_hand() < job.needs[index][at] { return :fault(:short(at)) }
+    if @space_with(job, index, at, week) > job.room[at].most { return :fault(:overfull(at)) }
+    if job.is_too_far_over(index, at, week) { return :fault(:over_limit(at)) }
   }
 
   if saving <= 0 { return :saves_nothing }
-  if padded_week(job.items[index], orders) is some(week) { return :padded(week) }
-  if overbought_week(job.supplier, job.items[index], orders) is some(week) {
-    return :over_limit(week)
-  }
+  fault = try job.fault_in_buying_early(
+    index,
+    orders,
+    at => @space_with(job, index, at, weeks[at]),
+    at => @has_other_early_case(job, index, at),
+  )
 
-  :overfull(try @overfull_too_early(job, index, orders, weeks))
-}
-
-// Returns a week that a change to one item would leave overfull, with a case that could come later.
-fn Draft.overfull_too_early(self, job: Job, index: Size, orders: [Size], weeks: [Week]) -> Size? {
-  if job.items[index].cold_space_per_case == 0 { return none }
-  early = early_weeks(job.supplier, job.items[index], orders)
-  for at, week in weeks {
-    if @space_with(job, index, at, week) <= job.room[at].most_if_early { continue }
-    if early[at] { return at }
-
-    // If it was overfull already, the other items have no such case.
-    if @cold_space[at] <= job.room[at].most_if_early and @has_other_early_case(job, index, at) {
-      return at
-    }
-  }
-
-  none
+  :fault(fault)
 }
 
 fn Draft.has_other_early_case(self, job: Job, index: Size, week: Size) -> Bool {
+  // A week that's overfull already can't have one.
+  if @cold_space[week] > job.room[week].most_if_early { return false }
+
   any other, item in job.items {
     other != index
       and item.cold_space_per_case > 0

@@ -1,7 +1,9 @@
 import random
 import ./cold_room { Allowance }
+import ./early_cases { overbought_week }
 import ./item { Lot, MaxCases }
 import ./ledger { Ledger }
+import ./padding { padded_week }
 import ./plan { Plan }
 import ./samples { SampleItem, SampleSupplier, job_of, plates_with_leftovers, warehouse_of }
 

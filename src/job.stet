@@ -1,7 +1,9 @@
 // What the search is asked to do for one supplier, and the bounds that its orders have to keep.
 import ./cold_room { Allowance }
 import ./costs
+import ./early_cases { early_weeks, overbought_week }
 import ./item { Item }
+import ./padding { padded_week }
 import ./projection { Week }
 import ./warehouse { Supplier }
 
@@ -37,4 +39,33 @@ pub fn Job.only(self, indexes: [Size]) -> Job {
 pub fn Job.is_too_far_over(self, index: Size, at: Size, week: Week) -> Bool {
   over = costs.cases_over(@items[index], week)
   over > 0 and over > @allowed_over[index][at]
+}
+
+// A rule that an item's orders break, with the first week that shows it.
+pub type Fault = short(Size) | overfull(Size) | over_limit(Size) | padded(Size)
+
+// Checks the rules that bringing cases forward can break, and that take all of an item's orders to
+// judge: no case is needless, and none is early where there's no space for it. For each week,
+// `cold_space` gives what all the job's items would take, and `is_other_early` says whether another
+// of them has an early case there.
+pub fn Job.fault_in_buying_early(
+  self,
+  index: Size,
+  orders: [Size],
+  cold_space: fn(Size) -> i128,
+  is_other_early: fn(Size) -> Bool,
+) -> Fault? {
+  item = @items[index]
+  if padded_week(item, orders) is some(week) { return :padded(week) }
+  if overbought_week(@supplier, item, orders) is some(week) { return :over_limit(week) }
+
+  if item.cold_space_per_case == 0 { return none }
+  if every week, room in @room { cold_space(week) <= room.most_if_early } { return none }
+  for week, is_early in early_weeks(@supplier, item, orders) {
+    if not @room[week].fits(cold_space(week), () => is_early or is_other_early(week)) {
+      return :overfull(week)
+    }
+  }
+
+  none
 }
