@@ -1,4 +1,6 @@
 import ./item { Item, Lot }
+import ./ledger { Ledger }
+import ./projection { project }
 import ./samples {
   SampleWarehouse, charging, cramped_warehouse, new_orders, offering, plates_with_leftovers,
   sample_weeks, warehouse_of,
@@ -98,11 +100,9 @@ test "a top-up is made once another supplier's has left room for it" {
   vials = Item { ..vaccine(0), case_price: 100, demand: [0, 0, 1, 1] }
   plates = Item { ..vials, supplier: 1, case_size: 10, shelf_life: 2, demand: [10, 1, 0, 0] }
   site = warehouse_of([offering(50, 200), offering(50, 200)], [vials, plates], cold_room: 20)
-  old_plan = Plan.item_by_item(site)
-  var shares = List.filled_by(2, supplier => old_share(site, old_plan, supplier))
-  var left = ColdRoom.of(site, old_plan, shares.map(share => share.cold))
-  top_up_trucks(site, edit shares, edit left)
-  expect shares[0].orders[0] == [0, 0, 2, 0] and shares[1].orders[0] == [2, 0, 0, 0]
+  var plan = WorkingPlan.of(site, Plan.item_by_item(site))
+  top_up_trucks(edit plan)
+  expect plan.shares[0].orders[0] == [0, 0, 2, 0] and plan.shares[1].orders[0] == [2, 0, 0, 0]
 }
 
 // The old plan buys a case in week 2, which is still open when the one on order comes.
