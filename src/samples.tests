@@ -71,6 +71,10 @@ pub fn new_orders(
   consolidate(site, Plan.item_by_item(site)).ledgers.map(ledger => ledger.orders)
 }
 
+pub fn vaccine(supplier: Size) -> Item {
+  Item { supplier, holding_per_case: 1, cold_space_per_case: 10, shelf_life: 9, demand: [1, 1] }
+}
+
 // The old plan opens a case in week 1, and its leftovers take space in week 2. If both of the first
 // two cases come in week 0, the leftovers have expired by then, and an early case could take their
 // place.
