@@ -18,7 +18,6 @@ pub type Schedule {
   pub readonly next_week: Size = 0,
   pub readonly cost: i128 = 0,         // charges, holding and waste, in cents
   pub readonly weeks_over: Size = 0,   // for how long each item is over its limit, added up
-  pub readonly outlook: i128 = 0,      // what `look_ahead` last found
   space_rented: i128 = 0,              // the cold space of all the weeks, added up
   earlier: Frozen<PastTruck>? = none,  // the trucks before the last
 
@@ -91,10 +90,9 @@ pub fn Schedule.cover_more(edit self, job: Job) -> Bool {
   @run_until(job, end)
 }
 
-// Says whether this schedule will stay at least as cheap as the other, however far both are loaded.
-pub fn Schedule.shadows(self, other: Schedule, job: Job) -> Bool {
+// Says whether the two would go on alike, however far their last trucks are loaded.
+pub fn Schedule.is_like(self, other: Schedule, job: Job) -> Bool {
   @truck_week == other.truck_week
-    and @outlook <= other.outlook
     and @spare_space == other.spare_space
     and every index, item in job.items { @supplies[index].is_like(other.supplies[index], item) }
 }
@@ -177,11 +175,13 @@ fn Schedule.is_cold_case_early(self, job: Job, week: Size) -> Bool {
   any index, item in job.items { item.cold_space_per_case > 0 and week < @needed_by[index] }
 }
 
-// Works out what it has cost so far, or is already bound to, along with its rent and fines.
-pub fn Schedule.look_ahead(edit self, job: Job) {
+// Returns what it has cost so far, or is already bound to, along with its rent and fines. It edits
+// only what its supplies remember.
+pub fn Schedule.outlook(edit self, job: Job) -> i128 {
   rent = @space_rented * job.rent.cents / job.rent.per_milliliters
-  @outlook = @cost + rent + job.fine * @weeks_over
-  for index, item in job.items { @outlook += @supplies[index].waste_from(item, @next_week) }
+  var outlook = @cost + rent + job.fine * @weeks_over
+  for index, item in job.items { outlook += @supplies[index].waste_from(item, @next_week) }
+  outlook
 }
 
 // Returns this schedule with its last truck made free by more cases of one item, which later weeks
@@ -207,7 +207,6 @@ pub fn Schedule.made_free(edit self, job: Job) -> Schedule? {
   if not @has_space(job, index, extra) { return none }
   var free = copy self
   free.add_cases(job, index, extra)
-  free.look_ahead(job)
   free
 }
 

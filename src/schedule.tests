@@ -131,12 +131,11 @@ test "loading trucks week by week matches projecting each plan from the start" {
     }
 
     var schedule = found else panic("these trucks keep the rules")
-    schedule.look_ahead(job)
     for index, ledger in plan.ledgers { expect schedule.orders(index) == ledger.orders }
     cost = plan.costs(warehouse_of([job.supplier], job.items)).total()
     rent = 3 * List.filled_by(9, week => plan.cold_space(week)).sum()
     fines = 1000 * plan.ledgers.sum(ledger => ledger.cases_over().count(cases => cases > 0))
-    expect schedule.cost == cost and schedule.outlook == cost + rent + fines
+    expect schedule.cost == cost and schedule.outlook(job) == cost + rent + fines
     fitting += 1
   }
 
