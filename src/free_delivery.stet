@@ -22,7 +22,7 @@ fn offering_free_delivery(plan: WorkingPlan) -> List<Size> {
 // Other weeks may be best when trucks can be topped up. Returns a cheaper share, if it finds one.
 fn rescheduled(share: Share, job: Job) -> Share? {
   schedule = try search.schedule_with_top_ups(job)
-  if schedule.cost >= share.cost { return none }
+  if schedule.totals.cost >= share.cost { return none }
 
   next = share.following(schedule)
   for index, orders in next.orders {

@@ -24,7 +24,7 @@ fn with_fewer_weeks_over(plan: WorkingPlan, supplier: Size) -> Share? {
   // The search may still be as far over as the old plan, so that it has a way to the end.
   budget = share.cost + plan.saving
   schedule = try search.cheapest_schedule(Job { ..plan.job_for(supplier), fine: budget + 1 })
-  if schedule.weeks_over >= weeks_over or schedule.cost > budget { return none }
+  if schedule.totals.weeks_over >= weeks_over or schedule.totals.cost > budget { return none }
   share.following(schedule)
 }
 
@@ -53,6 +53,8 @@ fn with_truck_changed(plan: WorkingPlan, supplier: Size) -> Share? {
   over_now = job.only(share.items_over())
   var schedules =
     share.truck_weeks().flat_map(has_truck => with_one_change(job, over_now, has_truck, weeks_over))
-  schedules.retain(schedule => schedule.cost <= share.cost + plan.saving)
-  share.following(try schedules.min_by(schedule => (schedule.weeks_over, schedule.cost)))
+  schedules.retain(schedule => schedule.totals.cost <= share.cost + plan.saving)
+  share.following(
+    try schedules.min_by(schedule => (schedule.totals.weeks_over, schedule.totals.cost))
+  )
 }

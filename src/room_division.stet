@@ -46,5 +46,5 @@ fn falling_rents(rivals: [Supplier], room: ColdRoom) -> List<Rent> {
 // Returns a cheaper share that does the job, if the search finds one.
 fn improved(share: Share, job: Job) -> Share? {
   schedule = try search.cheapest_schedule(job)
-  if schedule.cost < share.cost { share.following(schedule) } else { none }
+  if schedule.totals.cost < share.cost { share.following(schedule) } else { none }
 }

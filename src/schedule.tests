@@ -22,7 +22,7 @@ test "a truck brings the fewest cases that last until the next" {
   job = job_of([plates()], 100)
   schedule = with_trucks(job, [3, 4]) else panic("the plates last three weeks")
   expect schedule.orders(0) == [3, 0, 0, 1]
-  expect schedule.cost == 2 * 100 + (3 + 2 + 1 + 1)
+  expect schedule.totals.cost == 2 * 100 + (3 + 2 + 1 + 1)
     and cold_space_of(schedule, job) == [15, 15, 10, 5]
 }
 
@@ -64,7 +64,7 @@ test "a truck in every week gives the old module's plan" (
   site = warehouse_of([job.supplier], job.items)
   old_plan = Plan.item_by_item(site)
   for index, ledger in old_plan.ledgers { expect schedule.orders(index) == ledger.orders }
-  expect schedule.cost == old_plan.costs(site).total()
+  expect schedule.totals.cost == old_plan.costs(site).total()
 }
 
 test "a schedule's cost and space are those of Python's projection" (
@@ -76,7 +76,7 @@ test "a schedule's cost and space are those of Python's projection" (
   job = job_of(items, 25, free_delivery_from: free_from.map(amount => Int(amount) * 4))
   schedule = with_trucks(job, [first_end + 1, 5, sample_weeks]) else return
   orders = Plan { ledgers: List.filled_by(2, at => Ledger.of(job.items[at], schedule.orders(at))) }
-  expect schedule.cost == orders.costs(warehouse_of([job.supplier], job.items)).total()
+  expect schedule.totals.cost == orders.costs(warehouse_of([job.supplier], job.items)).total()
   expect cold_space_of(schedule, job)
     == List.filled_by(sample_weeks, week => orders.cold_space(week))
 }
@@ -135,7 +135,7 @@ test "loading trucks week by week matches projecting each plan from the start" {
     cost = plan.costs(warehouse_of([job.supplier], job.items)).total()
     rent = 3 * List.filled_by(9, week => plan.cold_space(week)).sum()
     fines = 1000 * plan.ledgers.sum(ledger => ledger.cases_over().count(cases => cases > 0))
-    expect schedule.cost == cost and schedule.outlook(job) == cost + rent + fines
+    expect schedule.totals.cost == cost and schedule.outlook(job) == cost + rent + fines
     fitting += 1
   }
 

@@ -21,7 +21,7 @@ pub fn cheapest_schedule(job: Job) -> Schedule? {
 // be padded, or hold them in a later week that has no space for them.
 pub fn schedule_with_top_ups(job: Job) -> Schedule? { search(job, _ => true, tops_up: true) }
 
-// A schedule that has reached the search's week, with its outlook there, by which it's ranked.
+// A schedule with its outlook, by which it's ranked. These methods keep the two in step.
 type Candidate { schedule: Schedule, outlook: i128 }
 
 fn Candidate.new(take schedule: Schedule, job: Job) -> Candidate {
@@ -29,48 +29,16 @@ fn Candidate.new(take schedule: Schedule, job: Job) -> Candidate {
   Candidate { schedule, outlook }
 }
 
-fn search(job: Job, may_keep: fn(Schedule) -> Bool, tops_up: Bool = false) -> Schedule? {
-  var best: List<Candidate> = [Candidate(try Schedule.lead_time(job), job)]
-
-  // The schedules whose last truck might still be the best way to go on.
-  var open = List<Schedule>()
-  while best[0].schedule.next_week < job.weeks {
-    for candidate in take best { open.push((take candidate.schedule).with_truck(job)) }
-    var reached = next_candidates(job, open)
-
-    // A topped-up truck is only a way to reach this week, and isn't loaded any further.
-    count = reached.size
-    if tops_up {
-      for at in 0..count {
-        free = reached[at].schedule.made_free(job) else continue
-        reached.push(Candidate(free, job))
-      }
-    }
-
-    best = best_few(job, reached, may_keep)
-    leader = try best.first()
-    reached.truncate(count)
-    open = []
-    for candidate in take reached {
-      if is_worth_loading(job, candidate, leader) { open.push(take candidate.schedule) }
-    }
-  }
-
-  best[0].schedule
+// An empty truck doesn't change the outlook.
+fn Candidate.with_truck(take self, job: Job) -> Candidate {
+  Candidate { schedule: (take @schedule).with_truck(job), outlook: @outlook }
 }
 
-// Has each schedule cover more, and drops those that can't, or that can't beat the one before them.
-fn next_candidates(job: Job, take open: List<Schedule>) -> List<Candidate> {
-  var reached = List<Candidate>()
-  for schedule in take open {
-    var longer = schedule
-    if not longer.cover_more(job) { continue }
-    next = Candidate(longer, job)
-    if reached.last() is some(last) and last.shadows(next, job) { continue }
-    reached.push(next)
-  }
-
-  reached
+// Has the schedule cover more. Returns false if it can't.
+fn Candidate.advance(edit self, job: Job) -> Bool {
+  if not @schedule.cover_more(job) { return false }
+  @outlook = @schedule.outlook(job)
+  true
 }
 
 // Says whether this one will stay at least as cheap as the other, however far both are loaded.
@@ -78,10 +46,50 @@ fn Candidate.shadows(self, other: Candidate, job: Job) -> Bool {
   @outlook <= other.outlook and @schedule.is_like(other.schedule, job)
 }
 
+fn search(job: Job, may_keep: fn(Schedule) -> Bool, tops_up: Bool = false) -> Schedule? {
+  var best: List<Candidate> = [Candidate(try Schedule.lead_time(job), job)]
+
+  // The schedules whose last truck might still be the best way to go on.
+  var open = List<Candidate>()
+  while best[0].schedule.next_week < job.weeks {
+    for candidate in take best { open.push(candidate.with_truck(job)) }
+    advance_all(job, edit open)
+
+    // A topped-up truck is only a way to reach this week, and isn't loaded any further.
+    count = open.size
+    if tops_up {
+      for at in 0..count {
+        if open[at].schedule.made_free(job) is some(free) { open.push(Candidate(free, job)) }
+      }
+    }
+
+    best = best_few(job, open, may_keep)
+    leader = try best.first()
+    open.truncate(count)
+    open.retain(candidate => is_worth_loading(job, candidate, leader))
+  }
+
+  best[0].schedule
+}
+
+// Drops the candidates that can't advance, or that can't beat the one before them. There may be
+// thousands, so it's quicker to leave the rest where they are than to make a new list.
+fn advance_all(job: Job, edit open: List<Candidate>) {
+  var kept = 0
+  for at in 0..open.size {
+    if not open[at].advance(job) { continue }
+    if kept > 0 and open[kept - 1].shadows(open[at], job) { continue }
+    open.swap(kept, at)
+    kept += 1
+  }
+
+  open.truncate(kept)
+}
+
 fn is_worth_loading(job: Job, candidate: Candidate, leader: Candidate) -> Bool {
   // If no truck has been needed yet, it might as well come later, unless that risks a fine.
   schedule = candidate.schedule
-  (schedule.has_delivery or may_avoid_fine(job, schedule.truck_week, schedule.next_week))
+  (schedule.has_delivery() or may_avoid_fine(job, schedule.truck_week(), schedule.next_week))
     and may_catch_up(job, candidate, leader)
 }
 

@@ -9,7 +9,7 @@ import ./samples {
 
 // Tries every choice of weeks.
 fn least_cost_from(job: Job, start: Schedule) -> i128? {
-  if start.next_week == job.weeks { return start.cost }
+  if start.next_week == job.weeks { return start.totals.cost }
   var totals = List<i128>()
   for end in (start.next_week + 1)..=job.weeks {
     if job.next_opening(end) != end { continue }
@@ -156,7 +156,7 @@ test "when nothing expires, no choice of weeks is cheaper" (
     closed,
     free_from.map(amount => Int(amount) * 4),
   )
-  expect cheapest_schedule(job)?.cost == least_cost(job)
+  expect cheapest_schedule(job)?.totals.cost == least_cost(job)
 }
 
 fn perishable_job(seed: u64) -> Job {
@@ -183,9 +183,9 @@ test "when stock expires, the search nearly always finds the cheapest weeks" {
     job = perishable_job(u64(seed))
     least = least_cost(job) else continue
     found = cheapest_schedule(job) else panic("seed {seed} has a schedule that fits")
-    expect found.cost >= least
-    if found.cost != least { misses += 1 }
-    found_total += found.cost
+    expect found.totals.cost >= least
+    if found.totals.cost != least { misses += 1 }
+    found_total += found.totals.cost
     least_total += least
   }
 
@@ -234,7 +234,7 @@ test "if the old plan only just fits in some week, the search still does as well
     found = cheapest_schedule(job)
     for gap in 1..=8 {
       steady = with_trucks(job, steady_ends(job, gap, [full_week, full_week + 1])) else continue
-      expect found is some(schedule) and schedule.cost <= steady.cost
+      expect found is some(schedule) and schedule.totals.cost <= steady.totals.cost
     }
   }
 }

@@ -64,7 +64,7 @@ pub fn Share.with_orders(self, take orders: List<List<Size>>, cost: i128) -> Sha
 }
 
 pub fn Share.following(self, schedule: Schedule) -> Share {
-  @with_orders(List.filled_by(@orders.size, index => schedule.orders(index)), schedule.cost)
+  @with_orders(List.filled_by(@orders.size, index => schedule.orders(index)), schedule.totals.cost)
 }
 
 // Returns how far its orders leave each item over its limit, by week.

@@ -13,7 +13,10 @@ pub type Supply {
   pub readonly spare_cases: Int = Int.max_value(),  // the least that any week's limit has left
   last_week: Int,  // when the cases expire
   fresher: Shelf,  // the lots that outlast them, as they were before any was used
+
+  // These only remember answers that are slow to find.
   waste_ahead: i128? = none,  // kept from week to week, until the shelf changes course
+  usable: Size? = none,       // from `cases_usable`
 }
 
 // No cases yet, on a truck that comes in this week.
@@ -26,6 +29,8 @@ pub fn Supply.new(item: Item, take shelf: Shelf, week: Size) -> Supply {
 
   Supply { shelf, last_week, fresher }
 }
+
+pub fn Supply.into_shelf(take self) -> Shelf { @shelf }
 
 pub fn Supply.is_in_date(self, week: Size) -> Bool { week <= @last_week }
 
@@ -69,6 +74,20 @@ pub fn Supply.run_week(edit self, item: Item, at: Size) -> Week {
   week
 }
 
+// Says whether the week that was just run has the item over its limit.
+pub fn Supply.is_over(self, item: Item, week: Week) -> Bool {
+  @spare_cases < 0 and costs.cases_over(item, week) > 0
+}
+
+// Returns the cases that the truck would bring if it covered their whole shelf life.
+pub fn Supply.cases_usable(edit self, item: Item, needs: [Size], next_week: Size) -> Size {
+  if @usable is some(known) { return known }
+  expiry = min(@last_week + 1, needs.size)
+  usable = @cases + cases_needed(item, needs, @shelf, next_week, expiry)
+  @usable = usable
+  usable
+}
+
 // Returns the cost of the waste from `next_week` on, if nothing more is ordered.
 pub fn Supply.waste_from(edit self, item: Item, next_week: Size) -> i128 {
   if @waste_ahead is some(known) { return known }
@@ -100,6 +119,25 @@ pub fn Supply.is_like(self, other: Supply, item: Item) -> Bool {
     and @spare_cases == other.spare_cases
     and @leaves_same_stock(other, item)
     and @fresher.lots == other.fresher.lots
+}
+
+// Returns the cases that make up the worst shortfall of the weeks `start..end`.
+pub fn cases_needed(item: Item, needs: [Size], stock: Shelf, start: Size, end: Size) -> Size {
+  // The search asks this most often of a single week, for which the shelf needn't be copied.
+  if end == start + 1 {
+    in_date = stock.units - stock.expired_by(start)
+    shortfall = needs[start] - in_date - item.cases_on_order(start) * item.case_size
+    return if shortfall > 0 { shortfall.ceil_div(item.case_size) } else { 0 }
+  }
+
+  var left = copy stock, unmet = 0, shortfall = 0
+  for at in start..end {
+    week = run_week(item, edit left, at, 0)
+    shortfall = max(shortfall, unmet + needs[at] - week.on_hand())
+    unmet += max(min(needs[at], item.demand[at]) - week.used, 0)
+  }
+
+  shortfall.ceil_div(item.case_size)
 }
 
 // Says whether demand takes all of these lots before the first of them expires, or any more come.

@@ -79,7 +79,7 @@ fn still_helpful(job: Job, take open: List<Attempt>, weeks_over: Size) -> List<A
   var kept = List<Attempt>()
   for attempt in take open {
     var longer = attempt
-    if longer.schedule.cover_more(job) and longer.schedule.weeks_over < weeks_over {
+    if longer.schedule.cover_more(job) and longer.schedule.totals.weeks_over < weeks_over {
       kept.push(longer)
     }
   }
@@ -90,11 +90,11 @@ fn still_helpful(job: Job, take open: List<Attempt>, weeks_over: Size) -> List<A
 // Sends a truck next week in each attempt. Of those that would go on alike, only the cheapest does.
 fn with_next_trucks(job: Job, take open: List<Attempt>) -> List<Attempt> {
   var sent = List<Attempt>(), lookalikes = Map<(Changes, Size, List<Size>), List<Size>>()
-  open.sort_by(attempt => attempt.schedule.cost)
+  open.sort_by(attempt => attempt.schedule.totals.cost)
   for attempt in take open {
     Attempt { schedule, changes, weeks_changed } = take attempt
     edit rivals =
-      lookalikes.get_or_insert((changes, schedule.weeks_over, schedule.units_left()), [])
+      lookalikes.get_or_insert((changes, schedule.totals.weeks_over, schedule.units_left()), [])
     if rivals.first_where(at => sent[at].schedule.leaves_same_stock(schedule, job)) is some(at) {
       sent[at].weeks_changed.add_all(weeks_changed)
     } else {

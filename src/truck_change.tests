@@ -32,11 +32,11 @@ test "the best change is found, whatever weeks the trucks start in" {
 
     best = changed_trucks(job.supplier, trucks, site.weeks)
       .filter_map(weeks => with_trucks(job, weeks + [site.weeks]))
-      .filter(schedule => schedule.weeks_over < now.weeks_over)
-      .map(schedule => (schedule.weeks_over, schedule.cost))
+      .filter(schedule => schedule.totals.weeks_over < now.totals.weeks_over)
+      .map(schedule => (schedule.totals.weeks_over, schedule.totals.cost))
       .min()
-    found = with_one_change(job, job.only(over_now), has_truck, now.weeks_over)
-    expect found.map(schedule => (schedule.weeks_over, schedule.cost)).min() == best
+    found = with_one_change(job, job.only(over_now), has_truck, now.totals.weeks_over)
+    expect found.map(schedule => (schedule.totals.weeks_over, schedule.totals.cost)).min() == best
     if best is not none { improved += 1 }
   }
 
