@@ -2,8 +2,9 @@
 """Checks the reports for large warehouses in which every item has a limit."""
 import random
 
-from large_terms import with_terms
-from replay import check_saving, random_site, replay, site_at_the_limits
+from support.model import replay
+from support.report import check_saving
+from support.warehouses import random_site, site_with_largest_numbers, with_terms
 
 
 def with_limits(site):
@@ -20,4 +21,4 @@ def with_limits(site):
 if __name__ == "__main__":
     year = with_terms(random_site(suppliers=60, items=5000, weeks=52), 40_000, 150_000)
     check_saving("a hospital's year", with_limits(year))
-    check_saving("the largest numbers", with_limits(site_at_the_limits()))
+    check_saving("the largest numbers", with_limits(site_with_largest_numbers()))

@@ -1,17 +1,16 @@
 #!/usr/bin/env python3
-"""Checks the reports for small, awkward warehouses against replay.py's model.
+"""Checks the reports for small, awkward warehouses against the model.
 
 They have missing fields, expired and tied lots, free trucks, lead times that outlast the plan,
-overlapping closures, free delivery, and cold rooms and shelves that are too small.
+overlapping closures, free delivery, and cold rooms and limits that are too small.
 """
 import random
 from datetime import timedelta
 from itertools import product
 
-from replay import (
-    FIRST_DAY, cents, charge_for, check, exact, is_no_worse, is_overbought, is_padded, items_of,
-    open_weeks, replay,
-)
+from support.model import FIRST_DAY, cents, charge_for, exact, items_of, open_weeks, replay
+from support.report import check
+from support.rules import is_no_worse, is_overbought, is_padded
 
 
 def maybe(rng, **fields):

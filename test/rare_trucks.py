@@ -1,6 +1,7 @@
 #!/usr/bin/env python3
 """Times large warehouses whose trucks can be far apart, which give the search the most to try."""
-from replay import FIRST_DAY, check
+from support.model import FIRST_DAY
+from support.report import check
 
 # Scripts run side by side, perhaps on a slower machine than the one that README.md's times are from.
 ALLOWANCE = 3
