@@ -57,7 +57,7 @@ pub fn Supply.add(edit self, item: Item, cases: Size) {
 }
 
 pub fn Supply.run_week(edit self, item: Item, at: Size) -> Week {
-  was_expiring = not expiring_lots(item, @shelf).is_empty()
+  was_expiring = has_expiring_lot(item, @shelf)
   week = run_week(item, edit @shelf, at, 0)
   @waste_ahead = if was_expiring {
     @waste_ahead.map(cost => cost - costs.waste(item, week))
@@ -91,16 +91,15 @@ pub fn Supply.cases_usable(edit self, item: Item, needs: [Size], next_week: Size
 // Returns the cost of the waste from `next_week` on, if nothing more is ordered.
 pub fn Supply.waste_from(edit self, item: Item, next_week: Size) -> i128 {
   if @waste_ahead is some(known) { return known }
-  expiring = expiring_lots(item, @shelf)
-  if expiring.is_empty() { return 0 }
-  if is_used_in_time(item, expiring, next_week) {
+  if not has_expiring_lot(item, @shelf) { return 0 }
+  if is_used_in_time(item, expiring_lots(item, @shelf), next_week) {
     @waste_ahead = 0
     return 0
   }
 
   var left = copy @shelf, waste: i128 = 0
   for at in next_week..item.demand.size {
-    if expiring_lots(item, left).is_empty() { break }
+    if not has_expiring_lot(item, left) { break }
     waste += costs.waste(item, run_week(item, edit left, at, 0))
   }
 
@@ -151,7 +150,13 @@ fn is_used_in_time(item: Item, lots: [Lot], next_week: Size) -> Bool {
   left <= 0
 }
 
+fn expires_in_plan(item: Item, lot: Lot) -> Bool { lot.last_week < item.demand.size - 1 }
+
+fn has_expiring_lot(item: Item, stock: Shelf) -> Bool {
+  stock.lots.first() is some(oldest) and expires_in_plan(item, oldest)
+}
+
 // Returns the lots that don't last to the end of the plan.
 fn expiring_lots(item: Item, stock: Shelf) -> [Lot] {
-  stock.lots[..stock.lots.partition_point(lot => lot.last_week < item.demand.size - 1)]
+  stock.lots[..stock.lots.partition_point(lot => expires_in_plan(item, lot))]
 }
