@@ -1,54 +1,99 @@
 # restock
 
-Times a hospital warehouse's orders around shared delivery charges and shelf life. The old Python
-module, legacy/reorder.py, orders each item as it runs low. restock keeps that module's stock
-projection, and chooses the weeks in which each supplier's truck comes, buying some things early
-while watching expiry dates, cold room space and each item's own shelf space. Both plans work around
-suppliers' closures. The new one also tops up trucks from later orders, where that earns free
-delivery and lowers the total.
+restock tells a hospital warehouse's buyers what to order, and when. The warehouse pays a delivery
+charge whenever a supplier's truck comes, so it's often cheaper to buy some things early and have them
+share a truck. restock chooses the weeks in which each truck comes, while watching expiry dates,
+suppliers' closures, the cold room and the space that each item has.
 
-Building it takes Stet, Python 3.11 or later, and a C compiler. Keep main.foreign, which is built
-beside the program, in the same folder.
+It prints an order calendar, and compares two plans. The *old plan* is that of the warehouse's old Python
+module, legacy/reorder.py, which orders each item as it runs low. The *new plan* is restock's own. It
+meets all the demand that the old one meets, and never costs more.
 
-    stet build
-    tmp/main examples/hospital.json
+## Running it
+You need Stet, Python 3.11 or later, and a C compiler. In this folder, these commands build the program,
+describe a small warehouse, and plan four weeks of its orders:
 
-That prints [examples/hospital.txt](examples/hospital.txt): an order calendar, each truck's goods
-and charge, both plans' costs, and each item's stock balance. In the calendar, "Early" is how many of
-the cases aren't needed until a later week. "Purchases" is the price of a plan's new orders, and
-isn't part of its total. Warnings follow if an item runs out before an order can arrive or while its
-supplier is closed, if it ends a week below its safety stock or is over its limit, or if the cold room
-is overfull.
+```sh
+stet build
+cat > tmp/clinic.json <<'EOF'
+{"first_day": "2027-01-11", "weeks": 4, "cold_room_liters": 20,
+ "suppliers": [{"name": "Polar", "delivery_charge": 180}],
+ "items": [
+   {"name": "Gloves", "supplier": "Polar", "case_size": 100, "case_price": 62,
+    "holding_per_case_week": 1, "demand": [100, 100, 100, 100]},
+   {"name": "Insulin", "supplier": "Polar", "case_size": 25, "case_price": 410,
+    "holding_per_case_week": 2.5, "cold_liters_per_case": 6, "shelf_life_weeks": 2,
+    "demand": [25, 25, 25, 25]}]}
+EOF
+tmp/main tmp/clinic.json
+```
 
-                             Old plan   New plan     Change
-    Trucks                         15          6         -9
-    Delivery charges         2,280.00     960.00  -1,320.00
-    Holding                    128.40     392.30    +263.90
-    Waste                       78.75      78.75       0.00
-    Total                    2,487.15   1,431.05  -1,056.10
-    Purchases               21,245.50  21,245.50       0.00
+The last command prints this whole report:
 
-A year for 5,000 items takes up to about 10 seconds, and ten years of 100 items up to about 30, unless
-they're like the slowest ones here. Those are the worst of some 300 large warehouses that were drawn to
-be hard. The old module takes about 4 seconds of each year's time.
+```text
+Order calendar
+Order on    Arrives     Supplier  Item     Cases  Early
+2027-01-11  2027-01-11  Polar     Gloves       2      1
+                                  Insulin      2      1
+2027-01-25  2027-01-25  Polar     Gloves       2      1
+                                  Insulin      2      1
 
-| Warehouse | A year of 5,000 items | Ten years of 100 |
-|-|-:|-:|
-| Ordinary, as in test/replay.py | 6 s | 2 s |
-| Free holding and trucks far apart, as in test/rare_trucks.py | 9 s | 6 s |
-| The slowest of those, with safety stock for about half a year | 14 s | 17 s |
-| The slowest of all, with a case of every item on order for every week | 15 s | 81 s |
+Deliveries
+Arrives     Supplier   Goods  Charge
+2027-01-11  Polar     944.00  180.00
+2027-01-25  Polar     944.00  180.00
 
-That last one, whose unused cases pile up for seven years, also takes 1.3 GB.
+Both plans
+                        Old plan  New plan   Change
+Trucks                         4         2       -2
+Delivery charges          720.00    360.00  -360.00
+Holding                     0.00      7.00    +7.00
+Waste                       0.00      0.00     0.00
+Total                     720.00    367.00  -353.00
+Purchases               1,888.00  1,888.00     0.00
+Units wasted                   0         0        0
+Cold room peak, liters     6.000    12.000   +6.000
 
-The exit code is 0 for a plan, even with warnings, 1 if the old module failed or a check below did,
-2 for bad input, and 3 if output was lost, or 141 if a pipe was closed. It's 101 for a crash, as when
-the old module calls `sys.exit`.
+Stock under the new plan, in units
+Item     Opening  Received  Used  Wasted  Closing
+Gloves         0       400   400       0        0
+Insulin        0       100   100       0        0
+```
+
+The old plan pays for a truck every week. The new one sends a truck every other week, which is as far
+apart as the insulin allows, and saves 353.00.
+
+- **Order calendar** lists the orders to place. "Early" is how many of the cases aren't needed until a
+  later week.
+- **Deliveries** lists every truck of the new plan, with the price of its goods and its charge.
+- **Both plans** compares the costs. "Trucks" counts free ones too. "Total" is the delivery charges,
+  holding and waste. "Purchases" is the price of a plan's new orders, and isn't part of its total.
+- **Stock under the new plan** shows where each item's units come from and where they go.
+- **Warnings** follow if an item runs out before an order can arrive or while its supplier is closed, if
+  it ends a week below its safety stock or is over its limit, or if the cold room is overfull.
+
+If a supplier delivers large orders free, the new plan may *top up* a truck. That means bringing forward
+some or all of one item's next order, so that the truck is free and the total is lower.
+
+For a larger example, run `tmp/main examples/hospital.json`, which prints
+[examples/hospital.txt](examples/hospital.txt). The build also makes a folder, tmp/main.foreign, which
+holds Python and the old module. If you move the program, keep that folder beside it.
+
+### Exit codes
+| Code | Meaning |
+|-:|-|
+| 0 | A plan was printed, even if it has warnings. |
+| 1 | No plan was printed, because the old module failed or one of the checks on every run did. |
+| 2 | The command line or the file is bad, or the file can't be read. A missing main.foreign also exits with 2, like bad input, so read the message. |
+| 3 | The report couldn't be written in full. |
+| 101 | The program crashed, as it does if the old module calls `sys.exit`. |
+| 141 | The report went to a pipe that was closed. |
 
 ## The warehouse file
-[examples/hospital.json](examples/hospital.json) has every field but `closed`, `free_delivery_from`
-and `max_cases`. Quantities are whole units, unless they're called cases. Money has up to two decimal
-places, and liters up to three. A `null` in any field is bad input, and the message names the field.
+The file is JSON. [examples/hospital.json](examples/hospital.json) has every field but `closed`,
+`free_delivery_from` and `max_cases`. Quantities are whole units, unless they're called cases. Money has
+up to two decimal places, and liters up to three. A field is required if its last column is empty. A
+`null` in any field is bad input, and the message names the field.
 
 | Field | Meaning | If it's left out |
 |-|-|-|
@@ -71,8 +116,37 @@ places, and liters up to three. A `null` in any field is bad input, and the mess
 | `cases_on_order` | Cases that are already ordered, for each week from the first. | None |
 | `demand` | The units needed in each of the weeks. | |
 
+## How long it takes
+A year for 5,000 items takes up to about 10 seconds, and ten years of 100 items up to about 30, unless
+they're like the slowest ones here. Those are the worst of some 300 large warehouses that were drawn to
+be hard. The old module takes about 4 seconds of each year's time.
+
+| Warehouse | A year of 5,000 items | Ten years of 100 |
+|-|-:|-:|
+| Ordinary, as in test/large_plain.py | 6 s | 2 s |
+| Free holding and trucks far apart, as in test/rare_trucks.py | 9 s | 6 s |
+| The slowest of those, with safety stock for about half a year | 14 s | 17 s |
+| The slowest of all, with a case of every item on order for every week | 15 s | 81 s |
+
+That last one, whose unused cases pile up for seven years, also takes 1.3 GB.
+
+## What the search may miss
+The search doesn't promise the cheapest plan. On small one-supplier cases, compared with every choice
+of weeks, it matched the cheapest whenever nothing expired, and at least 98 times in 100 when stock
+did. Scarce cold space is divided among suppliers by a rule of thumb, which misses the cheapest plan
+more often, so a larger room can give a dearer plan. A top-up uses one item, so two items that would make
+a truck free only together may be missed.
+
+Nor does it promise the fewest warnings. As long as the old module orders the fewest cases, an item whose
+stock doesn't expire is over its limit only when demand and safety stock, or what's on hand and on order,
+leave no choice. But a perishable item may be over just because of leftovers, which would have expired
+in time if they'd come sooner. The search tries adding, dropping or moving one truck to avoid that. It
+may miss other ways, such as changing two trucks, and it never puts a single item on an earlier truck
+just so that it expires sooner.
+
 ## How sure it is
-**Proved,** for any warehouse and any orders. The proofs don't rule out a crash.
+### What is proved
+These hold for any warehouse and any orders. The proofs don't rule out a crash.
 - *Reading.* Once the JSON is parsed, the warehouse has just the file's suppliers, items, lots,
   quantities, prices, limits and shelf lives. A lot is in date in just the weeks that it's good on all
   seven days, or if it has no date, until its item's shelf life has passed. A supplier is closed in just
@@ -90,55 +164,56 @@ places, and liters up to three. A `null` in any field is bad input, and the mess
   waste of an item is valued to the nearest cent. An item is over its limit exactly when it has more
   units than `max_cases` cases hold. It's over by the fewest cases that hold the rest.
 
-**Checked on every run,** since nothing is proved of Python or of the search. A run that finds one of
-these rules broken prints no plan, and exits with 1. It's proved that the two plans behind a report
-keep the rules, for every item and week, and that the comparison never refuses a new plan that does.
-src/rules.stet states all but the first.
+### What is checked on every run
+Nothing is proved of the old module or of the search, so each run checks their plans. If it finds one of
+these rules broken, it prints no plan, and exits with 1. The checks themselves are proved: the two plans
+behind a report keep these rules, for every item and week, and a new plan that keeps them is never
+refused. src/rules.stet states all but the first.
 - Both plans' stock figures are those of the proved projection.
 - In both plans, no new order arrives within the lead time or while its supplier is closed, and an
   item runs short only in a week that no delivery could reach in date.
-- No demand that the old plan met goes unmet.
-- The new plan keeps the safety stock that the old one kept.
-- It overfills the cold room only in weeks when the old plan did, and by no more.
-- It has an item over its limit only in weeks when the old plan did, and by no more.
-- An item that's over its limit holds no newly ordered case that could have waited for a later week, and
-  nor does an overfull cold room, from any supplier. An item is exempt from both if no week brings more
-  of it than in the old plan.
+- The new plan meets all the demand that the old plan met, and keeps the safety stock that it kept.
 - The new plan's charges, holding and waste add up to no more than the old plan's.
-- None of its orders is padded: leaving out any one case would cost some week demand or safety stock.
+- The new plan orders no needless case: leaving out any one would cost some week demand or safety stock.
   It may still buy early to earn free delivery, let some of that expire, and buy again.
+- The new plan overfills the cold room, or has an item over its limit, only in weeks when the old plan
+  did, and by no more.
+- An item that's over its limit holds no newly ordered case that could have waited for a later week. Nor
+  does an overfull cold room, from any supplier.
+
+That last check skips an item if the new plan never orders more of it for a week than the old plan does.
+This only matters if someone changes the old module to buy ahead, since its orders may then be kept.
 
 Several of these only compare the new plan with the old one. They don't show that a week which is over a
 limit, or below safety stock, had to be.
 
-**Only tested:**
-- Parsing the JSON, with its field names, defaults, allowed ranges and decimal places, and that it
-  refuses every `null`.
-- That a run stops if Python's projection differs from the proved one.
-- That the old module orders the fewest cases and keeps safety stock, through closures too. No run
-  checks this, so a module that orders too much would make the saving look larger, and could leave
-  items over their limits.
-- That the search finds a plan that passes the checks, and saves anything, even when some week has
-  no cold space to spare.
-- That no top-up is left which would keep every rule and lower the total. Small warehouses are
-  checked against every possible one.
-- That adding, dropping or moving any one of a supplier's trucks, with each bringing the fewest cases that
-  last until the next, wouldn't give fewer limit warnings while keeping every rule and costing no more
-  than the old plan. Small warehouses are checked against every such change.
-- That every week in which an item ends below its safety stock has a warning, of that or of a shortage.
-- The way from a checked plan to the printed report, and the exit codes. A separate model follows
-  the printed calendar, and checks every figure, date and warning. test/replay.py,
-  test/large_terms.py and test/large_limits.py do that at full size, and test/odd_sites.py for small,
-  awkward warehouses.
+### What is only tested
+- The JSON is parsed with the right field names, defaults, ranges and decimal places, and every `null` is
+  refused.
+- A run stops if Python's projection differs from the proved one.
+- The old module orders the fewest cases and keeps safety stock, through closures too. No run checks
+  this, so a module that orders too much would make the saving look larger, and could leave items over
+  their limits.
+- The search finds a plan that passes the checks, and finds savings, even when some week has no cold
+  space to spare.
+- No top-up is left that would keep every rule and lower the total. Small warehouses are checked
+  against every possible one.
+- No limit warning is left that could be avoided, within the rules above, by adding, dropping or moving
+  one of a supplier's trucks, with each bringing the fewest cases that last until the next. Small
+  warehouses are checked against every such change.
+- Every week in which an item ends below its safety stock has a warning, of that or of a shortage.
+- The printed report matches the checked plan, and the exit codes are right. A separate model follows
+  the printed calendar, and checks every figure, date and warning, both for full-size warehouses and
+  for small, awkward ones.
 
-The search doesn't promise the cheapest plan. On small one-supplier cases, compared with every choice
-of weeks, it matched the cheapest whenever nothing expired, and at least 98 times in 100 when stock
-did. Scarce cold space is divided among suppliers by a rule of thumb, which misses the cheapest plan
-more often, so a larger room can give a dearer plan. A top-up uses one item, so two that would make a
-truck free only together may be missed.
+## Changing it
+[NOTES.md](NOTES.md) has the rules that must always hold. Before you commit, run `stet prove --thorough`
+and `stet test --thorough --scripts`.
 
-As long as the old module orders the fewest cases, an item whose stock doesn't expire is over its limit
-only when demand and safety stock, or what's on hand and on order, leave no choice. A perishable item
-may be over just because of leftovers, which would have expired in time if they'd come sooner. The
-plan leaves no such warning that changing one truck, as above, would avoid. Other ways to avoid one may
-be missed, such as changing two trucks. No single item takes an earlier truck just to expire sooner.
+| For | Start at |
+|-|-|
+| The search, and the order of its passes | src/consolidate.stet |
+| Choosing one supplier's weeks | src/search.stet |
+| The checks on every run | src/comparison.stet |
+| Tests of the whole command | src/main.tests, and src/reports/ for whole reports |
+| Tests of the built program | The scripts in test/, which share the model in test/support/ |
